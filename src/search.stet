@@ -1,0 +1,129 @@
+// Chooses what to try removing next. It only proposes cuts, and knows nothing of verdicts: after a
+// cut is accepted, it's simply given the shorter text.
+//
+// A *round* makes the passes below in order. A *pass* divides the text into units, and sweeps a
+// window over them: first over all of them, then over half as many at a time, and so on down to
+// one. Rounds are repeated until one removes nothing.
+import ./brackets
+import ./cuts { Span }
+import ./prose
+
+// Bracket groups seldom touch, so each is a cut of its own, and an offer's cuts are saved.
+const max_groups_per_offer = 1 << 16
+
+// The first three are made at each depth, from the outside in.
+pub table Pass | stage: Str {
+  entries      | "brackets"
+  groups       | "brackets"
+  contents     | "brackets"
+  lines        | "lines"
+  words        | "words"
+  tokens       | "words"
+}
+
+type Width = Int where it >= 1
+
+// Covers `width` units before the one at `end`. A sweep goes from the last unit to the first, so
+// that a removal doesn't renumber the units that are still to be tried.
+pub data Window { width: Width, end: Size }
+
+pub data Position {
+  size_before_round: Size,
+  pass: Pass = :entries,
+  depth: Size = 0,
+  window: Window? = none,  // none until the pass has begun
+}
+
+// `position` is where the search goes on from, whatever the verdict is.
+pub data Proposal { cuts: List<Span>, position: Position }
+
+pub fn start(text: [u8]) -> Position { Position { size_before_round: text.size } }
+
+// Returns none when there's nothing left to try. A proposal may give the same text as an earlier
+// one, and the caller has to skip those.
+pub fn propose(text: [u8], from: Position) -> Proposal? {
+  var position = from
+  loop {
+    units = units_of(text, position.pass, position.depth)
+    var next = if position.window is some(saved) {
+      settled(saved, units.size)
+    } else {
+      first_window(position.pass, units.size)
+    }
+
+    while next is some(window) {
+      first = max(window.end - window.width, 0)
+      rest = Window { ..window, end: first }
+      if not repeats_previous(text, units, first, window.end) {
+        return Proposal {
+          cuts: cuts.joined(units[first..window.end]),
+          position: Position { ..position, window: rest },
+        }
+      }
+
+      next = settled(rest, units.size)
+    }
+
+    position = try next_pass(text, position, has_units: not units.is_empty())
+  }
+}
+
+fn units_of(text: [u8], pass: Pass, depth: Size) -> List<Span> {
+  match pass {
+    :entries => brackets.entries(text, depth)
+    :groups => brackets.groups(text, depth)
+    :contents => brackets.contents(text, depth)
+    :lines => prose.lines(text)
+    :words => prose.words(text)
+    :tokens => prose.tokens(text)
+  }
+}
+
+fn next_pass(text: [u8], done: Position, has_units: Bool) -> Position? {
+  fresh = Position { ..done, window: none }
+  match done.pass {
+    :entries if not has_units => Position { ..fresh, pass: :lines, depth: 0 }
+    :entries => Position { ..fresh, pass: :groups }
+    :groups => Position { ..fresh, pass: :contents }
+    :contents => Position { ..fresh, pass: :entries, depth: done.depth + 1 }
+    :lines => Position { ..fresh, pass: :words }
+    :words => Position { ..fresh, pass: :tokens }
+    :tokens => if text.size < done.size_before_round { start(text) } else { none }
+  }
+}
+
+fn first_window(pass: Pass, unit_count: Size) -> Window? {
+  if unit_count == 0 { return none }
+  width = match pass {
+    :entries | :groups | :contents => min(unit_count, max_groups_per_offer)
+    :lines | :words | :tokens => unit_count
+  }
+
+  Window { width, end: unit_count }
+}
+
+// Fits a window to the units that are left, and starts a narrower sweep if its own is over. Returns
+// none after the sweep of single units.
+fn settled(window: Window, unit_count: Size) -> Window? {
+  end = min(window.end, unit_count)
+  if end > 0 { return Window { ..window, end } }
+
+  // With powers of two, units that come in pairs, such as keys and values, stay together.
+  wider = min(window.width, unit_count)
+  if wider <= 1 { return none }
+  var width = 1
+  while 2 * width < wider { width *= 2 }
+
+  Window { width, end: unit_count }
+}
+
+// Whether removing the units in `first..end` leaves the same text as removing the next as many,
+// which the sweep has just tried. Otherwise, a million equal lines would have to be skipped as a
+// million copies of one candidate, each of them built and hashed.
+fn repeats_previous(text: [u8], units: [Span], first: Size, end: Size) -> Bool {
+  previous_end = end + (end - first)
+  if previous_end > units.size { return false }
+  [both] = cuts.joined(units[first..previous_end]) else return false
+  middle = units[end].start
+  text[both.start..middle] == text[middle..both.end]
+}

@@ -1,0 +1,108 @@
+import json
+import sha256
+
+data Run { smallest: Text, offers: List<(Str, Text)>, repeats: Int }
+
+// Searches to the end, as a session does, for a reporter who judges by `shows_failure`.
+fn shrink(original: Str, shows_failure: fn(Str) -> Bool) -> Run {
+  var run = Run { smallest: original, offers: [], repeats: 0 }
+  var position = start(original.bytes), judged = Set<Text>()
+  while propose(run.smallest.bytes, position) is some(proposal) {
+    position = proposal.position
+    candidate = cuts.without(run.smallest.bytes, proposal.cuts).into_text()
+      else panic("a character was divided")
+    expect candidate.size < run.smallest.size
+    if not judged.add(candidate) {
+      run.repeats += 1
+      continue
+    }
+
+    run.offers.push((position.pass.stage, candidate))
+    if shows_failure(candidate) { run.smallest = candidate }
+  }
+
+  run
+}
+
+test "groups are tried first, then lines, then words" {
+  run = shrink("f(x) y\nz", _ => false)
+  expect run.offers[..7] == [
+    ("brackets", " y\nz"),
+    ("brackets", "f y\nz"),
+    ("brackets", "f() y\nz"),
+    ("lines", ""),
+    ("lines", "f(x) y\n"),
+    ("lines", "z"),
+    ("words", "f(x) "),
+  ]
+  expect run.offers[7..].all(((stage, _)) => stage == "words")
+  expect run.smallest == "f(x) y\nz"
+}
+
+expect shrink("", _ => true).offers == []
+expect shrink("a (b)\nc", _ => true).smallest == ""
+expect shrink("one\ntwo f(3, [BUG]) four\n", text => text.contains("BUG")).smallest == "BUG"
+
+test "a later round removes a group that only a word kept in place" {
+  run = shrink("(x) use BUG", text => {
+    text.contains("BUG")
+      and text.count("(") == text.count(")")
+      and (text.contains("(x)") or not text.contains("use"))
+  })
+
+  expect run.smallest == "BUG"
+}
+
+test "one bad line in 10,000 is found in a few dozen offers" {
+  lines = List.filled_by(10_000, i => "line {i}\n")
+  run = shrink(lines.join(""), text => text.contains("line 4321\n"))
+  expect run.smallest == "line 4321\n"
+  expect run.offers.size <= 40
+}
+
+test "JSON that has to stay valid shrinks in few offers, with or without line breaks" {
+  gap = each("", "\n  ")
+  records = List.filled_by(500, i => {
+    value = if i == 321 { "1e999" } else { "7" }
+    "{gap}\"k{i}\":\{{gap}\"id\":{i},{gap}\"xs\":[1,{value},3]}"
+  })
+
+  run = shrink("\{{records.join(",")}}", text => {
+    _ = json.parse(text.replace("1e999", "1")) catch _ { return false }
+    text.contains("1e999")
+  })
+
+  expect run.smallest.size <= 40
+  expect run.offers.size <= 200
+}
+
+test "a failure that needs many equal lines is narrowed without going through each line" {
+  run = shrink("\n".repeat(5_000), text => text.size >= 3_001)
+  expect run.smallest.size == 3_001
+  expect run.offers.size <= 40 and run.repeats <= 40
+}
+
+test "a window of bracket groups is never wider than the limit" {
+  text = "(a) ".repeat(max_groups_per_offer + 1)
+  position = Position { ..start(text.bytes), pass: :contents }
+  expect propose(text.bytes, position)?.cuts.size == max_groups_per_offer
+}
+
+type Piece = open | close | open_square | close_square | a | b | space | comma | newline
+
+// The reporter's verdicts follow no pattern, but are the same for the same text.
+test "no single unit can be removed from the result" (pieces: List<Piece>, seed: u8) {
+  var original = ""
+  for piece in pieces.first_items(24) { original.push("()[]ab ,\n"[Int(piece)]) }
+
+  smallest = shrink(original, text => is_unlucky(text, seed)).smallest.bytes
+  for pass in Pass.all {
+    for depth in 0..12 {
+      for unit in units_of(smallest, pass, depth) {
+        expect not is_unlucky(concat([smallest[..unit.start], smallest[unit.end..]]), seed)
+      }
+    }
+  }
+}
+
+fn is_unlucky(text: [u8], seed: u8) -> Bool { sha256.hmac_bytes([seed], text)[0] < 24 }
