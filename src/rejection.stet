@@ -4,4 +4,7 @@ pub table Rejection | closes_connection: Bool {
   // for commands.
   syntax            | true
   too_large         | true
+
+  unknown           | true   // No session has that token.
+  stale             | false  // The verdict isn't about the offer that's open.
 }

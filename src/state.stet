@@ -1,13 +1,40 @@
-// The saved sessions.
+// The saved sessions, and every way in which one can change. Nothing here waits.
+import sha256
 import server/saved_state
 import server/store
+import ./cuts
+import ./rejection { Rejection }
+import ./search { Position, Proposal }
 
 // The hash of a session's token. The token itself isn't saved.
 pub type SessionId = [u8; 32]
 
+// Stands for a text that has been judged, which would be too large to keep.
+pub type Digest = [u8; 32]
+
+pub type Verdict =
+  | same       // The original failure occurred.
+  | different  // Some other failure occurred.
+  | works      // Nothing failed.
+
+type Step =
+  | confirming           // The submitted text is on offer.
+  | unconfirmed          // It didn't show the failure, so there's nothing to shrink.
+  | searching(Position)  // The latest offer was judged, and the next hasn't been chosen.
+  | offering(Proposal)
+  | finished
+
+data Session { step: Step, verdict_count: Size = 0 }
+
+// The submitted text, until a smaller one is confirmed. It has a table of its own so that it isn't
+// written again for each verdict.
 data Sample { text: Frozen<List<u8>> }
 
-pub type State { samples: store.Table<SessionId, Sample> = store.Table() }
+pub type State {
+  sessions: store.Table<SessionId, Session> = store.Table(),
+  samples: store.Table<SessionId, Sample> = store.Table(),
+  verdicts: store.Table<(SessionId, Digest), Verdict> = store.Table(),
+}
 
 pub State is store.Tables
 
@@ -17,6 +44,77 @@ pub State is saved_state.Stored {
   fn rules(_before: State, _after: State, edit _tx: saved_state.Tx) {}
 }
 
+// ## Reading
+
+// What to tell the reporter, or for `:searching`, what has to be worked out first. Offers are
+// numbered from 1.
+pub type Status =
+  | offer(number: Int, stage: Text, text: List<u8>)
+  | searching(number: Int, text: Frozen<List<u8>>, position: Position)
+  | done(example: Frozen<List<u8>>)
+  | unconfirmed
+
+pub fn State.status(self, id: SessionId) -> Status {
+  session = @session(id)
+  number = session.verdict_count + 1
+  text = @sample(id)
+  match session.step {
+    :confirming => :offer(number, "original", cuts.without(text, []))
+    :offering(offer) => :offer(number, offer.position.pass.stage, cuts.without(text, offer.cuts))
+    :searching(position) => :searching(number, text, position)
+    :finished => :done(text)
+    :unconfirmed => :unconfirmed
+  }
+}
+
+pub fn digest_of(text: [u8]) -> Digest { sha256.sha256(text) }
+
+pub fn State.has_judged(self, id: SessionId, digest: Digest) -> Bool { @verdicts.has((id, digest)) }
+
+fn State.session(self, id: SessionId) -> Session { @sessions.get(id) else fail Rejection.unknown }
+
+fn State.sample(self, id: SessionId) -> Frozen<List<u8>> {
+  (@samples.get(id) else panic("every session has a sample")).text
+}
+
+// ## Changing
+
 pub fn State.submit(edit self, id: SessionId, text: Frozen<List<u8>>) {
+  @sessions.insert(id, Session { step: :confirming })
   @samples.insert(id, Sample { text })
 }
+
+// Records the verdict on the offer with this number, which has to be the one that's open.
+pub fn State.judge(edit self, id: SessionId, number: Int, verdict: Verdict) {
+  :offer(open_number, _, text) = @status(id) else fail Rejection.stale
+  if number != open_number { fail Rejection.stale }
+
+  var session = @session(id)
+  session.verdict_count += 1
+  session.step = match session.step {
+    :offering(offer) => :searching(offer.position)
+    else => if verdict is :same { :searching(search.start(text)) } else { :unconfirmed }
+  }
+
+  @sessions.put(id, session)
+  @verdicts.put((id, digest_of(text)), verdict)
+  if verdict is :same { @samples.put(id, Sample { text: Frozen.of(text) }) }
+}
+
+// Opens the offer with this number, or finishes the session if there's no proposal. Does nothing if
+// another connection got there first.
+pub fn State.advance(edit self, id: SessionId, number: Int, proposal: Proposal?) {
+  var session = @session(id)
+  if session.step is not :searching(_) or number != session.verdict_count + 1 { return }
+
+  if proposal is some(offer) {
+    if @has_judged(id, digest_of(cuts.without(@sample(id), offer.cuts))) { fail AlreadyJudged {} }
+    session.step = :offering(offer)
+  } else {
+    session.step = :finished
+  }
+
+  @sessions.put(id, session)
+}
+
+pub data AlreadyJudged {}

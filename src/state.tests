@@ -1,0 +1,79 @@
+const ann: SessionId = [1; 32]
+const bob: SessionId = [2; 32]
+
+fn submitted(text: Str) -> State {
+  var state = State {}
+  state.submit(ann, Frozen.of(copy text.bytes))
+  state
+}
+
+fn confirmed(text: Str) -> State {
+  var state = submitted(text)
+  state.judge(ann, 1, :same)
+  state
+}
+
+fn removing(start: Size, end: Size) -> Proposal {
+  Proposal { cuts: [cuts.Span { start, end }], position: search.start("") }
+}
+
+// Returns the open offer's number and text.
+fn offered(state: State, id: SessionId) -> Text {
+  :offer(number, _, text) = state.status(id) else return "nothing"
+  "{number} {text.utf8_lossy()}"
+}
+
+test "the submitted text is offered first, and a session ends unless it's confirmed" {
+  var state = submitted("abc")
+  expect offered(state, ann) == "1 abc"
+  state.judge(ann, 1, each(Verdict.different, Verdict.works))
+  state.advance(ann, 2, none)
+  expect state.status(ann) is :unconfirmed
+}
+
+test "only the same failure makes an offer the example" {
+  var state = confirmed("abc")
+  state.advance(ann, 2, removing(0, 1))
+  expect offered(state, ann) == "2 bc"
+
+  verdict = each(Verdict.all)
+  state.judge(ann, 2, verdict)
+  state.advance(ann, 3, none)
+  expect state.status(ann) is :done(example)
+    and example.utf8_lossy() == if verdict is :same { "bc" } else { "abc" }
+}
+
+test "a text that was judged can't be offered again, even by another cut" {
+  var state = confirmed("aab")
+  state.advance(ann, 2, removing(0, 1))
+  state.judge(ann, 2, each(Verdict.different, Verdict.works))
+  expect state.advance(ann, 3, removing(1, 2)) fails AlreadyJudged {}
+  expect state.advance(ann, 3, Proposal { ..removing(0, 1), cuts: [] }) fails AlreadyJudged {}
+}
+
+test "a verdict counts once, and only for the open offer" {
+  var state = confirmed("abc")
+  expect state.judge(ann, each(1, 2), :same) fails Rejection.stale
+  state.advance(ann, 2, removing(0, 1))
+  expect state.judge(ann, each(0, 1, 3), :same) fails Rejection.stale
+  expect state.judge(bob, 2, :same) fails Rejection.unknown
+  expect offered(state, ann) == "2 bc"
+}
+
+test "a search that finishes late doesn't replace an offer" {
+  var state = confirmed("abc")
+  state.advance(ann, 2, removing(0, 1))
+  state.advance(ann, 2, removing(1, 2))
+  expect offered(state, ann) == "2 bc"
+
+  state.judge(ann, 2, :works)
+  state.advance(ann, 2, none)
+  expect state.status(ann) is :searching(3, _, _)
+}
+
+test "sessions with the same text don't share verdicts" {
+  var state = confirmed("abc")
+  state.submit(bob, Frozen.of(copy "abc".bytes))
+  expect offered(state, bob) == "1 abc"
+  expect state.has_judged(ann, digest_of("abc")) and not state.has_judged(bob, digest_of("abc"))
+}
