@@ -19,6 +19,60 @@ fn submit(connection: Str, text: Str) -> Text {
   reply.cut('\n').0.strip_prefix("SESSION ") else panic("no session: {reply}")
 }
 
+// Sends each request in turn, and expects the reply beside it.
+fn expect_dialogue(connection: Str, turns: [(Str, Str)]) {
+  for (request, reply) in turns { expect send(connection, "{request}\n") == "{reply}\n" }
+}
+
+test "a dialogue removes groups, then lines, then words, and returns what was confirmed last" {
+  with_server(() => {
+    reply = send("ann", "SUBMIT 17\nf(1)\nok\nthe BUG x\n")
+    expect reply.cut('\n').1 == "TRY 1 original 17\nf(1)\nok\nthe BUG x\n"
+    expect_dialogue("ann", [
+      ("SAME 1", "TRY 2 brackets 13\n\nok\nthe BUG x"),
+      ("SAME 2", "TRY 3 lines 0\n"),
+      ("WORKS 3", "TRY 4 lines 1\n\n"),
+      ("WORKS 4", "TRY 5 lines 12\nok\nthe BUG x"),
+      ("SAME 5", "TRY 6 lines 3\nok\n"),
+      ("DIFFERENT 6", "TRY 7 lines 9\nthe BUG x"),
+      ("SAME 7", "TRY 8 words 4\nthe "),
+      ("WORKS 8", "TRY 9 words 5\nBUG x"),
+      ("SAME 9", "TRY 10 words 4\nBUG "),
+      ("SAME 10", "TRY 11 words 3\nBUG"),
+      ("SAME 11", "DONE 3\nBUG"),
+      ("SAME 12", "ERR stale"),
+    ])
+  })
+}
+
+test "a text that doesn't show the failure gives no example" {
+  with_server(() => {
+    _ = submit("ann", "a b")
+    expect_dialogue("ann", [("{each("WORKS", "DIFFERENT")} 1", "UNCONFIRMED")])
+  })
+}
+
+test "a verdict needs a session and the open offer's number, and can then be sent again" {
+  with_server(() => {
+    expect_dialogue("ann", [("SAME 1", "ERR no_session")])
+    _ = submit("ann", "a")
+    expect_dialogue("ann", [
+      ("SAME 2", "ERR stale"),
+      ("SAME 1\r", "TRY 2 lines 0\n"),
+      ("SAME 1", "ERR stale"),
+      ("WORKS 2", "DONE 1\na"),
+    ])
+  })
+}
+
+test "bytes that aren't text come back unchanged" {
+  with_server(() => {
+    text: List<u8> = [0xff, 0, '\r', '\n', '\r']
+    reply = write_bytes("ann", concat(["SUBMIT 5\r\n", text, "\r\n"]), 10s)
+    expect reply.bytes().ends_with(concat(["\nTRY 1 original 5\n", text, "\n"]))
+  })
+}
+
 test "each submission gets a token of its own" {
   with_server(() => {
     (first, second) = (submit("ann", "a b"), submit("ann", "a b"))

@@ -6,5 +6,6 @@ pub table Rejection | closes_connection: Bool {
   too_large         | true
 
   unknown           | true   // No session has that token.
+  no_session        | false  // The connection has no session yet.
   stale             | false  // The verdict isn't about the offer that's open.
 }

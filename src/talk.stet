@@ -1,13 +1,22 @@
 // Handles one connection. A request gets its reply only once its effect is safely on disk.
 import codec
+import cores
 import error
 import net
 import sha256
 import server/listener
 import server/rules
+import ./cuts
 import ./protocol { TextSize }
 import ./rejection { Rejection }
-import ./state { database }
+import ./search { Position, Proposal }
+import ./state { AlreadyJudged, database, digest_of, SessionId }
+
+// How long a connection that has a session may be silent. The session itself outlasts it.
+const time_to_judge = 1h
+
+// At worst every byte is a unit of 16 bytes, in a list that has just doubled.
+const search_memory_per_byte = 32
 
 pub const options: listener.Options = listener.Options {
   request_read_timeout: 10m,
@@ -16,10 +25,11 @@ pub const options: listener.Options = listener.Options {
 }
 
 pub fn handle_connection(edit connection: listener.Connection) {
+  var session: SessionId? = none
   loop {
     connection.mark_idle()  // A shutdown doesn't wait for a connection that is between requests.
     line = connection.read_line(protocol.max_line_size)
-    respond(edit connection, line) catch e {
+    respond(edit connection, edit session, line) catch e {
       match e {
         listener.EndReason(reason) => fail reason
         Rejection(reason) => {
@@ -35,16 +45,66 @@ pub fn handle_connection(edit connection: listener.Connection) {
   }
 }
 
-fn respond(edit connection: listener.Connection, line: [u8]) {
+fn respond(edit connection: listener.Connection, edit session: SessionId?, line: [u8]) {
   match protocol.parse(line) {
     :submit(size) => {
       text = read_text(edit connection, size)
       token = codec.hex(Random.bytes(16))
       id = sha256.sha256(token)
       database.change(rules.no_caller(), (state, _) => state.submit(id, text))
+      session = id
+      connection.idle_timeout = time_to_judge
       connection.send("SESSION {token}\n")
+      send_status(edit connection, id)
+    }
+    :judge(number, verdict) => {
+      id = session else fail Rejection.no_session
+      database.change(rules.no_caller(), (state, _) => state.judge(id, number, verdict))
+      send_status(edit connection, id)
     }
   }
+}
+
+// Sends the open offer or the session's outcome, after choosing the next offer if that's due.
+fn send_status(edit connection: listener.Connection, id: SessionId) {
+  loop {
+    match database.state().status(id) {
+      :offer(number, stage, text) => return send_text(edit connection, "TRY {number} {stage}", text)
+      :done(example) => return send_text(edit connection, "DONE", example)
+      :unconfirmed => return connection.send("UNCONFIRMED\n")
+      :searching(number, text, position) => {
+        connection.reserve_memory(search_memory_per_byte * text.size)
+        proposal = next_unjudged(id, text, position)
+        database.change(
+          rules.no_caller(),
+          (state, _) => state.advance(id, number, proposal),
+        ) catch AlreadyJudged {} {
+          panic("verdicts don't change during a search")
+        }
+      }
+    }
+  }
+}
+
+// Dividing a large text takes a while, so it's done on another thread, and outside any change.
+fn next_unjudged(id: SessionId, text: Frozen<List<u8>>, from: Position) -> Proposal? {
+  var position = from
+  loop {
+    found = cores.compute(() => {
+      proposal = try search.propose(text, position)
+      some((proposal, digest_of(cuts.without(text, proposal.cuts))))
+    }) else fail listener.EndReason.aborted
+
+    (proposal, digest) = try found
+    if not database.state().has_judged(id, digest) { return proposal }
+    position = proposal.position
+  }
+}
+
+fn send_text(edit connection: listener.Connection, heading: Str, text: [u8]) {
+  connection.send("{heading} {text.size}\n")
+  connection.send(text)
+  connection.send("\n")
 }
 
 // A line ending has to follow the text, which catches most sizes that were miscounted.
