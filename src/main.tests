@@ -1,5 +1,8 @@
 // These tests run the real main on a simulated network, disk and clock.
-import server/scenarios { checkpoint, send_sigterm, write_bytes }
+import tasks
+import server/scenarios {
+  checkpoint, close, power_loss, send_sigterm, set_disk_fault, start, wait, write_bytes,
+}
 
 with scenarios
 
@@ -95,6 +98,105 @@ test "a malformed request closes the connection, and the lines after it aren't r
       expect reply.bytes() == "ERR {rejection}\n"
       expect reply.is_closed()
     }
+  })
+}
+
+// ## Resuming
+
+// Starts a session on "a b", and returns its token. Offer 3 is open, and is "a ".
+fn begin_session(connection: Str) -> Text {
+  token = submit(connection, "a b")
+  expect_dialogue(connection, [("SAME 1", "TRY 2 lines 0\n"), ("WORKS 2", "TRY 3 words 2\na ")])
+  token
+}
+
+test "a session goes on from its open offer, after a lost connection or a power failure" {
+  with_server(() => {
+    token = begin_session("first")
+    close("first")
+    expect_dialogue("second", [
+      ("RESUME {token}", "TRY 3 words 2\na "),
+      ("WORKS 3", "TRY 4 words 1\nb"),
+    ])
+
+    power_loss()
+    start([])
+
+    // The empty text was judged before the restart, and isn't offered again.
+    expect_dialogue("third", [("RESUME {token}", "TRY 4 words 1\nb"), ("SAME 4", "DONE 1\nb")])
+    expect_dialogue("fourth", [("RESUME {token}", "DONE 1\nb")])
+  })
+}
+
+test "a reporter may take most of an hour over a verdict, and resume after longer" {
+  with_server(() => {
+    token = begin_session("ann")
+    wait(55m)
+    expect_dialogue("ann", [("WORKS 3", "TRY 4 words 1\nb")])
+    wait(65m)
+    expect write_bytes("ann", "", 1s).is_closed()
+    expect_dialogue("later", [("RESUME {token}", "TRY 4 words 1\nb")])
+  })
+}
+
+test "a wrong token reaches no session, and closes the connection" {
+  with_server(() => {
+    token = begin_session("ann")
+    guess = each("0".repeat(32), copy token[..31], "{token}0")
+    reply = write_bytes("eve", "RESUME {guess}\nSAME 3\n", 10s)
+    expect reply.bytes() == "ERR unknown\n" and reply.is_closed()
+    expect_dialogue("ann", [("RESUME {token}", "TRY 3 words 2\na ")])
+  })
+}
+
+test "when two connections judge one offer at once, exactly one verdict counts" {
+  with_server(() => {
+    token = begin_session("left")
+    for name in ["right", "watcher"] { _ = send(name, "RESUME {token}\n") }
+
+    (same, works, watched) = simulate(
+      only: [],
+      () => tasks.all(
+        () => send("left", "SAME 3\n"),
+        () => send("right", "WORKS 3\n"),
+        () => send("watcher", "RESUME {token}\n"),
+      ),
+    )
+    next = send("watcher", "RESUME {token}\n")
+    expect (same, works, next) is ("TRY 4 words 1\na\n", "ERR stale\n", "TRY 4 words 1\na\n")
+      | ("ERR stale\n", "TRY 4 words 1\nb\n", "TRY 4 words 1\nb\n")
+    expect watched == "TRY 3 words 2\na \n" or watched == next
+  })
+}
+
+test "a verdict that can't be saved doesn't count" {
+  with_server(() => {
+    token = begin_session("ann")
+    set_disk_fault(:full)
+    expect_dialogue("ann", [("SAME 3", "ERR down")])
+    expect_dialogue("again", [("RESUME {token}", "TRY 3 words 2\na ")])
+
+    set_disk_fault(:ok)
+    expect_dialogue("again", [("SAME 3", "TRY 4 words 1\na")])
+  })
+}
+
+// This runs many times, each with a different fault inside `simulate`: a crash, a power loss, a
+// full disk or a failed sync, at each write and sync in turn.
+test "whatever fails, a verdict is saved whole or not at all, and an answered one is kept" {
+  with_server(() => {
+    token = begin_session("before")
+    reply = simulate(() => send("before", "SAME 3\n"))
+
+    resumed = send("after", "RESUME {token}\n")
+    if resumed == "TRY 3 words 2\na \n" {
+      expect not reply.starts_with("TRY")
+      expect_dialogue("after", [("SAME 3", "TRY 4 words 1\na")])
+    } else {
+      expect resumed == "TRY 4 words 1\na\n"
+    }
+
+    expect_dialogue("after", [("WORKS 4", "TRY 5 words 1\n "), ("WORKS 5", "DONE 2\na ")])
   })
 }
 

@@ -7,12 +7,13 @@ pub const max_text_size = 16 << 20
 
 pub type TextSize = Int where 0 <= it <= max_text_size
 
-pub type Request = submit(TextSize) | judge(number: Int, verdict: Verdict)
+pub type Request = submit(TextSize) | resume(token: Text) | judge(number: Int, verdict: Verdict)
 
 pub fn parse(line: [u8]) -> Request {
   words = (line.utf8() else fail Rejection.syntax).words().list()
   match words {
     ["SUBMIT", size] => :submit(TextSize.of(parse_number(size)) else fail Rejection.too_large)
+    ["RESUME", token] => :resume(token)
     ["SAME", number] => :judge(parse_number(number), :same)
     ["DIFFERENT", number] => :judge(parse_number(number), :different)
     ["WORKS", number] => :judge(parse_number(number), :works)

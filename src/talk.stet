@@ -27,6 +27,7 @@ pub const options: listener.Options = listener.Options {
 pub fn handle_connection(edit connection: listener.Connection) {
   var session: SessionId? = none
   loop {
+    if session is not none { connection.idle_timeout = time_to_judge }
     connection.mark_idle()  // A shutdown doesn't wait for a connection that is between requests.
     line = connection.read_line(protocol.max_line_size)
     respond(edit connection, edit session, line) catch e {
@@ -53,8 +54,12 @@ fn respond(edit connection: listener.Connection, edit session: SessionId?, line:
       id = sha256.sha256(token)
       database.change(rules.no_caller(), (state, _) => state.submit(id, text))
       session = id
-      connection.idle_timeout = time_to_judge
       connection.send("SESSION {token}\n")
+      send_status(edit connection, id)
+    }
+    :resume(token) => {
+      id = sha256.sha256(token)
+      session = id
       send_status(edit connection, id)
     }
     :judge(number, verdict) => {
