@@ -200,6 +200,42 @@ test "whatever fails, a verdict is saved whole or not at all, and an answered on
   })
 }
 
+// ## Stopping early
+
+test "the best example so far is only ever a confirmed one, and asking for it changes nothing" {
+  with_server(() => {
+    expect_dialogue("ann", [("BEST", "ERR no_session")])
+    _ = submit("ann", "a b")
+    expect_dialogue("ann", [
+      ("BEST", "ERR unconfirmed"),
+      ("SAME 1", "TRY 2 lines 0\n"),
+      ("DIFFERENT 2", "TRY 3 words 2\na "),
+      ("BEST", "BEST 3\na b"),
+      ("SAME 3", "TRY 4 words 1\na"),
+      ("BEST", "BEST 2\na "),
+    ])
+
+    _ = submit("ann", "c")
+    expect_dialogue("ann", [("WORKS 1", "UNCONFIRMED"), ("BEST", "ERR unconfirmed")])
+  })
+}
+
+test "a forgotten session is gone for every connection, even one that is judging it" {
+  with_server(() => {
+    token = begin_session("ann")
+    _ = send("other", "RESUME {token}\n")
+    (forgotten, judged) = simulate(only: [], () => {
+      tasks.all(() => send("ann", "FORGET\n"), () => send("other", "SAME 3\n"))
+    })
+
+    expect forgotten == "FORGOTTEN\n"
+    expect judged is "TRY 4 words 1\na\n" | "ERR unknown\n"
+    expect_dialogue("ann", [("FORGET", "ERR no_session"), ("RESUME {token}", "ERR unknown")])
+  })
+}
+
+// ## Running the server
+
 test "a shutdown doesn't wait for an idle client" {
   with_server(() => {
     _ = submit("ann", "a b")

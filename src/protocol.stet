@@ -7,7 +7,12 @@ pub const max_text_size = 16 << 20
 
 pub type TextSize = Int where 0 <= it <= max_text_size
 
-pub type Request = submit(TextSize) | resume(token: Text) | judge(number: Int, verdict: Verdict)
+pub type Request =
+  | submit(TextSize)
+  | resume(token: Text)
+  | judge(number: Int, verdict: Verdict)
+  | best
+  | forget
 
 pub fn parse(line: [u8]) -> Request {
   words = (line.utf8() else fail Rejection.syntax).words().list()
@@ -17,6 +22,8 @@ pub fn parse(line: [u8]) -> Request {
     ["SAME", number] => :judge(parse_number(number), :same)
     ["DIFFERENT", number] => :judge(parse_number(number), :different)
     ["WORKS", number] => :judge(parse_number(number), :works)
+    ["BEST"] => :best
+    ["FORGET"] => :forget
     else => fail Rejection.syntax
   }
 }

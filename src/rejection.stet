@@ -7,5 +7,6 @@ pub table Rejection | closes_connection: Bool {
 
   unknown           | true   // No session has that token.
   no_session        | false  // The connection has no session yet.
+  unconfirmed       | false  // No text of this session has been confirmed.
   stale             | false  // The verdict isn't about the offer that's open.
 }

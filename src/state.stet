@@ -67,6 +67,14 @@ pub fn State.status(self, id: SessionId) -> Status {
   }
 }
 
+// Returns the smallest text that has been confirmed so far.
+pub fn State.best(self, id: SessionId) -> Frozen<List<u8>> {
+  match @session(id).step {
+    :confirming | :unconfirmed => fail Rejection.unconfirmed
+    :searching(_) | :offering(_) | :finished => @sample(id)
+  }
+}
+
 pub fn digest_of(text: [u8]) -> Digest { sha256.sha256(text) }
 
 pub fn State.has_judged(self, id: SessionId, digest: Digest) -> Bool { @verdicts.has((id, digest)) }
@@ -118,3 +126,9 @@ pub fn State.advance(edit self, id: SessionId, number: Int, proposal: Proposal?)
 }
 
 pub data AlreadyJudged {}
+
+pub fn State.forget(edit self, id: SessionId) {
+  @sessions.remove(id)
+  @samples.remove(id)
+  _ = @verdicts.remove_range(:under(id))
+}

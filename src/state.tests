@@ -77,3 +77,12 @@ test "sessions with the same text don't share verdicts" {
   expect offered(state, bob) == "1 abc"
   expect state.has_judged(ann, digest_of("abc")) and not state.has_judged(bob, digest_of("abc"))
 }
+
+test "forgetting a session leaves nothing of it, and all of the others" {
+  var state = confirmed("abc")
+  state.submit(bob, Frozen.of(copy "xyz".bytes))
+  state.judge(bob, 1, :same)
+  state.forget(ann)
+  expect state.sessions.all().keys() == [bob] and state.samples.all().keys() == [bob]
+  expect state.verdicts.all().keys() == [(bob, digest_of("xyz"))]
+}

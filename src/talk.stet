@@ -67,6 +67,20 @@ fn respond(edit connection: listener.Connection, edit session: SessionId?, line:
       database.change(rules.no_caller(), (state, _) => state.judge(id, number, verdict))
       send_status(edit connection, id)
     }
+    :best => {
+      id = session else fail Rejection.no_session
+      send_text(edit connection, "BEST", database.state().best(id))
+    }
+    :forget => {
+      id = session else fail Rejection.no_session
+      database.change(rules.no_caller(), (state, tx) => {
+        tx.allow_when_full()
+        state.forget(id)
+      })
+
+      session = none
+      connection.send("FORGOTTEN\n")
+    }
   }
 }
 
