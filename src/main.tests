@@ -42,7 +42,7 @@ test "a dialogue removes groups, then lines, then words, and returns what was co
       ("WORKS 8", "TRY 9 words 5\nBUG x"),
       ("SAME 9", "TRY 10 words 4\nBUG "),
       ("SAME 10", "TRY 11 words 3\nBUG"),
-      ("SAME 11", "DONE 3\nBUG"),
+      ("SAME 11", "DONE complete 3\nBUG"),
       ("SAME 12", "ERR stale"),
     ])
   })
@@ -63,7 +63,7 @@ test "a verdict needs a session and the open offer's number, and can then be sen
       ("SAME 2", "ERR stale"),
       ("SAME 1\r", "TRY 2 lines 0\n"),
       ("SAME 1", "ERR stale"),
-      ("WORKS 2", "DONE 1\na"),
+      ("WORKS 2", "DONE complete 1\na"),
     ])
   })
 }
@@ -123,8 +123,11 @@ test "a session goes on from its open offer, after a lost connection or a power 
     start([])
 
     // The empty text was judged before the restart, and isn't offered again.
-    expect_dialogue("third", [("RESUME {token}", "TRY 4 words 1\nb"), ("SAME 4", "DONE 1\nb")])
-    expect_dialogue("fourth", [("RESUME {token}", "DONE 1\nb")])
+    expect_dialogue("third", [
+      ("RESUME {token}", "TRY 4 words 1\nb"),
+      ("SAME 4", "DONE complete 1\nb"),
+    ])
+    expect_dialogue("fourth", [("RESUME {token}", "DONE complete 1\nb")])
   })
 }
 
@@ -196,7 +199,7 @@ test "whatever fails, a verdict is saved whole or not at all, and an answered on
       expect resumed == "TRY 4 words 1\na\n"
     }
 
-    expect_dialogue("after", [("WORKS 4", "TRY 5 words 1\n "), ("WORKS 5", "DONE 2\na ")])
+    expect_dialogue("after", [("WORKS 4", "TRY 5 words 1\n "), ("WORKS 5", "DONE complete 2\na ")])
   })
 }
 
@@ -235,6 +238,17 @@ test "a forgotten session is gone for every connection, even one that is judging
 }
 
 // ## Running the server
+
+test "an address may have 100 sessions, and forgetting one makes room" {
+  with_server(() => {
+    for _ in 0..100 { _ = submit("ann", "a") }
+    reply = write_bytes("more", "SUBMIT 1\na\n", 10s)
+    expect reply.bytes() == "ERR quota\n" and reply.is_closed()
+
+    expect_dialogue("ann", [("FORGET", "FORGOTTEN")])
+    _ = submit("again", "a")
+  })
+}
 
 test "a shutdown doesn't wait for an idle client" {
   with_server(() => {

@@ -5,7 +5,8 @@ pub table Rejection | closes_connection: Bool {
   syntax            | true
   too_large         | true
 
-  unknown           | true   // No session has that token.
+  unknown           | true  // No session has that token.
+  quota             | true  // The client's address has too many sessions, or too much text in them.
   no_session        | false  // The connection has no session yet.
   unconfirmed       | false  // No text of this session has been confirmed.
   stale             | false  // The verdict isn't about the offer that's open.

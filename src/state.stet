@@ -6,6 +6,16 @@ import ./cuts
 import ./rejection { Rejection }
 import ./search { Position, Proposal }
 
+// The quotas of one address.
+const max_sessions = 100
+const max_total_size = 256 << 20
+
+// Each verdict is kept in memory, and a session's are all removed in one change.
+const max_verdicts = 100_000
+
+// The address that a session was submitted from. It's only for quotas.
+pub type Source = u64
+
 // The hash of a session's token. The token itself isn't saved.
 pub type SessionId = [u8; 32]
 
@@ -17,22 +27,33 @@ pub type Verdict =
   | different  // Some other failure occurred.
   | works      // Nothing failed.
 
+pub type Ending =
+  | complete   // There's nothing left to try.
+  | cut_short  // The session has had as many verdicts as it may.
+
 type Step =
   | confirming           // The submitted text is on offer.
   | unconfirmed          // It didn't show the failure, so there's nothing to shrink.
   | searching(Position)  // The latest offer was judged, and the next hasn't been chosen.
   | offering(Proposal)
-  | finished
+  | finished(Ending)
 
 data Session { step: Step, verdict_count: Size = 0 }
 
 // The submitted text, until a smaller one is confirmed. It has a table of its own so that it isn't
 // written again for each verdict.
-data Sample { text: Frozen<List<u8>> }
+data Sample { source: Source, text: Frozen<List<u8>> }
+data SampleIndexes { source: store.Index<Source> }
+
+SampleIndexes is store.Indexes<SessionId, Sample> {
+  fn add_keys(edit self, _id: SessionId, sample: Sample) {
+    @source.add_amount(sample.source, sample.text.size)
+  }
+}
 
 pub type State {
   sessions: store.Table<SessionId, Session> = store.Table(),
-  samples: store.Table<SessionId, Sample> = store.Table(),
+  samples: store.Table<SessionId, Sample, store.InMemory, SampleIndexes> = store.Table(),
   verdicts: store.Table<(SessionId, Digest), Verdict> = store.Table(),
 }
 
@@ -51,18 +72,18 @@ pub State is saved_state.Stored {
 pub type Status =
   | offer(number: Int, stage: Text, text: List<u8>)
   | searching(number: Int, text: Frozen<List<u8>>, position: Position)
-  | done(example: Frozen<List<u8>>)
+  | done(ending: Ending, example: Frozen<List<u8>>)
   | unconfirmed
 
 pub fn State.status(self, id: SessionId) -> Status {
   session = @session(id)
   number = session.verdict_count + 1
-  text = @sample(id)
+  text = @sample(id).text
   match session.step {
     :confirming => :offer(number, "original", cuts.without(text, []))
     :offering(offer) => :offer(number, offer.position.pass.stage, cuts.without(text, offer.cuts))
     :searching(position) => :searching(number, text, position)
-    :finished => :done(text)
+    :finished(ending) => :done(ending, text)
     :unconfirmed => :unconfirmed
   }
 }
@@ -71,7 +92,7 @@ pub fn State.status(self, id: SessionId) -> Status {
 pub fn State.best(self, id: SessionId) -> Frozen<List<u8>> {
   match @session(id).step {
     :confirming | :unconfirmed => fail Rejection.unconfirmed
-    :searching(_) | :offering(_) | :finished => @sample(id)
+    :searching(_) | :offering(_) | :finished(_) => @sample(id).text
   }
 }
 
@@ -81,15 +102,20 @@ pub fn State.has_judged(self, id: SessionId, digest: Digest) -> Bool { @verdicts
 
 fn State.session(self, id: SessionId) -> Session { @sessions.get(id) else fail Rejection.unknown }
 
-fn State.sample(self, id: SessionId) -> Frozen<List<u8>> {
-  (@samples.get(id) else panic("every session has a sample")).text
+fn State.sample(self, id: SessionId) -> Sample {
+  @samples.get(id) else panic("every session has a sample")
 }
 
 // ## Changing
 
-pub fn State.submit(edit self, id: SessionId, text: Frozen<List<u8>>) {
+pub fn State.submit(edit self, id: SessionId, source: Source, text: Frozen<List<u8>>) {
+  if @samples.count_by(it => it.source, source) >= max_sessions
+      or @samples.sum_by(it => it.source, source) + text.size > max_total_size {
+    fail Rejection.quota
+  }
+
   @sessions.insert(id, Session { step: :confirming })
-  @samples.insert(id, Sample { text })
+  @samples.insert(id, Sample { source, text })
 }
 
 // Records the verdict on the offer with this number, which has to be the one that's open.
@@ -106,7 +132,9 @@ pub fn State.judge(edit self, id: SessionId, number: Int, verdict: Verdict) {
 
   @sessions.put(id, session)
   @verdicts.put((id, digest_of(text)), verdict)
-  if verdict is :same { @samples.put(id, Sample { text: Frozen.of(text) }) }
+  if verdict is :same {
+    @samples.put(id, Sample { ..@sample(id), text: Frozen.of(text) })
+  }
 }
 
 // Opens the offer with this number, or finishes the session if there's no proposal. Does nothing if
@@ -116,10 +144,13 @@ pub fn State.advance(edit self, id: SessionId, number: Int, proposal: Proposal?)
   if session.step is not :searching(_) or number != session.verdict_count + 1 { return }
 
   if proposal is some(offer) {
-    if @has_judged(id, digest_of(cuts.without(@sample(id), offer.cuts))) { fail AlreadyJudged {} }
-    session.step = :offering(offer)
+    if @has_judged(id, digest_of(cuts.without(@sample(id).text, offer.cuts))) {
+      fail AlreadyJudged {}
+    }
+
+    session.step = if number <= max_verdicts { :offering(offer) } else { :finished(:cut_short) }
   } else {
-    session.step = :finished
+    session.step = :finished(:complete)
   }
 
   @sessions.put(id, session)

@@ -3,7 +3,7 @@ const bob: SessionId = [2; 32]
 
 fn submitted(text: Str) -> State {
   var state = State {}
-  state.submit(ann, Frozen.of(copy text.bytes))
+  state.submit(ann, 0, Frozen.of(copy text.bytes))
   state
 }
 
@@ -39,7 +39,7 @@ test "only the same failure makes an offer the example" {
   verdict = each(Verdict.all)
   state.judge(ann, 2, verdict)
   state.advance(ann, 3, none)
-  expect state.status(ann) is :done(example)
+  expect state.status(ann) is :done(:complete, example)
     and example.utf8_lossy() == if verdict is :same { "bc" } else { "abc" }
 }
 
@@ -73,16 +73,37 @@ test "a search that finishes late doesn't replace an offer" {
 
 test "sessions with the same text don't share verdicts" {
   var state = confirmed("abc")
-  state.submit(bob, Frozen.of(copy "abc".bytes))
+  state.submit(bob, 0, Frozen.of(copy "abc".bytes))
   expect offered(state, bob) == "1 abc"
   expect state.has_judged(ann, digest_of("abc")) and not state.has_judged(bob, digest_of("abc"))
 }
 
 test "forgetting a session leaves nothing of it, and all of the others" {
   var state = confirmed("abc")
-  state.submit(bob, Frozen.of(copy "xyz".bytes))
+  state.submit(bob, 0, Frozen.of(copy "xyz".bytes))
   state.judge(bob, 1, :same)
   state.forget(ann)
   expect state.sessions.all().keys() == [bob] and state.samples.all().keys() == [bob]
   expect state.verdicts.all().keys() == [(bob, digest_of("xyz"))]
+}
+
+test "an address's texts have a quota, and shrinking one makes room" {
+  var state = confirmed("abc")
+  state.submit(bob, 0, Frozen.of(List.filled(max_total_size - 3, u8('x'))))
+  one_byte = Frozen.of(copy "x".bytes)
+  expect state.submit([3; 32], 0, one_byte) fails Rejection.quota
+  state.submit([4; 32], 1, one_byte)
+
+  state.advance(ann, 2, removing(0, 1))
+  state.judge(ann, 2, :same)
+  state.submit([3; 32], 0, one_byte)
+}
+
+test "after its last allowed verdict, a session ends with its best example, and says why" {
+  var state = confirmed("abc")
+  _ = state.sessions.update(ann, session => { session.verdict_count = max_verdicts - 1 })
+  state.advance(ann, max_verdicts, removing(0, 1))
+  state.judge(ann, max_verdicts, :same)
+  state.advance(ann, max_verdicts + 1, removing(0, 1))
+  expect state.status(ann) is :done(:cut_short, example) and example.utf8_lossy() == "bc"
 }

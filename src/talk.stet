@@ -52,7 +52,8 @@ fn respond(edit connection: listener.Connection, edit session: SessionId?, line:
       text = read_text(edit connection, size)
       token = codec.hex(Random.bytes(16))
       id = sha256.sha256(token)
-      database.change(rules.no_caller(), (state, _) => state.submit(id, text))
+      source = connection.source()
+      database.change(rules.no_caller(), (state, _) => state.submit(id, source, text))
       session = id
       connection.send("SESSION {token}\n")
       send_status(edit connection, id)
@@ -89,7 +90,7 @@ fn send_status(edit connection: listener.Connection, id: SessionId) {
   loop {
     match database.state().status(id) {
       :offer(number, stage, text) => return send_text(edit connection, "TRY {number} {stage}", text)
-      :done(example) => return send_text(edit connection, "DONE", example)
+      :done(ending, example) => return send_text(edit connection, "DONE {ending.name}", example)
       :unconfirmed => return connection.send("UNCONFIRMED\n")
       :searching(number, text, position) => {
         connection.reserve_memory(search_memory_per_byte * text.size)
