@@ -8,6 +8,7 @@ import system
 import tasks
 import server/listener
 import server/saved_state
+import ./expiry
 import ./state { database }
 import ./talk
 
@@ -24,6 +25,7 @@ fn run_listener(address: net.Address) {
     port => Console.line("listening on {address.line_with_port(port)}"),
     connection => talk.handle_connection(edit connection),
     talk.send_goodbye,
+    background: expiry.run,
   )
   if not has_listened { tasks.quit(1) }
 }

@@ -1,7 +1,8 @@
 // These tests run the real main on a simulated network, disk and clock.
 import tasks
 import server/scenarios {
-  checkpoint, close, power_loss, send_sigterm, set_disk_fault, start, wait, write_bytes,
+  checkpoint, close, day, move_clock, power_loss, send_sigterm, set_disk_fault, start, wait,
+  write_bytes,
 }
 
 with scenarios
@@ -247,6 +248,23 @@ test "an address may have 100 sessions, and forgetting one makes room" {
 
     expect_dialogue("ann", [("FORGET", "FORGOTTEN")])
     _ = submit("again", "a")
+  })
+}
+
+test "a session is removed 30 days after its latest verdict" {
+  with_server(() => {
+    (left, active) = (begin_session("left"), begin_session("active"))
+    move_clock(day * 29)
+    expect_dialogue("active", [("WORKS 3", "TRY 4 words 1\nb")])
+    wait(2h)
+    expect_dialogue("early", [("RESUME {left}", "TRY 3 words 2\na ")])
+
+    move_clock(day)
+    wait(2h)
+    expect_dialogue("late", [
+      ("RESUME {active}", "TRY 4 words 1\nb"),
+      ("RESUME {left}", "ERR unknown"),
+    ])
   })
 }
 

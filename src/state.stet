@@ -38,7 +38,12 @@ type Step =
   | offering(Proposal)
   | finished(Ending)
 
-data Session { step: Step, verdict_count: Size = 0 }
+data Session { step: Step, active_at: Moment, verdict_count: Size = 0 }
+data SessionIndexes { active_at: store.Index<Moment> }
+
+SessionIndexes is store.Indexes<SessionId, Session> {
+  fn add_keys(edit self, _id: SessionId, session: Session) { @active_at.add(session.active_at) }
+}
 
 // The submitted text, until a smaller one is confirmed. It has a table of its own so that it isn't
 // written again for each verdict.
@@ -52,7 +57,7 @@ SampleIndexes is store.Indexes<SessionId, Sample> {
 }
 
 pub type State {
-  sessions: store.Table<SessionId, Session> = store.Table(),
+  sessions: store.Table<SessionId, Session, store.InMemory, SessionIndexes> = store.Table(),
   samples: store.Table<SessionId, Sample, store.InMemory, SampleIndexes> = store.Table(),
   verdicts: store.Table<(SessionId, Digest), Verdict> = store.Table(),
 }
@@ -96,6 +101,10 @@ pub fn State.best(self, id: SessionId) -> Frozen<List<u8>> {
   }
 }
 
+pub fn State.idle_since(self, cutoff: Moment) -> List<SessionId> {
+  @sessions.all_by(it => it.active_at).before(cutoff).keys()
+}
+
 pub fn digest_of(text: [u8]) -> Digest { sha256.sha256(text) }
 
 pub fn State.has_judged(self, id: SessionId, digest: Digest) -> Bool { @verdicts.has((id, digest)) }
@@ -108,23 +117,24 @@ fn State.sample(self, id: SessionId) -> Sample {
 
 // ## Changing
 
-pub fn State.submit(edit self, id: SessionId, source: Source, text: Frozen<List<u8>>) {
+pub fn State.submit(edit self, id: SessionId, source: Source, text: Frozen<List<u8>>, now: Moment) {
   if @samples.count_by(it => it.source, source) >= max_sessions
       or @samples.sum_by(it => it.source, source) + text.size > max_total_size {
     fail Rejection.quota
   }
 
-  @sessions.insert(id, Session { step: :confirming })
+  @sessions.insert(id, Session { step: :confirming, active_at: now })
   @samples.insert(id, Sample { source, text })
 }
 
 // Records the verdict on the offer with this number, which has to be the one that's open.
-pub fn State.judge(edit self, id: SessionId, number: Int, verdict: Verdict) {
+pub fn State.judge(edit self, id: SessionId, number: Int, verdict: Verdict, now: Moment) {
   :offer(open_number, _, text) = @status(id) else fail Rejection.stale
   if number != open_number { fail Rejection.stale }
 
   var session = @session(id)
   session.verdict_count += 1
+  session.active_at = now
   session.step = match session.step {
     :offering(offer) => :searching(offer.position)
     else => if verdict is :same { :searching(search.start(text)) } else { :unconfirmed }
@@ -162,4 +172,9 @@ pub fn State.forget(edit self, id: SessionId) {
   @sessions.remove(id)
   @samples.remove(id)
   _ = @verdicts.remove_range(:under(id))
+}
+
+// A verdict may have arrived since `idle_since` listed the session, so this looks again.
+pub fn State.expire(edit self, id: SessionId, cutoff: Moment) {
+  if @sessions.get(id) is some(session) and session.active_at < cutoff { @forget(id) }
 }

@@ -1,15 +1,16 @@
 const ann: SessionId = [1; 32]
 const bob: SessionId = [2; 32]
+const now = Moment.epoch()
 
 fn submitted(text: Str) -> State {
   var state = State {}
-  state.submit(ann, 0, Frozen.of(copy text.bytes))
+  state.submit(ann, 0, Frozen.of(copy text.bytes), now)
   state
 }
 
 fn confirmed(text: Str) -> State {
   var state = submitted(text)
-  state.judge(ann, 1, :same)
+  state.judge(ann, 1, :same, now)
   state
 }
 
@@ -26,7 +27,7 @@ fn offered(state: State, id: SessionId) -> Text {
 test "the submitted text is offered first, and a session ends unless it's confirmed" {
   var state = submitted("abc")
   expect offered(state, ann) == "1 abc"
-  state.judge(ann, 1, each(Verdict.different, Verdict.works))
+  state.judge(ann, 1, each(Verdict.different, Verdict.works), now)
   state.advance(ann, 2, none)
   expect state.status(ann) is :unconfirmed
 }
@@ -37,7 +38,7 @@ test "only the same failure makes an offer the example" {
   expect offered(state, ann) == "2 bc"
 
   verdict = each(Verdict.all)
-  state.judge(ann, 2, verdict)
+  state.judge(ann, 2, verdict, now)
   state.advance(ann, 3, none)
   expect state.status(ann) is :done(:complete, example)
     and example.utf8_lossy() == if verdict is :same { "bc" } else { "abc" }
@@ -46,17 +47,17 @@ test "only the same failure makes an offer the example" {
 test "a text that was judged can't be offered again, even by another cut" {
   var state = confirmed("aab")
   state.advance(ann, 2, removing(0, 1))
-  state.judge(ann, 2, each(Verdict.different, Verdict.works))
+  state.judge(ann, 2, each(Verdict.different, Verdict.works), now)
   expect state.advance(ann, 3, removing(1, 2)) fails AlreadyJudged {}
   expect state.advance(ann, 3, Proposal { ..removing(0, 1), cuts: [] }) fails AlreadyJudged {}
 }
 
 test "a verdict counts once, and only for the open offer" {
   var state = confirmed("abc")
-  expect state.judge(ann, each(1, 2), :same) fails Rejection.stale
+  expect state.judge(ann, each(1, 2), :same, now) fails Rejection.stale
   state.advance(ann, 2, removing(0, 1))
-  expect state.judge(ann, each(0, 1, 3), :same) fails Rejection.stale
-  expect state.judge(bob, 2, :same) fails Rejection.unknown
+  expect state.judge(ann, each(0, 1, 3), :same, now) fails Rejection.stale
+  expect state.judge(bob, 2, :same, now) fails Rejection.unknown
   expect offered(state, ann) == "2 bc"
 }
 
@@ -66,22 +67,22 @@ test "a search that finishes late doesn't replace an offer" {
   state.advance(ann, 2, removing(1, 2))
   expect offered(state, ann) == "2 bc"
 
-  state.judge(ann, 2, :works)
+  state.judge(ann, 2, :works, now)
   state.advance(ann, 2, none)
   expect state.status(ann) is :searching(3, _, _)
 }
 
 test "sessions with the same text don't share verdicts" {
   var state = confirmed("abc")
-  state.submit(bob, 0, Frozen.of(copy "abc".bytes))
+  state.submit(bob, 0, Frozen.of(copy "abc".bytes), now)
   expect offered(state, bob) == "1 abc"
   expect state.has_judged(ann, digest_of("abc")) and not state.has_judged(bob, digest_of("abc"))
 }
 
 test "forgetting a session leaves nothing of it, and all of the others" {
   var state = confirmed("abc")
-  state.submit(bob, 0, Frozen.of(copy "xyz".bytes))
-  state.judge(bob, 1, :same)
+  state.submit(bob, 0, Frozen.of(copy "xyz".bytes), now)
+  state.judge(bob, 1, :same, now)
   state.forget(ann)
   expect state.sessions.all().keys() == [bob] and state.samples.all().keys() == [bob]
   expect state.verdicts.all().keys() == [(bob, digest_of("xyz"))]
@@ -89,21 +90,29 @@ test "forgetting a session leaves nothing of it, and all of the others" {
 
 test "an address's texts have a quota, and shrinking one makes room" {
   var state = confirmed("abc")
-  state.submit(bob, 0, Frozen.of(List.filled(max_total_size - 3, u8('x'))))
+  state.submit(bob, 0, Frozen.of(List.filled(max_total_size - 3, u8('x'))), now)
   one_byte = Frozen.of(copy "x".bytes)
-  expect state.submit([3; 32], 0, one_byte) fails Rejection.quota
-  state.submit([4; 32], 1, one_byte)
+  expect state.submit([3; 32], 0, one_byte, now) fails Rejection.quota
+  state.submit([4; 32], 1, one_byte, now)
 
   state.advance(ann, 2, removing(0, 1))
-  state.judge(ann, 2, :same)
-  state.submit([3; 32], 0, one_byte)
+  state.judge(ann, 2, :same, now)
+  state.submit([3; 32], 0, one_byte, now)
 }
 
 test "after its last allowed verdict, a session ends with its best example, and says why" {
   var state = confirmed("abc")
   _ = state.sessions.update(ann, session => { session.verdict_count = max_verdicts - 1 })
   state.advance(ann, max_verdicts, removing(0, 1))
-  state.judge(ann, max_verdicts, :same)
+  state.judge(ann, max_verdicts, :same, now)
   state.advance(ann, max_verdicts + 1, removing(0, 1))
   expect state.status(ann) is :done(:cut_short, example) and example.utf8_lossy() == "bc"
+}
+
+test "a verdict saves a session that was about to expire" {
+  var state = submitted("abc")
+  expect state.idle_since(now) == [] and state.idle_since(now + 1s) == [ann]
+  state.judge(ann, 1, :same, now + 2s)
+  state.expire(ann, now + 1s)
+  expect state.best(ann).utf8_lossy() == "abc"
 }

@@ -53,7 +53,7 @@ fn respond(edit connection: listener.Connection, edit session: SessionId?, line:
       token = codec.hex(Random.bytes(16))
       id = sha256.sha256(token)
       source = connection.source()
-      database.change(rules.no_caller(), (state, _) => state.submit(id, source, text))
+      database.change(rules.no_caller(), (state, tx) => state.submit(id, source, text, tx.now))
       session = id
       connection.send("SESSION {token}\n")
       send_status(edit connection, id)
@@ -65,7 +65,7 @@ fn respond(edit connection: listener.Connection, edit session: SessionId?, line:
     }
     :judge(number, verdict) => {
       id = session else fail Rejection.no_session
-      database.change(rules.no_caller(), (state, _) => state.judge(id, number, verdict))
+      database.change(rules.no_caller(), (state, tx) => state.judge(id, number, verdict, tx.now))
       send_status(edit connection, id)
     }
     :best => {
