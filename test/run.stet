@@ -1,0 +1,128 @@
+// Plays reporters against the built server, with the largest texts that it accepts. Each reporter
+// checks the rules for itself, with none of the server's code.
+//
+// This runs in an empty folder, with the program's path in PROGRAM and a free port in PORT.
+import exec
+import net
+import settings
+import sha256
+import tasks
+import unix
+import server/listener
+
+const max_text_size = 16 << 20
+
+// What a reporter remembers, through any number of connections.
+type Reporter { token: Text, best: List<u8>, judged: Set<[u8; 32]> = Set() }
+
+fn main() {
+  program = Env.get("PROGRAM") else panic("PROGRAM isn't set")
+  port = settings.port("PORT") else panic("PORT isn't set")
+  server = start_server(program, port)
+
+  expect_shrinks(port, "log lines", around("[info] all is well\n", "BUG\n"), "BUG")
+  expect_shrinks(port, "records", around(`{"a":[1,2]},`, `{"b":BUG},`), "BUG")
+  expect_shrinks(port, "the most groups", around("()", "BUG"), "BUG")
+  expect_shrinks(port, "the most lines", around("\n", "BUG"), "BUG")
+  expect_shrinks(port, "the most tokens", around("(", "BUG"), "BUG")
+  _ = tasks.map_index(20, i => {
+    filler = "f({i}, [x]) y\n".repeat(500)
+    expect_shrinks(port, "reporter {i}", concat([filler, "g(BUG{i}_)\n", filler]), "BUG{i}_")
+  })
+
+  // The server is killed in the middle of a large session.
+  var reporter = submit(port, around("all is well\n", "BUG\n"))
+  if judge(port, edit reporter, "BUG", max_verdicts: 1) { panic("it finished too soon") }
+  _ = exec.stop(server, :kill, 10s)
+  restarted = start_server(program, port)
+  expect_finishes(port, edit reporter, "BUG")
+
+  // On Windows, :term is a kill.
+  stopped = exec.stop(restarted, :term, 10s)
+  if stopped is not :exited(0) and Process.system() is not :windows {
+    panic("the server didn't stop cleanly")
+  }
+}
+
+fn start_server(program: Str, port: net.Port) -> exec.Child {
+  command = exec.any_program(program, ["--listen", "127.0.0.1:{port}"])
+  :started(server) = exec.start(command, exec.Start { output: :pipe, error: :inherit })
+    else panic("the server didn't start")
+  if Exec.stream(server, :output)?.next() is none { panic("the server didn't start") }
+  server
+}
+
+// Returns a text of the largest size, with `culprit` about a third of the way through the filler.
+fn around(filler: Str, culprit: Str) -> List<u8> {
+  before = filler.repeat(max_text_size / filler.size / 3)
+  var text = concat([before, culprit, before, before, filler.repeat(3)])
+  text.truncate(max_text_size)
+  text
+}
+
+fn expect_shrinks(port: net.Port, name: Str, text: [u8], culprit: Str) {
+  began = Clock.monotonic()
+  var reporter = submit(port, text)
+  expect_finishes(port, edit reporter, culprit)
+  Console.print("{name}: {reporter.judged.size} offers in {Clock.monotonic() - began}")
+}
+
+fn expect_finishes(port: net.Port, edit reporter: Reporter, culprit: Str) {
+  if not judge(port, edit reporter, culprit, max_verdicts: 500) { panic("too many offers") }
+  if reporter.best != culprit.bytes { panic("the example could be smaller") }
+}
+
+fn submit(port: net.Port, text: [u8]) -> Reporter {
+  socket = net.connect("127.0.0.1", port)
+  var connection = listener.wrap_outgoing(socket.id(), 1m)
+  connection.send(concat(["SUBMIT {text.size}\n", text, "\n"]))
+  ["SESSION", token] = read_words(edit connection) else panic("no session")
+  Reporter { token, best: text }
+}
+
+// Resumes the session, and reports the same failure for any text that has `culprit`. Returns
+// whether the session finished.
+fn judge(port: net.Port, edit reporter: Reporter, culprit: Str, max_verdicts: Int) -> Bool {
+  socket = net.connect("127.0.0.1", port)
+  var connection = listener.wrap_outgoing(socket.id(), 1m), verdict_count = 0
+  connection.send("RESUME {reporter.token}\n")
+  loop {
+    match read_words(edit connection) {
+      ["TRY", number, _, size] => {
+        text = read_text(edit connection, size)
+        if verdict_count == max_verdicts { return false }
+        if not reporter.judged.add(sha256.sha256(text)) { panic("a text was offered again") }
+        if not is_subsequence(text, reporter.best) { panic("an offer didn't only remove bytes") }
+
+        is_same = text.contains(culprit)
+        if is_same { reporter.best = text }
+        connection.send("{if is_same { "SAME" } else { "WORKS" }} {number}\n")
+        verdict_count += 1
+      }
+      ["DONE", "complete", size] => {
+        if read_text(edit connection, size) != reporter.best { panic("not the last one confirmed") }
+        return true
+      }
+      else => panic("an unexpected reply")
+    }
+  }
+}
+
+fn read_words(edit connection: listener.Connection) -> List<Text> {
+  connection.read_line(100).utf8_lossy().words().map(word => copy word)
+}
+
+fn read_text(edit connection: listener.Connection, size: Str) -> List<u8> {
+  text = connection.read_exact(size.to_int() else panic("no size"))
+  if not connection.read_line(2).is_empty() { panic("the size was wrong") }
+  text
+}
+
+fn is_subsequence(part: [u8], whole: [u8]) -> Bool {
+  var matched = 0
+  for byte in whole {
+    if part.get(matched) == byte { matched += 1 }
+  }
+
+  matched == part.size
+}
