@@ -13,13 +13,43 @@ pub spec fn is_subsequence(part: [u8], whole: [u8]) -> Bool {
       and is_subsequence(part[..part.size - 1], rest))
 }
 
+// So however often a text is cut, what's left is the original with bytes left out.
+pub proof fn subsequences_chain(small: [u8], middle: [u8], large: [u8]) {
+  claim if is_subsequence(small, middle) and is_subsequence(middle, large) {
+    is_subsequence(small, large)
+  }
+
+  decreases large.size
+
+  if small.size > 0 and middle.size > 0 and large.size > 0 {
+    subsequences_chain(small, middle, large[..large.size - 1])
+    subsequences_chain(small, middle[..middle.size - 1], large[..large.size - 1])
+    subsequences_chain(small[..small.size - 1], middle[..middle.size - 1], large[..large.size - 1])
+  }
+}
+
+pub proof fn subsequence_is_no_larger(part: [u8], whole: [u8]) {
+  claim if is_subsequence(part, whole) { part.size <= whole.size }
+}
+
+// The bytes before `end` that are in none of the cuts.
+pub spec fn uncut(text: [u8], cuts: [Span], end: Int) -> [u8] {
+  last = cuts.last() else return text.slice(0, end) else []
+  uncut(text, cuts[..cuts.size - 1], last.start) + (text.slice(last.end, end) else [])
+}
+
 // Returns the text without the cuts, which have to be in order, apart and inside it.
 pub fn without(text: [u8], cuts: [Span]) -> List<u8> {
+  claim result == uncut(text, cuts, text.size)
   claim is_subsequence(result, text)
   claim if cuts.is_empty() { result == text } else { result.size < text.size }
 
   var kept = List<u8>(), from = 0
-  for cut in cuts {
+  for at, cut in cuts {
+    invariant every end in from..=text.size {
+      kept + text[from..end] == uncut(text, cuts[..at], end)
+    }
+
     invariant 0 <= from and is_subsequence(kept, text[..min(from, text.size)])
 
     proof keeping_more(kept, text, from, cut.start)

@@ -1,4 +1,5 @@
 // The saved sessions, and every way in which one can change. Nothing here waits.
+import codec
 import sha256
 import server/saved_state
 import server/store
@@ -17,7 +18,9 @@ const max_verdicts = 100_000
 pub type Source = u64
 
 // The hash of a session's token. The token itself isn't saved.
-pub type SessionId = [u8; 32]
+pub type SessionId = Text where it.size <= 64
+
+pub fn session_id(token: Str) -> SessionId { codec.hex(sha256.sha256(token)) }
 
 // Stands for a text that has been judged, which would be too large to keep.
 pub type Digest = [u8; 32]
@@ -67,7 +70,62 @@ pub State is store.Tables
 pub const database = saved_state.Database<State>.new()
 
 pub State is saved_state.Stored {
-  fn rules(_before: State, _after: State, edit _tx: saved_state.Tx) {}
+  // Every change has to prove these, including any that's added later.
+  fn rules(before: State, after: State, edit tx: saved_state.Tx) {
+    verdicts_last = after.verdicts.all_changes(before.verdicts, ((id, _), was, _) => {
+      was is none or not after.sessions.has(id)
+    })
+
+    kept_verdicts = tx.keeps_rule("a verdict stands for as long as its session", verdicts_last)
+    proved require kept_verdicts
+
+    if not tx.skips_proof {
+      proved require if before.is_sound() { after.is_sound() }
+
+      // An example is only ever replaced by itself with bytes left out.
+      proved require every id: SessionId {
+        if before.samples.row(id) is some(was) and after.samples.row(id) is some(now) {
+          now.text == was.text or cuts.is_subsequence(now.text, was.text)
+        }
+      }
+    }
+  }
+}
+
+// ## What the proofs say of the tables
+
+pub proof fn new_state_is_sound() { claim State {}.is_sound() }
+
+pub spec fn State.is_sound(self) -> Bool {
+  every id: SessionId { @is_sound_at(id) }
+}
+
+spec fn State.is_sound_at(self, id: SessionId) -> Bool {
+  has_no_verdicts = every digest: Digest { @verdicts.row((id, digest)) is none }
+  session = @sessions.row(id) else return has_no_verdicts
+  sample = @samples.row(id) else return false
+  is_confirmed = @verdict_on(id, sample.text) == some(:same)
+  match session.step {
+    :confirming => has_no_verdicts
+    :unconfirmed => true
+    :offering(offer) => is_confirmed
+      and @verdict_on(id, cuts.uncut(sample.text, offer.cuts, sample.text.size)) is none
+    :searching(_) | :finished(_) => is_confirmed
+  }
+}
+
+pub spec fn State.verdict_on(self, id: SessionId, text: [u8]) -> Verdict? {
+  if text.size > Size.max_items() { return none }
+  @verdicts.row((id, digest_of(text)))
+}
+
+pub spec fn State.open_offer(self, id: SessionId) -> Int? {
+  session = try @sessions.row(id)
+  if session.step is :confirming | :offering(_) { session.verdict_count + 1 } else { none }
+}
+
+pub spec fn State.sample_text(self, id: SessionId) -> [u8] {
+  if @samples.row(id) is some(sample) { sample.text } else { [] }
 }
 
 // ## Reading
@@ -81,6 +139,19 @@ pub type Status =
   | unconfirmed
 
 pub fn State.status(self, id: SessionId) -> Status {
+  claim succeeds == (@sessions.row(id) is not none)
+
+  // An offer only leaves bytes out, and has never been judged.
+  claim if succeeds and result is :offer(_, _, text) { cuts.is_subsequence(text, @sample_text(id)) }
+  claim if succeeds and @is_sound() and result is :offer(_, _, text) {
+    @verdict_on(id, text) is none
+  }
+
+  // The final example was confirmed.
+  claim if succeeds and @is_sound() and result is :done(_, example) {
+    example.value == @sample_text(id) and @verdict_on(id, example) == some(:same)
+  }
+
   session = @session(id)
   number = session.verdict_count + 1
   text = @sample(id).text
@@ -95,6 +166,10 @@ pub fn State.status(self, id: SessionId) -> Status {
 
 // Returns the smallest text that has been confirmed so far.
 pub fn State.best(self, id: SessionId) -> Frozen<List<u8>> {
+  claim if succeeds and @is_sound() {
+    result.value == @sample_text(id) and @verdict_on(id, result) == some(:same)
+  }
+
   match @session(id).step {
     :confirming | :unconfirmed => fail Rejection.unconfirmed
     :searching(_) | :offering(_) | :finished(_) => @sample(id).text
@@ -118,6 +193,10 @@ fn State.sample(self, id: SessionId) -> Sample {
 // ## Changing
 
 pub fn State.submit(edit self, id: SessionId, source: Source, text: Frozen<List<u8>>, now: Moment) {
+  claim if succeeds {
+    @sample_text(id) == text.value and @open_offer(id) == some(1)
+  }
+
   if @samples.count_by(it => it.source, source) >= max_sessions
       or @samples.sum_by(it => it.source, source) + text.size > max_total_size {
     fail Rejection.quota
@@ -129,6 +208,27 @@ pub fn State.submit(edit self, id: SessionId, source: Source, text: Frozen<List<
 
 // Records the verdict on the offer with this number, which has to be the one that's open.
 pub fn State.judge(edit self, id: SessionId, number: Int, verdict: Verdict, now: Moment) {
+  // It's accepted exactly when it names the open offer.
+  claim succeeds == (old @open_offer(id) == some(number))
+
+  // It's recorded for the text that was offered, which becomes the example if it failed the same
+  // way.
+  claim if succeeds and (old self).status(id) returns :offer(offered_number, _, offered) {
+    offered_number == number
+      and @verdict_on(id, offered) == some(verdict)
+      and @sample_text(id) == if verdict is :same { offered } else { old @sample_text(id) }
+  }
+
+  // No other text gets a verdict, in this session or another.
+  claim if succeeds and (old self).status(id) returns :offer(_, _, offered) {
+    @verdicts.differs_only_at(old @verdicts, (id, digest_of(offered)))
+  }
+
+  // The offer is closed, and the next one has a new number.
+  claim if succeeds {
+    @open_offer(id) is none and @sessions.row(id)?.verdict_count == some(number)
+  }
+
   :offer(open_number, _, text) = @status(id) else fail Rejection.stale
   if number != open_number { fail Rejection.stale }
 
@@ -141,7 +241,7 @@ pub fn State.judge(edit self, id: SessionId, number: Int, verdict: Verdict, now:
   }
 
   @sessions.put(id, session)
-  @verdicts.put((id, digest_of(text)), verdict)
+  @verdicts.insert((id, digest_of(text)), verdict)
   if verdict is :same {
     @samples.put(id, Sample { ..@sample(id), text: Frozen.of(text) })
   }

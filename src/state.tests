@@ -1,5 +1,5 @@
-const ann: SessionId = [1; 32]
-const bob: SessionId = [2; 32]
+const ann: SessionId = "ann"
+const bob: SessionId = "bob"
 const now = Moment.epoch()
 
 fn submitted(text: Str) -> State {
@@ -92,12 +92,12 @@ test "an address's texts have a quota, and shrinking one makes room" {
   var state = confirmed("abc")
   state.submit(bob, 0, Frozen.of(List.filled(max_total_size - 3, u8('x'))), now)
   one_byte = Frozen.of(copy "x".bytes)
-  expect state.submit([3; 32], 0, one_byte, now) fails Rejection.quota
-  state.submit([4; 32], 1, one_byte, now)
+  expect state.submit("cy", 0, one_byte, now) fails Rejection.quota
+  state.submit("di", 1, one_byte, now)
 
   state.advance(ann, 2, removing(0, 1))
   state.judge(ann, 2, :same, now)
-  state.submit([3; 32], 0, one_byte, now)
+  state.submit("cy", 0, one_byte, now)
 }
 
 test "after its last allowed verdict, a session ends with its best example, and says why" {

@@ -3,14 +3,13 @@ import codec
 import cores
 import error
 import net
-import sha256
 import server/listener
 import server/rules
 import ./cuts
 import ./protocol { TextSize }
 import ./rejection { Rejection }
 import ./search { Position, Proposal }
-import ./state { AlreadyJudged, database, digest_of, SessionId }
+import ./state { AlreadyJudged, database, digest_of, session_id, SessionId }
 
 // How long a connection that has a session may be silent. The session itself outlasts it.
 const time_to_judge = 1h
@@ -51,7 +50,7 @@ fn respond(edit connection: listener.Connection, edit session: SessionId?, line:
     :submit(size) => {
       text = read_text(edit connection, size)
       token = codec.hex(Random.bytes(16))
-      id = sha256.sha256(token)
+      id = session_id(token)
       source = connection.source()
       database.change(rules.no_caller(), (state, tx) => state.submit(id, source, text, tx.now))
       session = id
@@ -59,7 +58,7 @@ fn respond(edit connection: listener.Connection, edit session: SessionId?, line:
       send_status(edit connection, id)
     }
     :resume(token) => {
-      id = sha256.sha256(token)
+      id = session_id(token)
       session = id
       send_status(edit connection, id)
     }
