@@ -176,6 +176,11 @@ pub fn State.best(self, id: SessionId) -> Frozen<List<u8>> {
   }
 }
 
+// No offer of the session is larger than this.
+pub fn State.text_size(self, id: SessionId) -> Size {
+  (@samples.get(id) else fail Rejection.unknown).text.size
+}
+
 pub fn State.idle_since(self, cutoff: Moment) -> List<SessionId> {
   @sessions.all_by(it => it.active_at).before(cutoff).keys()
 }

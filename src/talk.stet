@@ -69,7 +69,9 @@ fn respond(edit connection: listener.Connection, edit session: SessionId?, line:
     }
     :best => {
       id = session else fail Rejection.no_session
-      send_text(edit connection, "BEST", database.state().best(id))
+      reserve_for_reply(edit connection, id)
+      best = database.state().best(id)
+      send_text(edit connection, "BEST", best)
     }
     :forget => {
       id = session else fail Rejection.no_session
@@ -87,7 +89,9 @@ fn respond(edit connection: listener.Connection, edit session: SessionId?, line:
 // Sends the open offer or the session's outcome, after choosing the next offer if that's due.
 fn send_status(edit connection: listener.Connection, id: SessionId) {
   loop {
-    match database.state().status(id) {
+    reserve_for_reply(edit connection, id)
+    status = database.state().status(id)
+    match status {
       :offer(number, stage, text) => return send_text(edit connection, "TRY {number} {stage}", text)
       :done(ending, example) => return send_text(edit connection, "DONE {ending.name}", example)
       :unconfirmed => return connection.send("UNCONFIRMED\n")
@@ -118,6 +122,13 @@ fn next_unjudged(id: SessionId, text: Frozen<List<u8>>, from: Position) -> Propo
     if not database.state().has_judged(id, digest) { return proposal }
     position = proposal.position
   }
+}
+
+// One short line can ask for a large text, so many clients have to take turns at the memory. The
+// text is built once, and copied once as it's sent.
+fn reserve_for_reply(edit connection: listener.Connection, id: SessionId) {
+  size = database.state().text_size(id)
+  connection.reserve_memory(2 * size)
 }
 
 fn send_text(edit connection: listener.Connection, heading: Str, text: [u8]) {
