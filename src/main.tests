@@ -185,6 +185,25 @@ test "a verdict that can't be saved doesn't count" {
   })
 }
 
+test "with the disk full, a reporter can still fetch the best example" {
+  with_server(() => {
+    _ = begin_session("ann")
+    set_disk_fault(:full)
+    expect_dialogue("ann", [("SAME 3", "ERR down"), ("BEST", "BEST 3\na b")])
+  })
+}
+
+test "a verdict after a submission that failed doesn't count for the previous session" {
+  with_server(() => {
+    _ = submit("ann", "a")
+    set_disk_fault(:full)
+    expect_dialogue("ann", [("SUBMIT 1\nb", "ERR down")])
+
+    set_disk_fault(:ok)
+    expect_dialogue("ann", [("SAME 1", "ERR no_session")])
+  })
+}
+
 // This runs many times, each with a different fault inside `simulate`: a crash, a power loss, a
 // full disk or a failed sync, at each write and sync in turn.
 test "whatever fails, a verdict is saved whole or not at all, and an answered one is kept" {

@@ -38,7 +38,7 @@ pub fn handle_connection(edit connection: listener.Connection) {
         }
         error.Error(failure) => {
           Log.line("can't save a change: {failure}")
-          return connection.send("ERR down\n")
+          connection.send("ERR down\n")  // It stays open, since BEST and FORGET may still work.
         }
       }
     }
@@ -48,6 +48,7 @@ pub fn handle_connection(edit connection: listener.Connection) {
 fn respond(edit connection: listener.Connection, edit session: SessionId?, line: [u8]) {
   match protocol.parse(line) {
     :submit(size) => {
+      session = none  // If this fails, a verdict that follows mustn't reach the previous session.
       text = read_text(edit connection, size)
       token = codec.hex(Random.bytes(16))
       id = session_id(token)
