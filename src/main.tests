@@ -132,6 +132,54 @@ test "a session goes on from its open offer, after a lost connection or a power 
   })
 }
 
+type Piece = open | close | letter | space | newline
+type Answer = same | different | works
+type Interruption = nothing | lost_reply | power_failure
+
+fn is_subsequence(part: Str, whole: Str) -> Bool {
+  var matched = 0
+  for byte in whole.bytes {
+    if part.get(matched) == byte { matched += 1 }
+  }
+
+  matched == part.size
+}
+
+// The verdicts needn't make sense, as with a failure that comes and goes. With so few kinds of
+// byte, many different cuts give the same text. After the listed turns, every text works.
+test "the rules hold for any verdicts and interruptions" (
+  pieces: [Piece; 8],
+  turns: List<(Answer, Interruption)>,
+) {
+  with_server(() => {
+    var best = ""
+    for piece in pieces { best.push("()a \n"[Int(piece)]) }
+
+    token = submit("ann", best)
+    var judged = Set.of([best]), reply = send("ann", "SAME 1\n")
+    while reply.starts_with("TRY {judged.size + 1} ") {
+      text = reply.cut('\n').1?.strip_suffix("\n") else panic("no text")
+      (answer, interruption) = turns.get(judged.size - 1) else (:works, :nothing)
+      expect judged.add(text)
+      expect text.size < best.size and is_subsequence(text, best)
+      if answer is :same { best = text }
+
+      reply = send("ann", "{answer.name.upper_ascii()} {judged.size}\n")
+      if interruption is not :nothing {
+        close("ann")
+        if interruption is :power_failure {
+          power_loss()
+          start([])
+        }
+
+        expect send("ann", "RESUME {token}\n") == reply
+      }
+    }
+
+    expect reply == "DONE complete {best.size}\n{best}\n"
+  })
+}
+
 test "a reporter may take most of an hour over a verdict, and resume after longer" {
   with_server(() => {
     token = begin_session("ann")

@@ -116,3 +116,18 @@ test "a verdict saves a session that was about to expire" {
   state.expire(ann, now + 1s)
   expect state.best(ann).utf8_lossy() == "abc"
 }
+
+// Returns whether the rules allow this edit of a session whose text has been confirmed.
+fn is_allowed(make_edit: fn(edit State)) -> Bool {
+  before = confirmed("abc")
+  var after = copy before, tx = saved_state.fake_tx("", now)
+  make_edit(edit after)
+  saved_state.run_rules(before, after, edit tx)
+  tx.broken_rule is none
+}
+
+test "a verdict can't be changed, or removed without its session" {
+  expect is_allowed(state => state.forget(ann))
+  expect not is_allowed(state => state.verdicts.put((ann, digest_of("abc")), :works))
+  expect not is_allowed(state => state.verdicts.remove((ann, digest_of("abc"))))
+}
