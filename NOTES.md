@@ -18,3 +18,20 @@
    from two connections.
 5. Once the server has answered my verdict, no lost connection, restart or power failure loses it.
 6. Nobody can see or change my session without its token.
+
+## Other rules
+- `DIFFERENT` and `WORKS` are both recorded, and both mean that the removal is undone.
+- The brackets are `()`, `[]` and `{}`. Quotes and comments aren't understood, so a bracket inside
+  one counts. A stray bracket is in no group, and can go with its line or its word.
+- Groups are tried from the outside in, in three ways: with the label before them and a comma or
+  semicolon after, as in `"key": [1],`; alone; and keeping the brackets but not what's between them.
+  A pair of brackets is never stripped from around its contents in one step.
+- A word ends after white space, commas and semicolons. The words stage then tries smaller pieces:
+  runs of letters and digits, of blanks and of line endings, and single symbols.
+- No offer divides a UTF-8 character or a CR LF.
+- The empty text may be submitted, may be offered, and may be the final example.
+- A connection is closed after an hour's silence, or a minute's if it has never had a session. One
+  request may take ten minutes to arrive.
+- Resuming doesn't extend a session's 30 days, and expired sessions are removed once an hour. A
+  finished session counts toward the quotas until it's forgotten or expires.
+- A deleted session's text can stay in the server's files for up to a day.

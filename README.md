@@ -1,3 +1,128 @@
 # Shrink My Bug Report
 
-A TCP server that shrinks a troublesome text, by asking its reporter about smaller versions of it.
+A TCP server that turns an enormous sample file into a small one that shows the same bug. You submit
+the text. The server offers smaller versions, you try each on your own machine, and you say what
+happened. It removes balanced bracket groups, then lines, then words, and returns the smallest text
+that you confirmed. Sessions are saved, so you can stop and resume.
+
+    stet build
+    tmp/main --listen 127.0.0.1:7000 --data data
+
+## A session
+Lines with `>` are yours. This failure occurs whenever the text contains `BUG`.
+
+    > SUBMIT 12
+    > f(1) the BUG
+    SESSION 0190bbb3baf097f6425daa677ae95845
+    TRY 1 original 12
+    f(1) the BUG
+    > SAME 1
+    TRY 2 brackets 8
+     the BUG
+    > SAME 2
+    TRY 3 lines 0
+
+    > WORKS 3
+    TRY 4 words 1
+     
+    > WORKS 4
+    TRY 5 words 7
+    the BUG
+    > SAME 5
+    TRY 6 words 4
+    the 
+    > DIFFERENT 6
+    TRY 7 words 3
+    BUG
+    > SAME 7
+    DONE complete 3
+    BUG
+
+One bad line in 16 MiB takes about 50 offers. A format that breaks easily takes more: a few hundred
+for 8 MB of JSON, and a few thousand for 100 KB of Python. So let a script answer. This one shrinks
+sample.txt, and `judge` is where you'd run the parser:
+
+```python
+import socket
+
+def judge(text):
+    return b"SAME" if b"BUG" in text else b"WORKS"  # or b"DIFFERENT"
+
+connection = socket.create_connection(("127.0.0.1", 7000))
+replies = connection.makefile("rb")
+sample = open("sample.txt", "rb").read()
+connection.sendall(b"SUBMIT %d\n%s\n" % (len(sample), sample))
+print(replies.readline().decode(), end="")  # the token, for RESUME
+while (words := replies.readline().split()) and words[0] in (b"TRY", b"DONE"):
+    text = replies.read(int(words[-1]) + 1)[:-1]
+    if words[0] == b"DONE":
+        open("smallest.txt", "wb").write(text)
+        break
+    connection.sendall(b"%s %s\n" % (judge(text), words[1]))
+else:
+    raise SystemExit(f"no example: {words}")
+```
+
+## The protocol
+A request is one line, ending in LF or CR LF. A line that gives a *size* is followed by exactly that
+many bytes, of any kind, and then a line ending that isn't part of them.
+
+| Request | Meaning | Reply |
+|-|-|-|
+| `SUBMIT size` | Start a session on this text | `SESSION token`, and then the status |
+| `RESUME token` | Go on with a session | The status |
+| `SAME n` | Offer n shows the original failure | The status |
+| `DIFFERENT n` | It fails in some other way | The status |
+| `WORKS n` | It doesn't fail | The status |
+| `BEST` | Fetch the smallest text confirmed so far | `BEST size` |
+| `FORGET` | Delete the session | `FORGOTTEN` |
+
+The last five are about the session that the connection last submitted or resumed.
+
+| Status | Meaning |
+|-|-|
+| `TRY n stage size` | Please judge offer n. The stage is `original`, `brackets`, `lines` or `words` |
+| `DONE complete size` | This is your example, and there's nothing left to try |
+| `DONE cut_short size` | This is your example, but the session ran out of verdicts. Submit it to go on |
+| `UNCONFIRMED` | You said that the submitted text doesn't show the failure, so there's no example |
+
+| `ERR` and | Meaning | Closes the connection |
+|-|-|-|
+| `stale` | That offer isn't the open one. `RESUME` shows where the session is | no |
+| `no_session` | Submit or resume first | no |
+| `unconfirmed` | Nothing has been confirmed, so there's no `BEST` | no |
+| `down` | A save failed, and the request may or may not have counted. `RESUME` shows whether a verdict did | no |
+| `unknown` | No session has that token | yes |
+| `syntax` | That isn't a request, or a text didn't end where its size said | yes |
+| `too_large`, `quota` | See the limits below | yes |
+| `busy` | The server has no room at the moment | yes |
+
+A text may have 16 MiB, and a session 100,000 verdicts. One address may have 100 sessions, with
+256 MiB of text among them. A session is deleted 30 days after its latest verdict. Shrinking the
+largest text can take 512 MiB of memory.
+
+Anyone who can connect may submit, and anyone who has a token may use its session. There's no
+encryption, so use a tunnel for a confidential sample.
+
+## What's proved
+These are about the saved sessions, and about the functions that say what to send. They know a text
+by its SHA-256 hash, and take the store's word for how its tables behave.
+- The final example, like the answer to `BEST`, is a text whose verdict was `SAME`.
+- An offer is never a text that has a verdict in its session, and a verdict stands for as long as
+  the session does.
+- An offer is the current example with bytes left out, and the rest intact and in order. That example
+  starts as the submitted text, becomes each text that's confirmed, and never gains a byte.
+- A verdict is accepted exactly when it names the open offer. It's recorded for that text and no
+  other, and closes the offer.
+
+The rest is only tested: reading requests and sending the right bytes for them, finding groups, lines
+and words and trying them in that order, that a session comes to an end, that no single group, line
+or word can be removed from a complete example, tokens, quotas, expiry, two connections acting at
+once, and that an answered verdict survives a crash, a power failure or a failing disk.
+
+## The code
+- **talk.stet** handles a connection, and **protocol.stet** parses its lines.
+- **state.stet** has the saved sessions and their rules, and **expiry.stet** removes old ones.
+- **search.stet** proposes what to remove, from the units in **brackets.stet** and **prose.stet**. The
+  proofs hold whatever it proposes.
+- **cuts.stet** does the removing.
