@@ -1,3 +1,5 @@
+import ./model
+
 fn parts(text: Str, depth: Size, find: fn([u8], Size) -> List<Span>) -> List<Str> {
   find(text.bytes, depth).map(span => text[span.start..span.end])
 }
@@ -16,42 +18,16 @@ test "stray brackets are in no group, and don't hide the groups near them" {
   expect parts("(x(a)", 0, entries) == ["x(a)"]
 }
 
-// A plain model: a text's brackets are balanced if deleting adjacent pairs leaves none.
-fn is_balanced(text: Str) -> Bool {
-  var left = text.bytes.filter(byte => `()[]{}`.has(byte))
-  loop {
-    shorter = left.replace("()", "").replace("[]", "").replace(`{}`, "")
-    if shorter == left { return left.is_empty() }
-    left = shorter
-  }
-}
-
-// A group is balanced, and no shorter text that it starts with is.
-fn all_groups(text: Str) -> List<Span> {
-  var found = List<Span>()
-  for start in 0..text.size {
-    if not `([{`.has(text[start]) { continue }
-    for end in start + 1..=text.size {
-      if is_balanced(text[start..end]) {
-        found.push(Span { start, end })
-        break
-      }
-    }
-  }
-
-  found
-}
-
 fn expect_model_agrees(text: Str) {
-  all = all_groups(text)
+  all = model.all_groups(text.bytes).map(((start, end)) => Span { start, end })
   for depth in 0..3 {
     expected = all.filter(group => {
       all.count(outer => outer.start < group.start and group.end < outer.end) == depth
     })
 
     expect groups(text.bytes, depth) == expected
-    expect parts(text, depth, entries).all(is_balanced)
-    expect parts(text, depth, contents).all(is_balanced)
+    expect parts(text, depth, entries).all(part => model.is_balanced(part.bytes))
+    expect parts(text, depth, contents).all(part => model.is_balanced(part.bytes))
 
     found = entries(text.bytes, depth)
     for at in 1..found.size { expect found[at - 1].end <= found[at].start }

@@ -1,5 +1,6 @@
 import json
 import sha256
+import ./model { Piece }
 
 data Run { smallest: Text, offers: List<(Str, Text)>, repeats: Int }
 
@@ -88,21 +89,27 @@ test "a window of bracket groups is never wider than the limit" {
   expect propose(text.bytes, position)?.cuts.size == max_groups_per_offer
 }
 
-type Piece = open | close | open_square | close_square | a | b | space | comma | newline
-
 // The reporter's verdicts follow no pattern, but are the same for the same text.
 test "no single unit can be removed from the result" (pieces: List<Piece>, seed: u8) {
-  var original = ""
-  for piece in pieces.first_items(24) { original.push("()[]ab ,\n"[Int(piece)]) }
+  original = model.text_of(pieces.first_items(24))
+  smallest = shrink(original, text => is_unlucky(text.bytes, seed)).smallest
+  for smaller in model.single_removals(smallest) { expect not is_unlucky(smaller.bytes, seed) }
+}
 
-  smallest = shrink(original, text => is_unlucky(text, seed)).smallest.bytes
-  for pass in Pass.all {
-    for depth in 0..12 {
-      for unit in units_of(smallest, pass, depth) {
-        expect not is_unlucky(concat([smallest[..unit.start], smallest[unit.end..]]), seed)
-      }
-    }
-  }
+// A result is usually tiny, and lacks most kinds of unit. Here it's the whole text.
+test "if nothing can be removed, every single unit has been tried" (pieces: [Piece; 24]) {
+  expect_every_unit_tried(model.text_of(pieces))
+}
+
+test "every unit is tried in a deep nest, and among equal neighbors" {
+  expect_every_unit_tried(
+    each("{"k: [f(".repeat(10)}x{"), y];".repeat(10)}", "a a a b\r\na a a b\r\n()()(a)(a)(b)==-")
+  )
+}
+
+fn expect_every_unit_tried(text: Str) {
+  offered = shrink(text, _ => false).offers.map(((_, offer)) => offer)
+  for smaller in model.single_removals(text) { expect offered.has(smaller) }
 }
 
 fn is_unlucky(text: [u8], seed: u8) -> Bool { sha256.hmac_bytes([seed], text)[0] < 24 }

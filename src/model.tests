@@ -1,0 +1,111 @@
+// A slow, plain account of a text's units, written from NOTES.md. The tests judge the search by it,
+// so it mustn't use any of the program's code.
+
+// Texts are generated from these. A bare CR or LF can meet the other when what's between them goes.
+pub table Piece | text: Str {
+  letter        | "a"
+  space         | " "
+  open          | "("
+  close         | ")"
+  crlf          | "\r\n"
+  two_bytes     | "é"
+  newline       | "\n"
+  comma         | ","
+  open_square   | "["
+  close_square  | "]"
+  braces        | `{b}`
+  four_bytes    | "🐛"
+  semicolon     | ";"
+  tab           | "\t"
+  bare_cr       | "\r"
+  three_bytes   | "€"
+  digit         | "1"
+  underscore    | "_"
+  symbol        | "="
+}
+
+pub fn text_of(pieces: [Piece]) -> Text { pieces.map(piece => piece.text).join("") }
+
+// A text's brackets are balanced if deleting adjacent pairs leaves none.
+pub fn is_balanced(text: [u8]) -> Bool {
+  var left = text.filter(byte => `()[]{}`.has(byte))
+  loop {
+    shorter = left.replace("()", "").replace("[]", "").replace(`{}`, "")
+    if shorter == left { return left.is_empty() }
+    left = shorter
+  }
+}
+
+// Returns the start and end of each group, at any depth. A group is balanced, and no shorter text
+// that it starts with is.
+pub fn all_groups(text: [u8]) -> List<(Size, Size)> {
+  var found = List<(Size, Size)>()
+  for start in 0..text.size {
+    if not `([{`.has(text[start]) { continue }
+    for end in start + 1..=text.size {
+      if is_balanced(text[start..end]) {
+        found.push((start, end))
+        break
+      }
+    }
+  }
+
+  found
+}
+
+// Returns each text that's left when one group, line, word or smaller piece is removed.
+pub fn single_removals(text: Str) -> List<Text> {
+  var left = List<Text>()
+  for (start, end) in all_groups(text.bytes) {
+    var label_start = start
+    while label_start > 0 and not "()[]\{},;\n".has(text[label_start - 1]) { label_start -= 1 }
+    rest = text[end..]
+    after_separator = rest.strip_prefix(",") else rest.strip_prefix(";") else rest
+
+    left.push(text[..label_start] + after_separator)
+    left.push(text[..start] + rest)
+    if end - start > 2 { left.push(text[..start + 1] + text[end - 1..]) }
+  }
+
+  left
+    + each_removed(text, line_size)
+    + each_removed(text, word_size)
+    + each_removed(text, token_size)
+}
+
+// `first_size` measures the unit that a text starts with.
+fn each_removed(text: Str, first_size: fn(Str) -> Size) -> List<Text> {
+  var left = List<Text>(), start = 0
+  while start < text.size {
+    end = start + first_size(text[start..])
+    left.push(text[..start] + text[end..])
+    start = end
+  }
+
+  left
+}
+
+fn line_size(text: Str) -> Size { text.find('\n').map(at => at + 1) else text.size }
+
+fn word_size(text: Str) -> Size {
+  gap = ascii_set(" \t\r\n,;")
+  text.skip(text.find_in(gap) else text.size, gap)
+}
+
+fn token_size(text: Str) -> Size {
+  name = text.bytes.find_where(byte => {
+    not (byte.is_letter() or byte.is_digit() or byte == '_' or byte > 127)
+  }) else text.size
+
+  max(max(name, text.skip(0, ascii_set(" \t"))), max(text.skip(0, ascii_set("\r\n")), 1))
+}
+
+expect single_removals("") == []
+
+expect single_removals("k: [é],\r\nx") == [
+  "\r\nx", "k: ,\r\nx", "k: [],\r\nx",  // the group
+  "x", "k: [é],\r\n",                   // lines
+  "[é],\r\nx", "k: x", "k: [é],\r\n",   // words
+  ": [é],\r\nx", "k [é],\r\nx", "k:[é],\r\nx", "k: é],\r\nx", "k: [],\r\nx", "k: [é,\r\nx",
+  "k: [é]\r\nx", "k: [é],x", "k: [é],\r\n",
+]
