@@ -4,6 +4,7 @@ import server/scenarios {
   checkpoint, close, day, move_clock, power_loss, send_sigterm, set_disk_fault, start, wait,
   write_bytes,
 }
+import ./model
 
 with scenarios
 
@@ -132,52 +133,61 @@ test "a session goes on from its open offer, after a lost connection or a power 
   })
 }
 
-type Piece = open | close | letter | space | newline
 type Answer = same | different | works
 type Interruption = nothing | lost_reply | power_failure
 
-fn is_subsequence(part: Str, whole: Str) -> Bool {
-  var matched = 0
-  for byte in whole.bytes {
-    if part.get(matched) == byte { matched += 1 }
+// Plays a whole session. The verdicts needn't make sense, as with a failure that comes and goes.
+// After the listed turns, every text works.
+fn expect_rules_hold(original: Str, turns: [(Answer, Interruption)]) {
+  var best = copy original
+  token = submit("ann", best)
+  var judged = Set.of([best]), reply = send("ann", "SAME 1\n")
+  while reply.starts_with("TRY {judged.size + 1} ") {
+    (heading, body) = reply.cut('\n')
+    text = body?.strip_suffix("\n") else panic("no text")
+    (answer, interruption) = turns.get(judged.size - 1) else (:works, :nothing)
+    expect heading.ends_with(" {text.size}")
+    expect judged.add(text)
+    expect text.size < best.size and model.leaves_out_whole_characters(text.bytes, best)
+    if answer is :same { best = text }
+
+    reply = send("ann", "{answer.name.upper_ascii()} {judged.size}\n")
+    if interruption is not :nothing {
+      close("ann")
+      if interruption is :power_failure {
+        power_loss()
+        start([])
+      }
+
+      expect send("ann", "RESUME {token}\n") == reply
+      expect send("ann", "BEST\n") == "BEST {best.size}\n{best}\n"
+    }
   }
 
-  matched == part.size
+  expect reply == "DONE complete {best.size}\n{best}\n"
+  for smaller in model.single_removals(best) { expect judged.has(smaller) }
 }
 
-// The verdicts needn't make sense, as with a failure that comes and goes. With so few kinds of
-// byte, many different cuts give the same text. After the listed turns, every text works.
+type Piece = open | close | letter | space | newline
+
+// With so few kinds of byte, many different cuts give the same text.
 test "the rules hold for any verdicts and interruptions" (
   pieces: [Piece; 8],
   turns: List<(Answer, Interruption)>,
 ) {
-  with_server(() => {
-    var best = ""
-    for piece in pieces { best.push("()a \n"[Int(piece)]) }
+  var text = ""
+  for piece in pieces { text.push("()a \n"[Int(piece)]) }
 
-    token = submit("ann", best)
-    var judged = Set.of([best]), reply = send("ann", "SAME 1\n")
-    while reply.starts_with("TRY {judged.size + 1} ") {
-      text = reply.cut('\n').1?.strip_suffix("\n") else panic("no text")
-      (answer, interruption) = turns.get(judged.size - 1) else (:works, :nothing)
-      expect judged.add(text)
-      expect text.size < best.size and is_subsequence(text, best)
-      if answer is :same { best = text }
+  with_server(() => expect_rules_hold(text, turns))
+}
 
-      reply = send("ann", "{answer.name.upper_ascii()} {judged.size}\n")
-      if interruption is not :nothing {
-        close("ann")
-        if interruption is :power_failure {
-          power_loss()
-          start([])
-        }
-
-        expect send("ann", "RESUME {token}\n") == reply
-      }
-    }
-
-    expect reply == "DONE complete {best.size}\n{best}\n"
-  })
+test "the rules hold for a text with a CR LF and characters of several bytes" (
+  pieces: [model.Piece; 6],
+  turns: List<(Answer, Interruption)>,
+) {
+  text =
+    "{model.text_of(pieces[..2])}é{model.text_of(pieces[2..4])}\r\n{model.text_of(pieces[4..])}"
+  with_server(() => expect_rules_hold(text, turns))
 }
 
 test "a reporter may take most of an hour over a verdict, and resume after longer" {

@@ -1,4 +1,4 @@
-// A slow, plain account of a text's units, written from NOTES.md. The tests judge the search by it,
+// A slow, plain account of a text's units, written from NOTES.md. The tests judge the offers by it,
 // so it mustn't use any of the program's code.
 
 // Texts are generated from these. A bare CR or LF can meet the other when what's between them goes.
@@ -109,3 +109,24 @@ expect single_removals("k: [é],\r\nx") == [
   ": [é],\r\nx", "k [é],\r\nx", "k:[é],\r\nx", "k: é],\r\nx", "k: [],\r\nx", "k: [é,\r\nx",
   "k: [é]\r\nx", "k: [é],x", "k: [é],\r\n",
 ]
+
+// Whether `part` is `whole` with some characters left out. A CR LF counts as one character.
+pub fn leaves_out_whole_characters(part: [u8], whole: Str) -> Bool {
+  var matched_sizes = Set.of([0]), rest = whole
+  while rest.chars.first() is some(first) {
+    size = if rest.starts_with("\r\n") { 2 } else { first.utf8_size() }
+    for matched in matched_sizes.keys() {
+      if part[matched..].starts_with(rest[..size]) { matched_sizes.add(matched + size) }
+    }
+
+    rest = rest[size..]
+  }
+
+  matched_sizes.has(part.size)
+}
+
+expect leaves_out_whole_characters("é\r\n", "aé \r\nb")
+expect leaves_out_whole_characters("\r\n", "\r(a)\n")
+expect not leaves_out_whole_characters(each("a\r", "\nb", "ba"), "a\r\nb")
+expect not leaves_out_whole_characters("é".bytes[..1], "é")
+expect not leaves_out_whole_characters("é", "Ã©")  // Its bytes are there, but in two characters.

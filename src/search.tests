@@ -112,4 +112,12 @@ fn expect_every_unit_tried(text: Str) {
   for smaller in model.single_removals(text) { expect offered.has(smaller) }
 }
 
+test "no offer divides a character or a CR LF" (pieces: [Piece; 16], seed: u8) {
+  var best = model.text_of(pieces)
+  for (_, offer) in shrink(best, text => is_unlucky(text.bytes, seed)).offers {
+    expect model.leaves_out_whole_characters(offer.bytes, best)
+    if is_unlucky(offer.bytes, seed) { best = offer }
+  }
+}
+
 fn is_unlucky(text: [u8], seed: u8) -> Bool { sha256.hmac_bytes([seed], text)[0] < 24 }
