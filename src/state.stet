@@ -1,4 +1,6 @@
 // The saved sessions, and every way in which one can change. Nothing here waits.
+part history
+
 import codec
 import sha256
 import server/saved_state
@@ -79,8 +81,30 @@ pub State is saved_state.Stored {
     kept_verdicts = tx.keeps_rule("a verdict stands for as long as its session", verdicts_last)
     proved require kept_verdicts
 
+    // An offer is its session's step applied to its sample, so neither may change under it.
+    steps_in_order = after.sessions.all_changes(before.sessions, (_, was, now) => {
+      if was is some(earlier) and now is some(later) { earlier.may_become(later) } else { true }
+    })
+
+    kept_offers = tx.keeps_rule("an offer stays open until its number is used up", steps_in_order)
+    proved require kept_offers
+
+    samples_wait = after.samples.all_changes(before.samples, (id, was, now) => {
+      was is none or now is none or after.verdict_count(id) > before.verdict_count(id)
+    })
+
+    kept_samples = tx.keeps_rule("an example changes only with a verdict", samples_wait)
+    proved require kept_samples
+
     if not tx.skips_proof {
       proved require if before.is_sound() { after.is_sound() }
+
+      // history.stet says what follows from this over any number of changes.
+      proved require every id: SessionId {
+        if before.is_sound() and before.has_session(id) and after.has_session(id) {
+          before.leads_to(after, id)
+        }
+      }
 
       // An example is only ever replaced by itself with bytes left out.
       proved require every id: SessionId {
@@ -91,6 +115,15 @@ pub State is saved_state.Stored {
     }
   }
 }
+
+// The open offer's number is one more than the count of verdicts.
+fn Session.may_become(self, next: Session) -> Bool {
+  is_open = @step is :confirming | :offering(_)
+  if next.verdict_count == @verdict_count { return not is_open or next.step == @step }
+  is_open and next.verdict_count - 1 == @verdict_count
+}
+
+fn State.verdict_count(self, id: SessionId) -> Size { @sessions.get(id)?.verdict_count else 0 }
 
 // ## What the proofs say of the tables
 
@@ -124,6 +157,22 @@ pub spec fn State.open_offer(self, id: SessionId) -> Int? {
   if session.step is :confirming | :offering(_) { session.verdict_count + 1 } else { none }
 }
 
+// The text of the open offer, if there is one.
+pub spec fn State.offered_text(self, id: SessionId) -> [u8] {
+  text = @sample_text(id)
+  session = @sessions.row(id) else return text
+  if session.step is :offering(offer) { cuts.uncut(text, offer.cuts, text.size) } else { text }
+}
+
+// Whether the offer with this number is the next to be chosen.
+spec fn State.is_due(self, id: SessionId, number: Int) -> Bool {
+  @sessions.row(id) is some(session)
+    and session.step is :searching(_)
+    and number == session.verdict_count + 1
+}
+
+pub spec fn State.has_session(self, id: SessionId) -> Bool { @sessions.row(id) is not none }
+
 pub spec fn State.sample_text(self, id: SessionId) -> [u8] {
   if @samples.row(id) is some(sample) { sample.text } else { [] }
 }
@@ -139,7 +188,16 @@ pub type Status =
   | unconfirmed
 
 pub fn State.status(self, id: SessionId) -> Status {
-  claim succeeds == (@sessions.row(id) is not none)
+  claim succeeds == @has_session(id)
+
+  // It shows the open offer whenever there is one, under its own number.
+  claim if succeeds {
+    match result {
+      :offer(number, _, text) => @open_offer(id) == some(number) and text == @offered_text(id)
+      :searching(number, text, _) => @is_due(id, number) and text.value == @sample_text(id)
+      :done(_, _) | :unconfirmed => @open_offer(id) is none
+    }
+  }
 
   // An offer only leaves bytes out, and has never been judged.
   claim if succeeds and result is :offer(_, _, text) { cuts.is_subsequence(text, @sample_text(id)) }
@@ -255,6 +313,26 @@ pub fn State.judge(edit self, id: SessionId, number: Int, verdict: Verdict, now:
 // Opens the offer with this number, or finishes the session if there's no proposal. Does nothing if
 // another connection got there first.
 pub fn State.advance(edit self, id: SessionId, number: Int, proposal: Proposal?) {
+  // It never touches an open offer, a used number, a verdict or an example.
+  claim if fails or not old @is_due(id, number) { identical(self, old self) }
+  claim identical(@verdicts, old @verdicts) and identical(@samples, old @samples)
+
+  // If that offer is due, it's what was proposed. A session is only complete when nothing was.
+  claim if succeeds and old @is_due(id, number) {
+    @sessions.row(id) is some(now) and now.verdict_count == number - 1 and match proposal {
+      some(offer) if number <= max_verdicts => now.step == :offering(offer)
+      some(_) => now.step is :finished(:cut_short)
+      none => now.step is :finished(:complete)
+    }
+  }
+
+  // It only refuses a text that has been judged.
+  claim if fails and old @has_session(id) {
+    proposal is some(offer)
+      and @verdict_on(id, cuts.uncut(@sample_text(id), offer.cuts, @sample_text(id).size))
+        is not none
+  }
+
   var session = @session(id)
   if session.step is not :searching(_) or number != session.verdict_count + 1 { return }
 

@@ -117,17 +117,62 @@ test "a verdict saves a session that was about to expire" {
   expect state.best(ann).utf8_lossy() == "abc"
 }
 
-// Returns whether the rules allow this edit of a session whose text has been confirmed.
-fn is_allowed(make_edit: fn(edit State)) -> Bool {
-  before = confirmed("abc")
+// Returns the rule that this edit breaks.
+fn broken_rule(before: State, make_edit: fn(edit State)) -> Text? {
   var after = copy before, tx = saved_state.fake_tx("", now)
   make_edit(edit after)
   saved_state.run_rules(before, after, edit tx)
-  tx.broken_rule is none
+  tx.broken_rule.map(rule => copy Str(rule.text()))
+}
+
+// Returns whether the rules allow this edit of a session whose text has been confirmed.
+fn is_allowed(make_edit: fn(edit State)) -> Bool {
+  broken_rule(confirmed("abc"), make_edit) is none
 }
 
 test "a verdict can't be changed, or removed without its session" {
   expect is_allowed(state => state.forget(ann))
   expect not is_allowed(state => state.verdicts.put((ann, digest_of("abc")), :works))
   expect not is_allowed(state => state.verdicts.remove((ann, digest_of("abc"))))
+}
+
+// Offer 2 is open, and is "bc".
+fn offering() -> State {
+  var state = confirmed("abc")
+  state.advance(ann, 2, removing(0, 1))
+  state
+}
+
+fn set_session(edit state: State, verdict_count: Size, step: Step) {
+  state.sessions.put(ann, Session { step, active_at: now, verdict_count })
+}
+
+const offer_rule = "an offer stays open until its number is used up"
+
+test "an open offer can't be replaced, or withdrawn so that its number is free again" {
+  other = Step.offering(removing(1, 2))
+  step = each(other, Step.confirming, Step.searching(search.start("")), Step.finished(:complete))
+  expect broken_rule(offering(), state => set_session(edit state, 1, step)) == offer_rule
+  expect broken_rule(submitted("abc"), state => set_session(edit state, 0, other)) == offer_rule
+}
+
+test "the count of verdicts can't go back, skip a number, or rise with no offer open" {
+  step = Step.offering(removing(0, 1))
+  expect broken_rule(offering(), state => set_session(edit state, each(0, 3), step)) == offer_rule
+  expect broken_rule(confirmed("abc"), state => set_session(edit state, each(0, 2), step))
+    == offer_rule
+}
+
+test "the example can't change under an open offer" {
+  sample = Sample { source: 0, text: Frozen.of(copy "ab".bytes) }
+  expect broken_rule(offering(), state => state.samples.put(ann, sample))
+    == "an example changes only with a verdict"
+}
+
+test "the rules allow an offer to be opened, judged and kept from expiring" {
+  expect is_allowed(state => state.advance(ann, 2, removing(0, 1)))
+  expect broken_rule(offering(), state => state.judge(ann, 2, each(Verdict.all), now)) is none
+  expect broken_rule(offering(), state => {
+    _ = state.sessions.update(ann, session => { session.active_at = now + 1s })
+  }) is none
 }
