@@ -106,6 +106,16 @@ pub State is saved_state.Stored {
         }
       }
 
+      // Only a text that was on offer can get a verdict.
+      proved require every id: SessionId {
+        every digest: Digest {
+          if before.verdicts.row((id, digest)) is none
+              and after.verdicts.row((id, digest)) is not none {
+            before.has_on_offer(id, digest)
+          }
+        }
+      }
+
       // An example is only ever replaced by itself with bytes left out.
       proved require every id: SessionId {
         if before.samples.row(id) is some(was) and after.samples.row(id) is some(now) {
@@ -162,6 +172,11 @@ pub spec fn State.offered_text(self, id: SessionId) -> [u8] {
   text = @sample_text(id)
   session = @sessions.row(id) else return text
   if session.step is :offering(offer) { cuts.uncut(text, offer.cuts, text.size) } else { text }
+}
+
+spec fn State.has_on_offer(self, id: SessionId, digest: Digest) -> Bool {
+  text = @offered_text(id)
+  @open_offer(id) is not none and text.size <= Size.max_items() and digest_of(text) == digest
 }
 
 // Whether the offer with this number is the next to be chosen.
