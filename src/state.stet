@@ -1,5 +1,5 @@
 // The saved sessions, and every way in which one can change. Nothing here waits.
-part history
+part history, privacy
 
 import codec
 import sha256
@@ -271,6 +271,7 @@ fn State.sample(self, id: SessionId) -> Sample {
 // ## Changing
 
 pub fn State.submit(edit self, id: SessionId, source: Source, text: Frozen<List<u8>>, now: Moment) {
+  claim @differs_only_in(old self, id)
   claim if succeeds {
     @sample_text(id) == text.value and @open_offer(id) == some(1)
   }
@@ -286,6 +287,8 @@ pub fn State.submit(edit self, id: SessionId, source: Source, text: Frozen<List<
 
 // Records the verdict on the offer with this number, which has to be the one that's open.
 pub fn State.judge(edit self, id: SessionId, number: Int, verdict: Verdict, now: Moment) {
+  claim @differs_only_in(old self, id)
+
   // It's accepted exactly when it names the open offer.
   claim succeeds == (old @open_offer(id) == some(number))
 
@@ -328,6 +331,8 @@ pub fn State.judge(edit self, id: SessionId, number: Int, verdict: Verdict, now:
 // Opens the offer with this number, or finishes the session if there's no proposal. Does nothing if
 // another connection got there first.
 pub fn State.advance(edit self, id: SessionId, number: Int, proposal: Proposal?) {
+  claim @differs_only_in(old self, id)
+
   // It never touches an open offer, a used number, a verdict or an example.
   claim if fails or not old @is_due(id, number) { identical(self, old self) }
   claim identical(@verdicts, old @verdicts) and identical(@samples, old @samples)
@@ -367,6 +372,10 @@ pub fn State.advance(edit self, id: SessionId, number: Int, proposal: Proposal?)
 pub data AlreadyJudged {}
 
 pub fn State.forget(edit self, id: SessionId) {
+  claim @differs_only_in(old self, id)
+  claim not @has_session(id) and @samples.row(id) is none
+  claim every digest: Digest { @verdicts.row((id, digest)) is none }
+
   @sessions.remove(id)
   @samples.remove(id)
   _ = @verdicts.remove_range(:under(id))
@@ -374,5 +383,10 @@ pub fn State.forget(edit self, id: SessionId) {
 
 // A verdict may have arrived since `idle_since` listed the session, so this looks again.
 pub fn State.expire(edit self, id: SessionId, cutoff: Moment) {
+  claim @differs_only_in(old self, id)
+  claim if (old self).sessions.row(id) is some(session) and session.active_at >= cutoff {
+    identical(self, old self)
+  }
+
   if @sessions.get(id) is some(session) and session.active_at < cutoff { @forget(id) }
 }
