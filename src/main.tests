@@ -1,8 +1,8 @@
 // These tests run the real main on a simulated network, disk and clock.
 import tasks
 import server/scenarios {
-  checkpoint, close, day, move_clock, power_loss, send_sigterm, set_disk_fault, start, wait,
-  write_bytes,
+  checkpoint, close, count_writes_containing, day, move_clock, power_loss, send_sigterm,
+  set_disk_fault, start, wait, write_bytes,
 }
 import ./model
 
@@ -204,7 +204,7 @@ test "a reporter may take most of an hour over a verdict, and resume after longe
 test "a wrong token reaches no session, and closes the connection" {
   with_server(() => {
     token = begin_session("ann")
-    guess = each("0".repeat(32), copy token[..31], "{token}0")
+    guess = each("0".repeat(32), copy token[..31], "{token}0", state.session_id(token))
     reply = write_bytes("eve", "RESUME {guess}\nSAME 3\n", 10s)
     expect reply.bytes() == "ERR unknown\n" and reply.is_closed()
     expect_dialogue("ann", [("RESUME {token}", "TRY 3 words 2\na ")])
@@ -312,6 +312,98 @@ test "a forgotten session is gone for every connection, even one that is judging
     expect forgotten == "FORGOTTEN\n"
     expect judged is "TRY 4 words 1\na\n" | "ERR unknown\n"
     expect_dialogue("ann", [("FORGET", "ERR no_session"), ("RESUME {token}", "ERR unknown")])
+  })
+}
+
+// ## Keeping sessions apart
+
+type Request = same | different | works | repeated | best | resume | forget
+
+// A connection and its session. `replies` has all that it was told, apart from its token.
+type Reporter { name: Text, token: Text, number: Int = 1, replies: List<Text> }
+
+fn Reporter.new(name: Str, text: Str) -> Reporter {
+  reply = send(name, "SUBMIT {text.size}\n{text}\n")
+  (heading, status) = reply.cut('\n')
+  token = heading.strip_prefix("SESSION ") else panic("no session: {reply}")
+  Reporter { name, token, replies: [status else ""] }
+}
+
+fn Reporter.ask(edit self, request: Request) {
+  reply = send(@name, match request {
+    :same | :different | :works => "{request.name.upper_ascii()} {@number}\n"
+    :repeated => "SAME {@number - 1}\n"
+    :best => "BEST\n"
+    :resume => "RESUME {@token}\n"
+    :forget => "FORGET\n"
+  })
+
+  if reply.words().list() is ["TRY", number, ..] {
+    @number = number.to_int() else panic("no number")
+  }
+
+  if reply == "ERR unknown\n" { close(@name) }
+  @replies.push(reply)
+}
+
+// server/two_worlds only compares HTTP replies, so this plays both worlds itself. Bob often has
+// Ann's very text, and so is asked about the same offers under the same numbers.
+test "a reporter is told the same, whatever another submits and answers meanwhile" (
+  pieces: [model.Piece; 4],
+  bob_pieces: [model.Piece; 4]?,
+  turns: [(Request, Request); 8],
+) {
+  with_server(() => {
+    text = "a {model.text_of(pieces)} b"
+    var alone = Reporter("alone", text)
+    alone.ask(:same)
+    for (request, _) in turns { alone.ask(request) }
+    alone.ask(:forget)
+
+    var bob = Reporter("bob", "a {model.text_of(bob_pieces else pieces)} b")
+    bob.ask(:same)
+    var ann = Reporter("ann", text)
+    ann.ask(:same)
+    for (request, bob_request) in turns {
+      bob.ask(bob_request)
+      ann.ask(request)
+    }
+
+    ann.ask(:forget)
+    expect ann.replies == alone.replies
+  })
+}
+
+test "reporters who answer at the same moment each get their own offers" {
+  with_server(() => {
+    for name in ["ann", "bob", "cy"] { _ = begin_session(name) }
+    replies = simulate(
+      only: [],
+      () => tasks.all(
+        () => send("ann", "SAME 3\n"),
+        () => send("bob", "WORKS 3\n"),
+        () => send("cy", "FORGET\n"),
+      ),
+    )
+
+    expect replies == ("TRY 4 words 1\na\n", "TRY 4 words 1\nb\n", "FORGOTTEN\n")
+    expect_dialogue("ann", [("BEST", "BEST 2\na ")])
+    expect_dialogue("bob", [("BEST", "BEST 3\na b")])
+  })
+}
+
+test "a token is never saved or logged, and a text is never logged, even when a save fails" {
+  with_server(() => {
+    since = checkpoint()
+    token = submit("ann", "private words")
+    _ = send("ann", "RESUME {token}\n")
+    _ = send("eve", "RESUME {token} private words\n")
+    set_disk_fault(:full)
+    expect_dialogue("ann", [("SAME 1", "ERR down")])
+
+    expect count_writes_containing("private words") > 0 and count_writes_containing(token) == 0
+    expect since.was_logged("can't save")
+    expect not since.was_logged("private words") and not since.was_logged(token)
   })
 }
 
