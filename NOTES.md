@@ -8,6 +8,10 @@
   itself, and if that doesn't show the failure, the session ends with no example.
 - **How far does "never offered again" reach?** It covers one session, since another session may be
   about another failure. An offer that has no verdict yet isn't judged, so resuming shows it again.
+- **May the quotas tell reporters who share an address about each other?** It's taken that they may,
+  coarsely, since any shared limit does. By seeing what's refused, one can learn how many sessions
+  the address has, and how many whole MiB their examples count for. Behind a tunnel or a proxy,
+  everyone shares an address. Hiding that too would take accounts, or no quotas.
 
 ## Rules that must always hold
 1. The example that I end up with is one that I said shows the original failure, and I confirmed

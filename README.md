@@ -98,8 +98,9 @@ The last five are about the session that the connection last submitted or resume
 | `busy` | The server has no room at the moment | yes |
 
 A text may have 16 MiB, and a session 100,000 verdicts. One address may have 100 sessions, with
-256 MiB of text among them. A session is deleted 30 days after its latest verdict. Shrinking the
-largest text can take 512 MiB of memory.
+256 MiB of text among them, where each text is rounded up to a whole MiB, and counts for at least
+one. A session is deleted 30 days after its latest verdict. Shrinking the largest text can take
+512 MiB of memory.
 
 Anyone who can connect may submit, and anyone who has a token may use its session. There's no
 encryption, so use a tunnel for a confidential sample.

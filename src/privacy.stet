@@ -72,17 +72,20 @@ pub fn changes_ignore_other_sessions(
   proof_only(identical(first, second))
 }
 
-// Whether a submission is accepted does depend on its address's other sessions, by the quotas.
-pub fn new_sessions_ignore_others(
+// This is the one exception: the quotas make a submission depend on how much its address is using.
+// That decides whether it's accepted, and nothing about the session that it starts.
+pub fn submissions_see_only_usage(
   edit one: State,
   edit other: State,
   id: SessionId,
   source: Source,
   text: Frozen<List<u8>>,
   now: Moment,
-) {
-  claim if succeeds and (old one).agrees_on(old other, id) { one.agrees_on(other, id) }
+) -> ProofOnly<Bool> fails nothing {
+  claim if (old one).agrees_on(old other, id) { result }
 
-  one.submit(id, source, text, now)
-  other.submit(id, source, text, now)
+  has_same_usage = one.usage(source) == other.usage(source)
+  first = outcome(() => one.submit(id, source, text, now))
+  second = outcome(() => other.submit(id, source, text, now))
+  proof_only(if identical(first, second) { one.agrees_on(other, id) } else { not has_same_usage })
 }

@@ -13,6 +13,16 @@ import ./search { Position, Proposal }
 const max_sessions = 100
 const max_total_size = 256 << 20
 
+// What a text counts for, which is a whole number of MiB. Anyone at the same address can measure
+// the total by seeing what's refused, and exact sizes would show them each removal that's
+// confirmed.
+fn quota_size(size: Size) -> Size {
+  claim size <= result <= size + (1 << 20) and result % (1 << 20) == 0
+  claim if size <= 1 << 20 { result == 1 << 20 }
+
+  max(size, 1).round_up(1 << 20)
+}
+
 // Each verdict is kept in memory, and a session's are all removed in one change.
 const max_verdicts = 100_000
 
@@ -57,7 +67,7 @@ data SampleIndexes { source: store.Index<Source> }
 
 SampleIndexes is store.Indexes<SessionId, Sample> {
   fn add_keys(edit self, _id: SessionId, sample: Sample) {
-    @source.add_amount(sample.source, sample.text.size)
+    @source.add_amount(sample.source, quota_size(sample.text.size))
   }
 }
 
@@ -262,6 +272,15 @@ pub fn digest_of(text: [u8]) -> Digest { sha256.sha256(text) }
 
 pub fn State.has_judged(self, id: SessionId, digest: Digest) -> Bool { @verdicts.has((id, digest)) }
 
+data Usage { sessions: Int, total_size: Size }
+
+fn State.usage(self, source: Source) -> Usage {
+  Usage {
+    sessions: @samples.count_by(it => it.source, source),
+    total_size: @samples.sum_by(it => it.source, source),
+  }
+}
+
 fn State.session(self, id: SessionId) -> Session { @sessions.get(id) else fail Rejection.unknown }
 
 fn State.sample(self, id: SessionId) -> Sample {
@@ -276,8 +295,8 @@ pub fn State.submit(edit self, id: SessionId, source: Source, text: Frozen<List<
     @sample_text(id) == text.value and @open_offer(id) == some(1)
   }
 
-  if @samples.count_by(it => it.source, source) >= max_sessions
-      or @samples.sum_by(it => it.source, source) + text.size > max_total_size {
+  used = @usage(source)
+  if used.sessions >= max_sessions or used.total_size + quota_size(text.size) > max_total_size {
     fail Rejection.quota
   }
 

@@ -88,16 +88,30 @@ test "forgetting a session leaves nothing of it, and all of the others" {
   expect state.verdicts.all().keys() == [(bob, digest_of("xyz"))]
 }
 
+fn filler(size: Size) -> Frozen<List<u8>> { Frozen.of(List.filled(size, u8('x'))) }
+
 test "an address's texts have a quota, and shrinking one makes room" {
-  var state = confirmed("abc")
-  state.submit(bob, 0, Frozen.of(List.filled(max_total_size - 3, u8('x'))), now)
-  one_byte = Frozen.of(copy "x".bytes)
+  var state = confirmed("x".repeat((1 << 20) + 1))
+  state.submit(bob, 0, filler(254 << 20), now)
+  one_byte = filler(1)
   expect state.submit("cy", 0, one_byte, now) fails Rejection.quota
   state.submit("di", 1, one_byte, now)
 
   state.advance(ann, 2, removing(0, 1))
   state.judge(ann, 2, :same, now)
   state.submit("cy", 0, one_byte, now)
+}
+
+// Someone who shares Ann's address can submit texts of any size, and see which are refused.
+test "the quota doesn't give away the size of a small text, or the verdicts on it" {
+  var state = confirmed(each("", "abc", "x".repeat(1 << 20)))
+  if state.text_size(ann) > 0 and each(false, true) {
+    state.advance(ann, 2, removing(0, 1))
+    state.judge(ann, 2, :same, now)
+  }
+
+  expect state.submit(bob, 0, filler((255 << 20) + 1), now) fails Rejection.quota
+  state.submit(bob, 0, filler(255 << 20), now)
 }
 
 test "after its last allowed verdict, a session ends with its best example, and says why" {
