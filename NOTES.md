@@ -38,4 +38,6 @@
   request may take ten minutes to arrive.
 - Resuming doesn't extend a session's 30 days, and expired sessions are removed once an hour. A
   finished session counts toward the quotas until it's forgotten or expires.
+- For the quotas, an address is one IPv4 address or one IPv6 /48. It's saved with the session, so
+  the quotas outlast a restart.
 - A deleted session's text can stay in the server's files for up to a day.

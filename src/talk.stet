@@ -1,4 +1,5 @@
 // Handles one connection. A request gets its reply only once its effect is safely on disk.
+import addr
 import codec
 import cores
 import error
@@ -9,7 +10,7 @@ import ./cuts
 import ./protocol { TextSize }
 import ./rejection { Rejection }
 import ./search { Position, Proposal }
-import ./state { AlreadyJudged, database, digest_of, session_id, SessionId }
+import ./state { AlreadyJudged, database, digest_of, session_id, SessionId, Source }
 
 // How long a connection that has a session may be silent. The session itself outlasts it.
 const time_to_judge = 1h
@@ -52,7 +53,7 @@ fn respond(edit connection: listener.Connection, edit session: SessionId?, line:
       text = read_text(edit connection, size)
       token = codec.hex(Random.bytes(16))
       id = session_id(token)
-      source = connection.source()
+      source = source_of(connection.address())
       database.change(rules.no_caller(), (state, tx) => state.submit(id, source, text, tx.now))
       session = id
       connection.send("SESSION {token}\n")
@@ -84,6 +85,16 @@ fn respond(edit connection: listener.Connection, edit session: SessionId?, line:
       session = none
       connection.send("FORGOTTEN\n")
     }
+  }
+}
+
+// One IPv4 address or IPv6 /48 shares a quota. `connection.source()` can't be saved for this, since
+// it gives an address a new key at each start.
+fn source_of(address: addr.Addr?) -> Source {
+  match address {
+    some(:v4(number)) => (1 << 48) | u64(number)
+    some(:v6(high, _)) => high >> 16
+    none => 0
   }
 }
 

@@ -33,8 +33,12 @@ fn main() {
   // The server is killed in the middle of a large session.
   var reporter = submit(port, around("all is well\n", "BUG\n"))
   if judge(port, edit reporter, "BUG", max_verdicts: 1) { panic("it finished too soon") }
+  fill_quota(port)
   _ = exec.stop(server, :kill, 10s)
   restarted = start_server(program, port)
+
+  // A scene can't show this, since the listener's keys for addresses only change in a real restart.
+  if has_quota_left(port) { panic("the restart gave this address a new quota") }
   expect_finishes(port, edit reporter, "BUG")
 
   // On Windows, :term is a kill.
@@ -78,6 +82,26 @@ fn submit(port: net.Port, text: [u8]) -> Reporter {
   connection.send(concat(["SUBMIT {text.size}\n", text, "\n"]))
   ["SESSION", token] = read_words(edit connection) else panic("no session")
   Reporter { token, best: text }
+}
+
+fn fill_quota(port: net.Port) {
+  for _ in 0..=100 {
+    if not has_quota_left(port) { return }
+  }
+
+  panic("there's no quota")
+}
+
+// Finds out by submitting a text.
+fn has_quota_left(port: net.Port) -> Bool {
+  socket = net.connect("127.0.0.1", port)
+  var connection = listener.wrap_outgoing(socket.id(), 1m)
+  connection.send("SUBMIT 1\na\n")
+  match read_words(edit connection) {
+    ["SESSION", _] => true
+    ["ERR", "quota"] => false
+    else => panic("an unexpected reply")
+  }
 }
 
 // Resumes the session, and reports the same failure for any text that has `culprit`. Returns
