@@ -6,11 +6,12 @@ import error
 import net
 import server/listener
 import server/rules
+import server/saved_state
 import ./cuts
 import ./protocol { TextSize }
 import ./rejection { Rejection }
 import ./search { Position, Proposal }
-import ./state { AlreadyJudged, database, digest_of, session_id, SessionId, Source }
+import ./state { AlreadyJudged, database, digest_of, session_id, SessionId, Source, State }
 
 // How long a connection that has a session may be silent. The session itself outlasts it.
 const time_to_judge = 1h
@@ -47,6 +48,33 @@ pub fn handle_connection(edit connection: listener.Connection) {
 }
 
 fn respond(edit connection: listener.Connection, edit session: SessionId?, line: [u8]) {
+  // A connection only gets a session by giving its token, or by starting it.
+  claim if session is some(id) and session != old session {
+    is_token_of(id, line) or State.submit(id: id) returned _
+  }
+
+  // It's told about no other session. A new one or a verdict has been saved by then.
+  claim before send_status(_, id) {
+    is_token_of(id, line)
+      or (saved_state.Database.change returned _
+        and (State.submit(id: id) returned _ or State.judge(id: id) returned _))
+  }
+
+  claim never uses send_text except [send_status, send_best]
+
+  // It acts on its own session alone, and records just the verdict that it was sent.
+  claim before State.best(_, id) { old session == some(id) }
+  claim before State.forget(_, id) {
+    old session == some(id) and protocol.parse(line) returns :forget
+  }
+
+  claim before State.judge(_, id, number, verdict, _) {
+    old session == some(id)
+      and protocol.parse(line) returns :judge(sent_number, sent_verdict)
+      and number == sent_number
+      and verdict == sent_verdict
+  }
+
   match protocol.parse(line) {
     :submit(size) => {
       session = none  // If this fails, a verdict that follows mustn't reach the previous session.
@@ -69,12 +97,7 @@ fn respond(edit connection: listener.Connection, edit session: SessionId?, line:
       database.change(rules.no_caller(), (state, tx) => state.judge(id, number, verdict, tx.now))
       send_status(edit connection, id)
     }
-    :best => {
-      id = session else fail Rejection.no_session
-      reserve_for_reply(edit connection, id)
-      best = database.state().best(id)
-      send_text(edit connection, "BEST", best)
-    }
+    :best => send_best(edit connection, session else fail Rejection.no_session)
     :forget => {
       id = session else fail Rejection.no_session
       database.change(rules.no_caller(), (state, tx) => {
@@ -86,6 +109,12 @@ fn respond(edit connection: listener.Connection, edit session: SessionId?, line:
       connection.send("FORGOTTEN\n")
     }
   }
+}
+
+spec fn is_token_of(id: SessionId, line: [u8]) -> Bool {
+  line.size <= Size.max_items()
+    and protocol.parse(line) returns :resume(token)
+    and id == session_id(token)
 }
 
 // One IPv4 address or IPv6 /48 shares a quota. `connection.source()` can't be saved for this, since
@@ -100,6 +129,18 @@ fn source_of(address: addr.Addr?) -> Source {
 
 // Sends the open offer or the session's outcome, after choosing the next offer if that's due.
 fn send_status(edit connection: listener.Connection, id: SessionId) {
+  claim before State.status(_, asked) { asked == id }
+  claim before State.advance(_, advanced, _, _) { advanced == id }
+
+  // A text goes out just as `status` gave it, and an offer under its own number.
+  claim before send_text(_, heading, text) {
+    last State.status returned status and match status {
+      :offer(number, stage, offered) => heading == "TRY {number} {stage}" and text == offered
+      :done(ending, example) => heading == "DONE {ending.name}" and text == example.value
+      :searching(_, _, _) | :unconfirmed => false
+    }
+  }
+
   loop {
     reserve_for_reply(edit connection, id)
     status = database.state().status(id)
@@ -119,6 +160,14 @@ fn send_status(edit connection: listener.Connection, id: SessionId) {
       }
     }
   }
+}
+
+fn send_best(edit connection: listener.Connection, id: SessionId) {
+  claim before send_text(_, _, text) { last State.best returned best and text == best.value }
+
+  reserve_for_reply(edit connection, id)
+  best = database.state().best(id)
+  send_text(edit connection, "BEST", best)
 }
 
 // Dividing a large text takes a while, so it's done on another thread, and outside any change.
