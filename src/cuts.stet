@@ -3,6 +3,18 @@
 // The bytes of a text from `start` up to, but not including, `end`.
 pub data Span { start: Size, end: Size } where start < end
 
+// Whether `at` is between a CR and its LF, or between two bytes that may be of one UTF-8 character.
+pub spec fn divides_character(text: [u8], at: Int) -> Bool {
+  0 < at < text.size
+    and ((text[at - 1] == '\r' and text[at] == '\n') or (text[at - 1] >= 0x80 and text[at] >= 0x80))
+}
+
+pub spec fn keeps_characters_whole(text: [u8], spans: [Span]) -> Bool {
+  every span in spans {
+    not divides_character(text, span.start) and not divides_character(text, span.end)
+  }
+}
+
 // Whether `part` is `whole` with some bytes left out, and the rest in their order.
 pub spec fn is_subsequence(part: [u8], whole: [u8]) -> Bool {
   if part.size == 0 { return true }
@@ -85,8 +97,16 @@ proof fn leaving_out_more(kept: [u8], text: [u8], from: Int, to: Int) {
 
 // Joins the spans that touch, so that a run of lines or words is one cut.
 pub fn joined(spans: [Span]) -> List<Span> {
+  claim every text: List<u8> {
+    if keeps_characters_whole(text, spans) { keeps_characters_whole(text, result) }
+  }
+
   var cuts = List<Span>()
   for span in spans {
+    invariant every text: List<u8> {
+      if keeps_characters_whole(text, spans) { keeps_characters_whole(text, cuts) }
+    }
+
     if edit cuts.last() is some(last) and last.end == span.start {
       last.end = span.end
     } else {

@@ -3,11 +3,17 @@
 import ./cuts { Span }
 
 // A line includes its ending.
-pub fn lines(text: [u8]) -> List<Span> { divide(text, (before, _) => before == '\n') }
+pub fn lines(text: [u8]) -> List<Span> {
+  claim cuts.keeps_characters_whole(text, result)
+
+  divide(text, (before, _) => before == '\n')
+}
 
 // A word includes the white space, commas and semicolons that follow it, so that an item can leave
 // a list without breaking it, even where the text has no spaces.
 pub fn words(text: [u8]) -> List<Span> {
+  claim cuts.keeps_characters_whole(text, result)
+
   divide(text, (before, after) => ends_word(before) and not ends_word(after))
 }
 
@@ -15,6 +21,8 @@ fn ends_word(byte: u8) -> Bool { byte is ' ' | '\t' | '\r' | '\n' | ',' | ';' }
 
 // A token is a run of letters and digits, of blanks or of line endings, or else one other byte.
 pub fn tokens(text: [u8]) -> List<Span> {
+  claim cuts.keeps_characters_whole(text, result)
+
   divide(text, (before, after) => kind_of(before) != kind_of(after) or kind_of(before) is :symbol)
 }
 

@@ -42,6 +42,8 @@ pub fn start(text: [u8]) -> Position { Position { size_before_round: text.size }
 // Returns none when there's nothing left to try. A proposal may give the same text as an earlier
 // one, and the caller has to skip those.
 pub fn propose(text: [u8], from: Position) -> Proposal? {
+  claim if result is some(proposal) { cuts.keeps_characters_whole(text, proposal.cuts) }
+
   var position = from
   loop {
     units = units_of(text, position.pass, position.depth)
@@ -69,6 +71,8 @@ pub fn propose(text: [u8], from: Position) -> Proposal? {
 }
 
 fn units_of(text: [u8], pass: Pass, depth: Size) -> List<Span> {
+  claim cuts.keeps_characters_whole(text, result)
+
   match pass {
     :entries => brackets.entries(text, depth)
     :groups => brackets.groups(text, depth)
