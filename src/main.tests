@@ -1,8 +1,8 @@
 // These tests run the real main on a simulated network, disk and clock.
 import tasks
 import server/scenarios {
-  checkpoint, close, count_writes_containing, day, move_clock, power_loss, send_sigterm,
-  set_disk_fault, start, wait, write_bytes,
+  checkpoint, close, count_files_containing, count_writes_containing, day, move_clock, power_loss,
+  send_sigterm, set_disk_fault, start, wait, write_bytes,
 }
 import ./model
 
@@ -281,6 +281,39 @@ test "whatever fails, a verdict is saved whole or not at all, and an answered on
   })
 }
 
+// A verdict that ends a session is saved in another way than one that leads to an offer.
+test "whatever fails, an ending that was announced stands, even if the power then fails too" {
+  with_server(() => {
+    token = submit("before", "a")
+    (verdict, offer, ending) = each(
+      ("WORKS 1\n", "TRY 1 original 1\na\n", "UNCONFIRMED\n"),
+      ("DIFFERENT 2\n", "TRY 2 lines 0\n\n", "DONE complete 1\na\n"),
+    )
+
+    if offer.starts_with("TRY 2") { expect send("before", "SAME 1\n") == offer }
+    reply = simulate(() => send("before", verdict))
+    power_loss()
+    start([])
+
+    resumed = send("after", "RESUME {token}\n")
+    expect resumed == ending or (resumed == offer and reply is "" | "ERR down\n")
+  })
+}
+
+test "whatever fails, a token that was sent can be resumed" {
+  with_server(() => {
+    reply = simulate(() => send("before", "SUBMIT 3\na b\n"))
+    power_loss()
+    start([])
+
+    if reply.cut('\n').0.strip_prefix("SESSION ") is some(token) {
+      expect_dialogue("after", [("RESUME {token}", "TRY 1 original 3\na b")])
+    } else {
+      expect reply is "" | "ERR down\n"
+    }
+  })
+}
+
 // ## Stopping early
 
 test "the best example so far is only ever a confirmed one, and asking for it changes nothing" {
@@ -434,6 +467,32 @@ test "a session is removed 30 days after its latest verdict" {
       ("RESUME {active}", "TRY 4 words 1\nb"),
       ("RESUME {left}", "ERR unknown"),
     ])
+  })
+}
+
+test "a forgotten session's text leaves the server's files within a day" {
+  with_server(() => {
+    _ = submit("ann", "private words")
+    expect count_files_containing("private words") > 0
+    expect_dialogue("ann", [("FORGET", "FORGOTTEN")])
+    wait(day)
+    expect count_files_containing("private words") == 0
+  })
+}
+
+test "a connection that never had a session is closed after a minute's silence" {
+  with_server(() => {
+    expect not write_bytes("idle", "", 55s).is_closed()
+    expect write_bytes("idle", "", 10s).is_closed()
+  })
+}
+
+test "a request may take ten minutes to arrive, and no longer" {
+  with_server(() => {
+    expect not write_bytes("slow", "SUBMIT 100\n", 30s).is_closed()
+    for _ in 0..18 { expect not write_bytes("slow", "a", 30s).is_closed() }
+    _ = write_bytes("slow", "a", 20s)
+    expect write_bytes("slow", "a", 30s).is_closed()
   })
 }
 
