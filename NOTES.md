@@ -29,9 +29,11 @@
   one counts. A stray bracket is in no group, and can go with its line or its word.
 - Groups are tried from the outside in, in three ways: with the label before them and a comma or
   semicolon after, as in `"key": [1],`; alone; and keeping the brackets but not what's between them.
-  A pair of brackets is never stripped from around its contents in one step.
+  A label reaches back to the previous bracket, comma, semicolon or LF. A pair of brackets is never
+  stripped from around its contents in one step.
 - A word ends after white space, commas and semicolons. The words stage then tries smaller pieces:
-  runs of letters and digits, of blanks and of line endings, and single symbols.
+  runs of letters and digits, of blanks and of line endings, and single symbols. An underscore or a
+  character outside ASCII counts as a letter.
 - No offer divides a UTF-8 character or a CR LF.
 - The empty text may be submitted, may be offered, and may be the final example.
 - A connection is closed after an hour's silence, or a minute's if it has never had a session. One

@@ -106,24 +106,51 @@ Anyone who can connect may submit, and anyone who has a token may use its sessio
 encryption, so use a tunnel for a confidential sample.
 
 ## What's proved
-These are about the saved sessions, and about the functions that say what to send. They know a text
-by its SHA-256 hash, and take the store's word for how its tables behave.
-- The final example, like the answer to `BEST`, is a text whose verdict was `SAME`.
-- An offer is never a text that has a verdict in its session, and a verdict stands for as long as
-  the session does.
-- An offer is the current example with bytes left out, and the rest intact and in order. That example
-  starts as the submitted text, becomes each text that's confirmed, and never gains a byte.
-- A verdict is accepted exactly when it names the open offer. It's recorded for that text and no
-  other, and closes the offer.
+The numbers are those of the rules in NOTES.md. The proofs know a judged text by its SHA-256 hash,
+and take the store's word for how its tables behave and when a change is on disk.
 
-The rest is only tested: reading requests and sending the right bytes for them, finding groups, lines
-and words and trying them in that order, that a session comes to an end, that no single group, line
-or word can be removed from a complete example, tokens, quotas, expiry, two connections acting at
-once, and that an answered verdict survives a crash, a power failure or a failing disk.
+**Over a session's whole life,** for every change to the saved sessions, including any added later:
+1. The final example, like the answer to `BEST`, is a text whose verdict was `SAME`, and no text that
+   you confirmed is smaller. Only a text that was on offer can get a verdict.
+2. An offer is never a text that has a verdict in its session, and no two offers have the same text.
+3. An offer is the submitted text with bytes left out, and the rest intact and in order. The same
+   goes for each example that you've confirmed since.
+4. An offer's number stands for one text. The offer stays open until it has a verdict, that verdict
+   stands, and the number is never used again.
+
+**Of the requests that there are today:**
+- Rule 4: a verdict is accepted exactly when it names the open offer, and is recorded for that text
+  and no other. It's the number and verdict that were parsed from the line, for the connection's own
+  session.
+- Rule 5: a verdict is answered with a status only after the store has reported a save.
+- Rule 6: a connection only gets a session by submitting it, or by giving a token that hashes to its
+  id. A change to one session leaves all others as they were. A session's status, its best example,
+  and what a verdict or `FORGET` does to it, refusals included, don't depend on any other session.
+- The text after `TRY`, `DONE` or `BEST` is the one that the saved session gave, and `TRY` has that
+  offer's number.
+- The search never proposes a cut inside a UTF-8 character or a CR LF.
+
+**Where the proofs stop:**
+- Whether `SUBMIT` gets `ERR quota` does depend on other sessions. It's proved to depend only on the
+  address's count of sessions and their total size. That the total is of whole MiB is only tested.
+- Timing, `ERR busy` and `ERR down` can show that the server is loaded.
+- The claims about sending end at `send_text`. The bytes that it writes, and the replies that carry
+  no text, are only tested. So is the loop in `handle_connection` that keeps a connection's session.
+- Nothing is proved of a call that panics.
+
+**Checked as the server runs,** as well as proved: no change is saved that alters a verdict, replaces
+or withdraws an open offer, reuses or skips a number, or changes an example without a verdict.
+
+**Only tested:** reading requests and texts, finding groups, lines and words and trying them in that
+order, that a session comes to an end, that no single group, line or word can be removed from a
+complete example, that the choice of the next offer ignores other sessions, that tokens differ and
+are never saved or logged, quotas, time limits, expiry, several connections acting at once, and that
+an answered verdict survives a crash, a power failure or a failing disk.
 
 ## The code
 - **talk.stet** handles a connection, and **protocol.stet** parses its lines.
 - **state.stet** has the saved sessions and their rules, and **expiry.stet** removes old ones.
+  Its parts **history.stet** and **privacy.stet** hold only proofs.
 - **search.stet** proposes what to remove, from the units in **brackets.stet** and **prose.stet**. The
-  proofs hold whatever it proposes.
+  six rules hold whatever it proposes. The tests judge it by the plain model in **model.tests**.
 - **cuts.stet** does the removing.
