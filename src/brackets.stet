@@ -8,7 +8,6 @@ pub fn groups(text: [u8], depth: Size) -> List<Span> {
 
   var found = List<Span>(), level = 0, start = 0
   for at, is_paired in paired_brackets(text) {
-    invariant every group in found { is_bracketed(text, group) }
     invariant if level > depth {
       0 <= start < text.size and closer_of(text[start]) is not none
     }

@@ -103,10 +103,6 @@ pub fn joined(spans: [Span]) -> List<Span> {
 
   var cuts = List<Span>()
   for span in spans {
-    invariant every text: List<u8> {
-      if keeps_characters_whole(text, spans) { keeps_characters_whole(text, cuts) }
-    }
-
     if edit cuts.last() is some(last) and last.end == span.start {
       last.end = span.end
     } else {

@@ -38,6 +38,8 @@ pub proof fn changes_chain(first: State, second: State, third: State, id: Sessio
   claim first.leads_to(third, id)
 
   cuts.subsequences_chain(third.sample_text(id), second.sample_text(id), first.sample_text(id))
+
+  // If the first offer was confirmed, the second example is within it, and so the third is too.
   cuts.subsequences_chain(third.sample_text(id), second.sample_text(id), first.offered_text(id))
 }
 
