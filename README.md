@@ -113,8 +113,8 @@ and take the store's word for how its tables behave and when a change is on disk
 1. The final example, like the answer to `BEST`, is a text whose verdict was `SAME`, and no text that
    you confirmed is smaller. Only a text that was on offer can get a verdict.
 2. An offer is never a text that has a verdict in its session, and no two offers have the same text.
-3. An offer is the submitted text with bytes left out, and the rest intact and in order. The same
-   goes for each example that you've confirmed since.
+3. An offer is the submitted text with bytes left out, and the rest intact and in order. It can also
+   be made in that way from each text that you've confirmed so far.
 4. An offer's number stands for one text. The offer stays open until it has a verdict, that verdict
    stands, and the number is never used again.
 
