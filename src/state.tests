@@ -1,3 +1,5 @@
+import tasks
+
 const ann: SessionId = "ann"
 const bob: SessionId = "bob"
 const now = Moment.epoch()
@@ -189,4 +191,21 @@ test "the rules allow an offer to be opened, judged and kept from expiring" {
   expect broken_rule(offering(), state => {
     _ = state.sessions.update(ann, session => { session.active_at = now + 1s })
   }) is none
+}
+
+// ## What a request costs
+
+// Fails the test unless `work` fits in far less memory than a copy of the largest text.
+fn in_little_memory(state: State, work: fn(edit State)) {
+  tasks.isolated(limits: tasks.Limits { memory: 1 << 20 }, () => {
+    var draft = copy state
+    work(edit draft)
+  })
+}
+
+// It's refused inside a change, while every other reporter's verdict waits.
+test "a stale verdict is refused without building the open offer" {
+  var large = State {}
+  large.submit(ann, 0, filler(16 << 20), now)
+  in_little_memory(large, state => { expect state.judge(ann, 9, :same, now) fails Rejection.stale })
 }
