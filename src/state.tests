@@ -209,3 +209,33 @@ test "a stale verdict is refused without building the open offer" {
   large.submit(ann, 0, filler(16 << 20), now)
   in_little_memory(large, state => { expect state.judge(ann, 9, :same, now) fails Rejection.stale })
 }
+
+// A reporter pays for an offer by receiving it. Nothing else may cost as much, however short the
+// line that asks for it.
+test "a text is only built to open, send or judge an offer" {
+  var large = State {}
+  large.submit(ann, 0, filler(16 << 20), now)
+  step = each(
+    Step.confirming,
+    Step.unconfirmed,
+    Step.searching(search.start("")),
+    Step.offering(removing(0, 1)),
+    Step.finished(:complete),
+  )
+  set_session(edit large, 1, step)
+
+  is_open = step is :confirming | :offering(_)
+  (number, verdict) = (each(0..=3), each(Verdict.all))
+  in_little_memory(large, state => {
+    if not (is_open and number == 2) {
+      expect state.judge(ann, number, verdict, now) fails Rejection.stale
+    }
+
+    if not (step is :searching(_) and number == 2) { state.advance(ann, number, removing(0, 1)) }
+    if not is_open { _ = state.status(ann) }
+    _ = state.best(ann) catch _ {}
+    expect state.text_size(ann) == 16 << 20
+    state.expire(ann, now)
+    state.forget(ann)
+  })
+}
