@@ -329,10 +329,11 @@ pub fn State.judge(edit self, id: SessionId, number: Int, verdict: Verdict, now:
     @open_offer(id) is none and @sessions.row(id)?.verdict_count == some(number)
   }
 
-  :offer(open_number, _, text) = @status(id) else fail Rejection.stale
-  if number != open_number { fail Rejection.stale }
-
+  // `status` builds the offer's text, which is too slow to do for a verdict that's then refused.
   var session = @session(id)
+  if number != session.verdict_count + 1 { fail Rejection.stale }
+  :offer(_, _, text) = @status(id) else fail Rejection.stale
+
   session.verdict_count += 1
   session.active_at = now
   session.step = match session.step {
