@@ -1,14 +1,12 @@
 // Plays reporters against the built server, with the largest texts that it accepts. Each reporter
 // checks the rules for itself, with none of the server's code.
-//
-// This runs in an empty folder, with the program's path in PROGRAM and a free port in PORT.
 import exec
 import net
-import settings
 import sha256
 import tasks
 import unix
 import server/listener
+import ./client { read_text, read_words, server_port, start_server }
 
 const max_text_size = 16 << 20
 
@@ -16,9 +14,8 @@ const max_text_size = 16 << 20
 type Reporter { token: Text, best: List<u8>, judged: Set<[u8; 32]> = Set() }
 
 fn main() {
-  program = Env.get("PROGRAM") else panic("PROGRAM isn't set")
-  port = settings.port("PORT") else panic("PORT isn't set")
-  server = start_server(program, port)
+  port = server_port()
+  server = start_server(port)
 
   expect_shrinks(port, "log lines", around("[info] all is well\n", "BUG\n"), "BUG")
   expect_shrinks(port, "records", around(`{"a":[1,2]},`, `{"b":BUG},`), "BUG")
@@ -35,7 +32,7 @@ fn main() {
   if judge(port, edit reporter, "BUG", max_verdicts: 1) { panic("it finished too soon") }
   fill_quota(port)
   _ = exec.stop(server, :kill, 10s)
-  restarted = start_server(program, port)
+  restarted = start_server(port)
 
   // A scene can't show this, since the listener's keys for addresses only change in a real restart.
   if has_quota_left(port) { panic("the restart gave this address a new quota") }
@@ -46,14 +43,6 @@ fn main() {
   if stopped is not :exited(0) and Process.system() is not :windows {
     panic("the server didn't stop cleanly")
   }
-}
-
-fn start_server(program: Str, port: net.Port) -> exec.Child {
-  command = exec.any_program(program, ["--listen", "127.0.0.1:{port}"])
-  :started(server) = exec.start(command, exec.Start { output: :pipe, error: :inherit })
-    else panic("the server didn't start")
-  if Exec.stream(server, :output)?.next() is none { panic("the server didn't start") }
-  server
 }
 
 // Returns a text of the largest size, with `culprit` about a third of the way through the filler.
@@ -130,16 +119,6 @@ fn judge(port: net.Port, edit reporter: Reporter, culprit: Str, max_verdicts: In
       else => panic("an unexpected reply")
     }
   }
-}
-
-fn read_words(edit connection: listener.Connection) -> List<Text> {
-  connection.read_line(100).utf8_lossy().words().map(word => copy word)
-}
-
-fn read_text(edit connection: listener.Connection, size: Str) -> List<u8> {
-  text = connection.read_exact(size.to_int() else panic("no size"))
-  if not connection.read_line(2).is_empty() { panic("the size was wrong") }
-  text
 }
 
 fn is_subsequence(part: [u8], whole: [u8]) -> Bool {
