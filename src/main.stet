@@ -8,9 +8,19 @@ import system
 import tasks
 import server/listener
 import server/saved_state
+import server/slots
 import ./expiry
-import ./state { database }
+import ./search
+import ./state { database, State }
 import ./talk
+
+// However many connections wait for an offer, they mustn't each search for it. So a search is only
+// made in a slot, and only if the session still needed one after that slot was taken.
+claim never uses search.propose except [talk.next_unjudged]
+
+claim before talk.next_unjudged(id, _, _) inside slots.run_when_free {
+  last State.status(_, id) returned :searching(_, _, _)
+}
 
 data Options is cli.Cli {
   listen: net.Address,  // where reporters connect
