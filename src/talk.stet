@@ -7,11 +7,12 @@ import net
 import server/listener
 import server/rules
 import server/saved_state
+import server/slots
 import ./cuts
 import ./protocol { TextSize }
 import ./rejection { Rejection }
 import ./search { Position, Proposal }
-import ./state { AlreadyJudged, database, digest_of, session_id, SessionId, Source, State }
+import ./state { AlreadyJudged, database, digest_of, session_id, SessionId, Source, State, Status }
 
 // How long a connection that has a session may be silent. The session itself outlasts it.
 const time_to_judge = 1h
@@ -141,23 +142,37 @@ fn send_status(edit connection: listener.Connection, id: SessionId) {
     }
   }
 
+  // A session's connections take turns, so that one of them searches and the rest get its result.
+  status = slots.run_when_free(id, () => 1, forever, () => settled_status(edit connection, id))
+    else fail listener.EndReason.aborted
+
+  match status {
+    :offer(number, stage, text) => send_text(edit connection, "TRY {number} {stage}", text)
+    :done(ending, example) => send_text(edit connection, "DONE {ending.name}", example)
+    :unconfirmed => connection.send("UNCONFIRMED\n")
+    :searching(_, _, _) => panic("the status has settled")
+  }
+}
+
+// Returns the session's status, after choosing the next offer if that's due.
+fn settled_status(edit connection: listener.Connection, id: SessionId) -> Status {
+  claim if succeeds { result is not :searching(_, _, _) }
+  claim if succeeds {
+    last State.status returned status and identical(status, result)
+  }
+
   loop {
     reserve_for_reply(edit connection, id)
     status = database.state().status(id)
-    match status {
-      :offer(number, stage, text) => return send_text(edit connection, "TRY {number} {stage}", text)
-      :done(ending, example) => return send_text(edit connection, "DONE {ending.name}", example)
-      :unconfirmed => return connection.send("UNCONFIRMED\n")
-      :searching(number, text, position) => {
-        connection.reserve_memory(search_memory_per_byte * text.size)
-        proposal = next_unjudged(id, text, position)
-        database.change(
-          rules.no_caller(),
-          (state, _) => state.advance(id, number, proposal),
-        ) catch AlreadyJudged {} {
-          panic("verdicts don't change during a search")
-        }
-      }
+    :searching(number, text, position) = status else return status
+
+    connection.reserve_memory(search_memory_per_byte * text.size)
+    proposal = next_unjudged(id, text, position)
+    database.change(
+      rules.no_caller(),
+      (state, _) => state.advance(id, number, proposal),
+    ) catch AlreadyJudged {} {
+      panic("verdicts don't change during a search")
     }
   }
 }
