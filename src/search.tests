@@ -83,6 +83,26 @@ test "a failure that needs many equal lines is narrowed without going through ea
   expect run.offers.size <= 40 and run.repeats <= 40
 }
 
+// Returns the size of the example after this many offers, for a parser whose stack overflows on
+// well-formed text that has `fatal_depth` levels of square brackets.
+fn nest_size_after(offer_count: Int, original: Str, fatal_depth: Int) -> Size {
+  var smallest = copy original.bytes, position = start(smallest), judged = Set<List<u8>>()
+  while judged.size < offer_count and propose(smallest, position) is some(proposal) {
+    position = proposal.position
+    candidate = cuts.without(smallest, proposal.cuts)
+    opened = candidate.count(byte => byte == '[')
+    overflows = opened >= fatal_depth and opened == candidate.count(byte => byte == ']')
+    if judged.add(candidate) and overflows { smallest = candidate }
+  }
+
+  smallest.size
+}
+
+test "a nest that overflows a parser's stack is cut down without an offer for each level" {
+  text = "[".repeat(10_000) + "]".repeat(10_000)
+  expect nest_size_after(50, text, fatal_depth: 1000) < 4000
+}
+
 test "a window of bracket groups is never wider than the limit" {
   text = "(a) ".repeat(max_groups_per_offer + 1)
   position = Position { ..start(text.bytes), pass: :contents }
