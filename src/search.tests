@@ -103,6 +103,29 @@ test "a nest that overflows a parser's stack is cut down without an offer for ea
   expect nest_size_after(50, text, fatal_depth: 1000) < 4000
 }
 
+// Each has one pair of square brackets.
+table Level  | before: Str | after: Str {
+  bare       | "["         | "]"
+  labeled    | "k: ["      | "],"
+  in_object  | `{"a":[`    | "]}"
+  with_calls | "f(x), ["   | "] g(y);"
+  own_lines  | "[1,\r\n"   | "\n]"
+}
+
+type FatalDepth = Int where 300 <= it <= 1000
+
+test "however deep a nest has to be, few offers bring it within twice that" (
+  levels: [Level; 3],
+  fatal_depth: FatalDepth,
+) {
+  before = levels.map(level => level.before).join("")
+  after = levels.reversed().map(level => level.after).join("")
+  text = before.repeat(2 * fatal_depth) + after.repeat(2 * fatal_depth)
+
+  needed_size = (before.size + after.size) * fatal_depth.ceil_div(levels.size)
+  expect nest_size_after(200, text, fatal_depth) <= 2 * needed_size
+}
+
 test "a window of bracket groups is never wider than the limit" {
   text = "(a) ".repeat(max_groups_per_offer + 1)
   position = Position { ..start(text.bytes), pass: :contents }
