@@ -31,6 +31,8 @@
   semicolon after, as in `"key": [1],`; alone; and keeping the brackets but not what's between them.
   A label reaches back to the previous bracket, comma, semicolon or LF. A pair of brackets is never
   stripped from around its contents in one step.
+- After 16 levels of a nest, the search tries emptying the groups that are inside 32 others, then 64,
+  and so on. Then it goes on level by level.
 - A word ends after white space, commas and semicolons. The words stage then tries smaller pieces:
   runs of letters and digits, of blanks and of line endings, and single symbols. An underscore or a
   character outside ASCII counts as a letter.

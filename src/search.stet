@@ -1,15 +1,21 @@
 // Chooses what to try removing next. It only proposes cuts, and knows nothing of verdicts: after a
 // cut is accepted, it's simply given the shorter text.
 //
-// A *round* makes the passes below in order. A *pass* divides the text into units, and sweeps a
-// window over them: first over all of them, then over half as many at a time, and so on down to
-// one. Rounds are repeated until one removes nothing.
+// A *round* makes the passes in `next_pass`'s order. A *pass* divides the text into units, and
+// sweeps a window over them: first over all of them, then over half as many at a time, and so on
+// down to one. Rounds are repeated until one removes nothing.
 import ./brackets
 import ./cuts { Span }
 import ./prose
 
 // Bracket groups seldom touch, so each is a cut of its own, and an offer's cuts are saved.
 const max_groups_per_offer = 1 << 16
+
+// When the search reaches this depth, it first looks ahead: it tries emptying the groups at twice
+// the depth, then at four times, and so on. A failure that needs a deep nest would otherwise take
+// an offer for each level, and a scan of the whole text for each offer, before anything was
+// removed.
+const look_ahead_depth = 16
 
 // The first three are made at each depth, from the outside in.
 pub table Pass | stage: Str {
@@ -19,6 +25,7 @@ pub table Pass | stage: Str {
   lines        | "lines"
   words        | "words"
   tokens       | "words"
+  look_ahead   | "brackets"
 }
 
 type Width = Int where it >= 1
@@ -76,7 +83,7 @@ fn units_of(text: [u8], pass: Pass, depth: Size) -> List<Span> {
   match pass {
     :entries => brackets.entries(text, depth)
     :groups => brackets.groups(text, depth)
-    :contents => brackets.contents(text, depth)
+    :contents | :look_ahead => brackets.contents(text, depth)
     :lines => prose.lines(text)
     :words => prose.words(text)
     :tokens => prose.tokens(text)
@@ -89,7 +96,14 @@ fn next_pass(text: [u8], done: Position, has_units: Bool) -> Position? {
     :entries if not has_units => Position { ..fresh, pass: :lines, depth: 0 }
     :entries => Position { ..fresh, pass: :groups }
     :groups => Position { ..fresh, pass: :contents }
+    :contents if done.depth + 1 == look_ahead_depth => Position {
+      ..fresh,
+      pass: :look_ahead,
+      depth: 2 * look_ahead_depth,
+    }
     :contents => Position { ..fresh, pass: :entries, depth: done.depth + 1 }
+    :look_ahead if has_units => Position { ..fresh, depth: 2 * done.depth }
+    :look_ahead => Position { ..fresh, pass: :entries, depth: look_ahead_depth }
     :lines => Position { ..fresh, pass: :words }
     :words => Position { ..fresh, pass: :tokens }
     :tokens => if text.size < done.size_before_round { start(text) } else { none }
@@ -99,7 +113,7 @@ fn next_pass(text: [u8], done: Position, has_units: Bool) -> Position? {
 fn first_window(pass: Pass, unit_count: Size) -> Window? {
   if unit_count == 0 { return none }
   width = match pass {
-    :entries | :groups | :contents => min(unit_count, max_groups_per_offer)
+    :entries | :groups | :contents | :look_ahead => min(unit_count, max_groups_per_offer)
     :lines | :words | :tokens => unit_count
   }
 

@@ -150,6 +150,11 @@ test "every unit is tried in a deep nest, and among equal neighbors" {
   )
 }
 
+test "looking ahead in a nest skips no level" {
+  depth = each(15, 16, 17, 32, 33, 34, 70)
+  expect_every_unit_tried("{"(a".repeat(depth)}{"b)".repeat(depth)}")
+}
+
 fn expect_every_unit_tried(text: Str) {
   offered = shrink(text, _ => false).offers.map(((_, offer)) => offer)
   for smaller in model.single_removals(text) { expect offered.has(smaller) }
