@@ -57,6 +57,8 @@ while (words := replies.readline().split()) and words[0] in (b"TRY", b"DONE"):
     text = replies.read(int(words[-1]) + 1)[:-1]
     if words[0] == b"DONE":
         open("smallest.txt", "wb").write(text)
+        connection.sendall(b"FORGET\n")  # or it counts toward your quota for 30 days
+        replies.readline()
         break
     connection.sendall(b"%s %s\n" % (judge(text), words[1]))
 else:
@@ -83,7 +85,7 @@ The last five are about the session that the connection last submitted or resume
 |-|-|
 | `TRY n stage size` | Please judge offer n. The stage is `original`, `brackets`, `lines` or `words` |
 | `DONE complete size` | This is your example, and there's nothing left to try |
-| `DONE cut_short size` | This is your example, but the session ran out of verdicts. Submit it to go on |
+| `DONE cut_short size` | This is your example, but the session ran out of verdicts. Submitting it starts the search over, which only helps if it has shrunk |
 | `UNCONFIRMED` | You said that the submitted text doesn't show the failure, so there's no example |
 
 | `ERR` and | Meaning | Closes the connection |
@@ -129,10 +131,14 @@ and take the store's word for how its tables behave and when a change is on disk
 - The text after `TRY`, `DONE` or `BEST` is the one that the saved session gave, and `TRY` has that
   offer's number.
 - The search never proposes a cut inside a UTF-8 character or a CR LF.
+- A connection waits its turn before it searches, and then only searches if no other has chosen the
+  offer. That a session gives just one turn at a time is only tested.
 
 **Where the proofs stop:**
 - Whether `SUBMIT` gets `ERR quota` does depend on other sessions. It's proved to depend only on the
-  address's count of sessions and their total size. That the total is of whole MiB is only tested.
+  address's count of sessions and their total size. Working those out, in whole MiB, is only tested.
+- The claims about `SUBMIT` and `BEST` would also hold if they were always refused. That they're
+  accepted is only tested.
 - Timing, `ERR busy` and `ERR down` can show that the server is loaded.
 - The claims about sending end at `send_text`. The bytes that it writes, and the replies that carry
   no text, are only tested. So is the loop in `handle_connection` that keeps a connection's session.
@@ -144,8 +150,9 @@ or withdraws an open offer, reuses or skips a number, or changes an example with
 **Only tested:** reading requests and texts, finding groups, lines and words and trying them in that
 order, that a session comes to an end, that no single group, line or word can be removed from a
 complete example, that the choice of the next offer ignores other sessions, that tokens differ and
-are never saved or logged, quotas, time limits, expiry, several connections acting at once, and that
-an answered verdict survives a crash, a power failure or a failing disk.
+are never saved or logged, quotas, time limits, expiry, several connections acting at once, that a
+deep nest is cut down in few offers, that a refused verdict is cheap, and that an answered verdict
+survives a crash, a power failure or a failing disk.
 
 ## The code
 - **talk.stet** handles a connection, and **protocol.stet** parses its lines.
