@@ -11,7 +11,24 @@
 - **May the quotas tell reporters who share an address about each other?** It's taken that they may,
   coarsely, since any shared limit does. By seeing what's refused, one can learn how many sessions
   the address has, and how many whole MiB their examples count for. Behind a tunnel or a proxy,
-  everyone shares an address. Hiding that too would take accounts, or no quotas.
+  everyone shares an address. Hiding that too would take accounts, or no quotas. For a text over
+  1 MiB, this also shows when a large removal is confirmed.
+- **Should a session that was cut short be able to go on?** It can't. A new session on its example
+  starts over, so if nothing was removed, it makes the same 100,000 offers and stops at the same
+  place. That happens with 80 KB of symbols that are all needed. Going on would take a higher limit,
+  or a way to carry the search's position over.
+- **Should brackets in quotes be ignored?** They aren't, since the text's language isn't known. One
+  `":)"` costs little. One in each record takes 100 KB of JSON from 200 offers to over 8,000.
+- **May a pair of brackets go while its contents stay?** It's taken that a group goes whole. So a bad
+  value inside 50 JSON objects keeps all 50, and a bad word at the bottom of a nest takes an offer
+  for each level.
+- **Should a long word be divided?** It's taken not to be, since the spec stops at words. So 60 KB of
+  Chinese with no ASCII in it, or a number with a million digits, is returned whole as `complete`.
+- **Should a session that nobody can use count toward the quotas?** It does, for 30 days. That goes
+  for one that's `UNCONFIRMED`, and for one whose token was lost with its connection, which can't
+  even be forgotten. The alternative is a shorter life for a session that has no confirmed text.
+- **Should verdicts count toward the size quota?** They don't. Each takes about 100 bytes of memory,
+  so one address's 100 sessions could hold about 1 GB besides their texts.
 
 ## Rules that must always hold
 1. The example that I end up with is one that I said shows the original failure, and I confirmed
@@ -40,6 +57,10 @@
 - The empty text may be submitted, may be offered, and may be the final example.
 - A connection is closed after an hour's silence, or a minute's if it has never had a session. One
   request may take ten minutes to arrive.
+- A reply can take minutes, when there are many judged texts to skip. The search goes on if the
+  connection is lost, and resuming waits for its result.
+- A server whose memory limit is too low to search a text still accepts it, and then answers
+  `ERR busy` in place of the second offer.
 - Resuming doesn't extend a session's 30 days, and expired sessions are removed once an hour. A
   finished session counts toward the quotas until it's forgotten or expires.
 - For the quotas, an address is one IPv4 address or one IPv6 /48. It's saved with the session, so
