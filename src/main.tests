@@ -133,6 +133,16 @@ test "a session goes on from its open offer, after a lost connection or a power 
   })
 }
 
+test "an offer isn't shown again while its verdict is still being saved" {
+  with_server(() => {
+    token = begin_session("first")
+    set_disk_fault(:slow(700ms))
+    expect write_bytes("first", "SAME 3\n", 200ms).bytes().is_empty()
+    close("first")
+    expect_dialogue("second", [("RESUME {token}", "TRY 4 words 1\na")])
+  })
+}
+
 type Answer = same | different | works
 type Interruption = nothing | lost_reply | power_failure
 
