@@ -54,12 +54,14 @@ fn respond(edit connection: listener.Connection, edit session: SessionId?, line:
     is_token_of(id, line) or State.submit(id: id) returned _
   }
 
-  // It's told about no other session. A new one or a verdict has been saved by then.
+  // It's told about no other session.
   claim before send_status(_, id) {
-    is_token_of(id, line)
-      or (saved_state.Database.change returned _
-        and (State.submit(id: id) returned _ or State.judge(id: id) returned _))
+    is_token_of(id, line) or State.submit(id: id) returned _ or State.judge(id: id) returned _
   }
+
+  // A change only returns once it and all earlier ones are on disk. So a status is never behind a
+  // verdict that has reached the store, from this connection or another.
+  claim before send_status(_, _) { saved_state.Database.change returned _ }
 
   claim never uses send_text except [send_status, send_best]
 
