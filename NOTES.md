@@ -61,6 +61,8 @@
   connection is lost, and resuming waits for its result.
 - A server whose memory limit is too low to search a text still accepts it, and then answers
   `ERR busy` in place of the second offer.
+- `RESUME` waits for any verdict that's still being saved, and gets `ERR down` while the disk can't
+  say whether it was. `BEST` works even then, and only counts the verdicts that are surely saved.
 - Resuming doesn't extend a session's 30 days, and expired sessions are removed once an hour. A
   finished session counts toward the quotas until it's forgotten or expires.
 - For the quotas, an address is one IPv4 address or one IPv6 /48. It's saved with the session, so

@@ -93,7 +93,7 @@ The last five are about the session that the connection last submitted or resume
 | `stale` | That offer isn't the open one. `RESUME` shows where the session is | no |
 | `no_session` | Submit or resume first | no |
 | `unconfirmed` | Nothing has been confirmed, so there's no `BEST` | no |
-| `down` | A save failed, and the request may or may not have counted. `RESUME` shows whether a verdict did | no |
+| `down` | A save failed, and the request may or may not have counted. `RESUME` shows whether a verdict did, once the disk works again | no |
 | `unknown` | No session has that token | yes |
 | `syntax` | That isn't a request, or a text didn't end where its size said | yes |
 | `too_large`, `quota` | See the limits below | yes |
@@ -124,7 +124,8 @@ and take the store's word for how its tables behave and when a change is on disk
 - Rule 4: a verdict is accepted exactly when it names the open offer, and is recorded for that text
   and no other. It's the number and verdict that were parsed from the line, for the connection's own
   session.
-- Rule 5: a verdict is answered with a status only after the store has reported a save.
+- Rules 2 and 5: a status is only sent after the store has reported that the request's change, and
+  all earlier ones, are on disk. That goes for `RESUME` too.
 - Rule 6: a connection only gets a session by submitting it, or by giving a token that hashes to its
   id. A change to one session leaves all others as they were. A session's status, its best example,
   and what a verdict or `FORGET` does to it, refusals included, don't depend on any other session.

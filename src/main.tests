@@ -261,6 +261,20 @@ test "with the disk full, a reporter can still fetch the best example" {
   })
 }
 
+// After a failed sync, nobody knows whether the verdict is on disk, so no status would be sure.
+test "while syncs are failing, a new connection gets no status, but can fetch the best example" {
+  with_server(() => {
+    token = begin_session("first")
+    set_disk_fault(:error)
+    expect_dialogue("first", [("WORKS 3", "ERR down")])
+    expect_dialogue("second", [("RESUME {token}", "ERR down"), ("BEST", "BEST 3\na b")])
+
+    set_disk_fault(:ok)
+    wait(1m)
+    expect_dialogue("second", [("RESUME {token}", "TRY 3 words 2\na ")])
+  })
+}
+
 test "a verdict after a submission that failed doesn't count for the previous session" {
   with_server(() => {
     _ = submit("ann", "a")

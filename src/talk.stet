@@ -93,6 +93,9 @@ fn respond(edit connection: listener.Connection, edit session: SessionId?, line:
     :resume(token) => {
       id = session_id(token)
       session = id
+
+      // This saves nothing. It waits for any verdict that's still on its way to disk.
+      database.change(rules.no_caller(), (_, tx) => tx.allow_when_full())
       send_status(edit connection, id)
     }
     :judge(number, verdict) => {
