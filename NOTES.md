@@ -1,24 +1,6 @@
 # Notes
 
 ## Open questions about the spec
-- **Is it one trip through groups, lines and words, or several?** Removing a word can free a group
-  or a line that had to stay before. So the three stages are repeated, in that order, until a whole
-  round removes nothing.
-- **Does submitting a text confirm it?** It's taken not to. The first offer is the submitted text
-  itself, and if that doesn't show the failure, the session ends with no example.
-- **How far does "never offered again" reach?** It covers one session, since another session may be
-  about another failure. An offer that has no verdict yet isn't judged, so resuming shows it again.
-- **May the quotas tell reporters who share an address about each other?** It's taken that they may,
-  coarsely, since any shared limit does. By seeing what's refused, one can learn how many sessions
-  the address has, and how many whole MiB their examples count for. Behind a tunnel or a proxy,
-  everyone shares an address. Hiding that too would take accounts, or no quotas. For a text over
-  1 MiB, this also shows when a large removal is confirmed.
-- **Should a session that was cut short be able to go on?** It can't. A new session on its example
-  starts over, so if nothing was removed, it makes the same 100,000 offers and stops at the same
-  place. That happens with 80 KB of symbols that are all needed. Going on would take a higher limit,
-  or a way to carry the search's position over.
-- **Should brackets in quotes be ignored?** They aren't, since the text's language isn't known. One
-  `":)"` costs little. One in each record takes 100 KB of JSON from 200 offers to over 8,000.
 - **May a pair of brackets go while its contents stay?** It's taken that a group goes whole. So a bad
   value inside 50 JSON objects keeps all 50, and a bad word at the bottom of a nest takes an offer
   for each level.
@@ -27,8 +9,6 @@
 - **Should a session that nobody can use count toward the quotas?** It does, for 30 days. That goes
   for one that's `UNCONFIRMED`, and for one whose token was lost with its connection, which can't
   even be forgotten. The alternative is a shorter life for a session that has no confirmed text.
-- **Should verdicts count toward the size quota?** They don't. Each takes about 100 bytes of memory,
-  so one address's 100 sessions could hold about 1 GB besides their texts.
 
 ## Rules that must always hold
 1. The example that I end up with is one that I said shows the original failure, and I confirmed
@@ -41,9 +21,14 @@
 6. Nobody can see or change my session without its token.
 
 ## Other rules
+- Submitting a text doesn't confirm it. It's offer 1, and if it doesn't show the failure, the session
+  ends with no example.
+- The three stages are repeated, in order, until a whole round removes nothing.
+- "Never offered again" covers one session. An offer that has no verdict yet isn't judged, so
+  resuming shows it again.
 - `DIFFERENT` and `WORKS` are both recorded, and both mean that the removal is undone.
-- The brackets are `()`, `[]` and `{}`. Quotes and comments aren't understood, so a bracket inside
-  one counts. A stray bracket is in no group, and can go with its line or its word.
+- The brackets are `()`, `[]` and `{}`. A stray bracket is in no group, and can go with its line or
+  its word.
 - Groups are tried from the outside in, in three ways: with the label before them and a comma or
   semicolon after, as in `"key": [1],`; alone; and keeping the brackets but not what's between them.
   A label reaches back to the previous bracket, comma, semicolon or LF. A pair of brackets is never
@@ -67,4 +52,6 @@
   finished session counts toward the quotas until it's forgotten or expires.
 - For the quotas, an address is one IPv4 address or one IPv6 /48. It's saved with the session, so
   the quotas outlast a restart.
+- Reporters who share an address may learn its count of sessions and its total in MiB, by seeing
+  what's refused. Behind a tunnel or a proxy, everyone shares an address.
 - A deleted session's text can stay in the server's files for up to a day.

@@ -104,6 +104,13 @@ A text may have 16 MiB, and a session 100,000 verdicts. One address may have 100
 one. A session is deleted 30 days after its latest verdict. Shrinking the largest text can take
 512 MiB of memory.
 
+There are three more limits:
+- A session that was cut short can't go on. A new session on its example starts over.
+- Brackets in quotes and comments count like any others, since the text's language isn't known. A
+  `":)"` in each record can take 100 KB of JSON from 200 offers to over 8,000.
+- Verdicts don't count toward the size quota. Each takes about 100 bytes of memory, so one address's
+  sessions could hold about 1 GB besides their texts.
+
 Anyone who can connect may submit, and anyone who has a token may use its session. There's no
 encryption, so use a tunnel for a confidential sample.
 
