@@ -169,3 +169,24 @@ test "no offer divides a character or a CR LF" (pieces: [Piece; 16], seed: u8) {
 }
 
 fn is_unlucky(text: [u8], seed: u8) -> Bool { sha256.hmac_bytes([seed], text)[0] < 24 }
+
+// ## Long runs of letters and digits
+
+// `shrink` panics if an offer isn't valid UTF-8.
+test "Chinese that fails on one character is cut down to a few" {
+  text = "汉字测试，没有空格。".repeat(500) + "𠮷" + "更多的文字。".repeat(500)
+  run = shrink(text, offer => offer.contains("𠮷"))
+  expect text.size == 24_004 and run.smallest.size <= 32 and run.offers.size < 100
+}
+
+test "a number that has too many digits keeps just enough of them" {
+  run = shrink("7".repeat(1_000_000), text => text.size > 4300)
+  expect run.smallest.size == 4301 and run.offers.size < 200
+}
+
+test "a run of 32 bytes is never divided, and one of 33 is" {
+  name = "x".repeat(16) + "B" + "x".repeat(15)
+  run = shrink(name, text => text.contains("B"))
+  expect run.offers == [("lines", "")] and run.smallest == name
+  expect shrink("{name}x", text => text.contains("B")).smallest.size < 33
+}
