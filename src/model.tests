@@ -53,7 +53,8 @@ pub fn all_groups(text: [u8]) -> List<(Size, Size)> {
   found
 }
 
-// Returns each text that's left when one group, line, word or smaller piece is removed.
+// Returns each text that's left when one group, line, word or smaller piece is removed, or one
+// character of a long run.
 pub fn single_removals(text: Str) -> List<Text> {
   var left = List<Text>()
   for (start, end) in all_groups(text.bytes) {
@@ -71,6 +72,7 @@ pub fn single_removals(text: Str) -> List<Text> {
     + each_removed(text, line_size)
     + each_removed(text, word_size)
     + each_removed(text, token_size)
+    + each_character_removed(text)
 }
 
 // `first_size` measures the unit that a text starts with.
@@ -93,11 +95,36 @@ fn word_size(text: Str) -> Size {
 }
 
 fn token_size(text: Str) -> Size {
-  name = text.bytes.find_where(byte => {
+  max(max(run_size(text), text.skip(0, ascii_set(" \t"))), max(text.skip(0, ascii_set("\r\n")), 1))
+}
+
+// Measures the run of letters and digits that a text starts with.
+fn run_size(text: Str) -> Size {
+  text.bytes.find_where(byte => {
     not (byte.is_letter() or byte.is_digit() or byte == '_' or byte > 127)
   }) else text.size
+}
 
-  max(max(name, text.skip(0, ascii_set(" \t"))), max(text.skip(0, ascii_set("\r\n")), 1))
+fn each_character_removed(text: Str) -> List<Text> {
+  var left = List<Text>(), start = 0
+  while start < text.size {
+    end = start + token_size(text[start..])
+    if run_size(text[start..]) > 32 {
+      for shorter in each_removed(text[start..end], character_size) {
+        left.push(text[..start] + shorter + text[end..])
+      }
+    }
+
+    start = end
+  }
+
+  left
+}
+
+// A CR LF counts as one character.
+fn character_size(text: Str) -> Size {
+  if text.starts_with("\r\n") { return 2 }
+  (text.chars.first() else panic("no character")).utf8_size()
 }
 
 expect single_removals("") == []
@@ -110,16 +137,35 @@ expect single_removals("k: [é],\r\nx") == [
   "k: [é]\r\nx", "k: [é],x", "k: [é],\r\n",
 ]
 
-// Whether `part` is `whole` with some characters left out. A CR LF counts as one character.
+// Whether `part` is `whole` with some characters left out.
 pub fn leaves_out_whole_characters(part: [u8], whole: Str) -> Bool {
-  var matched_sizes = Set.of([0]), rest = whole
-  while rest.chars.first() is some(first) {
-    size = if rest.starts_with("\r\n") { 2 } else { first.utf8_size() }
-    for matched in matched_sizes.keys() {
-      if part[matched..].starts_with(rest[..size]) { matched_sizes.add(matched + size) }
-    }
+  leaves_out_some(part, split(whole, character_size))
+}
 
+// The same, but a run of letters and digits that has 32 bytes at most goes or stays as one.
+pub fn keeps_short_runs_whole(part: [u8], whole: Str) -> Bool {
+  leaves_out_some(part, split(whole, token_size).flat_map(token => {
+    if 1 <= run_size(token) <= 32 { [token] } else { split(token, character_size) }
+  }))
+}
+
+fn split(text: Str, first_size: fn(Str) -> Size) -> List<Text> {
+  var units = List<Text>(), rest = text
+  while not rest.is_empty() {
+    size = first_size(rest)
+    units.push(rest[..size])
     rest = rest[size..]
+  }
+
+  units
+}
+
+fn leaves_out_some(part: [u8], units: [Text]) -> Bool {
+  var matched_sizes = Set.of([0])
+  for unit in units {
+    for matched in matched_sizes.keys() {
+      if part[matched..].starts_with(unit) { matched_sizes.add(matched + unit.size) }
+    }
   }
 
   matched_sizes.has(part.size)
@@ -130,3 +176,5 @@ expect leaves_out_whole_characters("\r\n", "\r(a)\n")
 expect not leaves_out_whole_characters(each("a\r", "\nb", "ba"), "a\r\nb")
 expect not leaves_out_whole_characters("é".bytes[..1], "é")
 expect not leaves_out_whole_characters("é", "Ã©")  // Its bytes are there, but in two characters.
+expect keeps_short_runs_whole("ab é", "ab+c {"é".repeat(17)}")
+expect not keeps_short_runs_whole("ab é", "ab+c {"é".repeat(16)}")

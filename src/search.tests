@@ -190,3 +190,39 @@ test "a run of 32 bytes is never divided, and one of 33 is" {
   expect run.offers == [("lines", "")] and run.smallest == name
   expect shrink("{name}x", text => text.contains("B")).smallest.size < 33
 }
+
+table Letter  | text: Str {
+  ascii       | "x"
+  two_bytes   | "é"
+  digit       | "7"
+  three_bytes | "汉"
+  underscore  | "_"
+  four_bytes  | "𠮷"
+}
+
+type Count = Int where 1 <= it <= 16
+
+// Two runs of up to 128 bytes each, with whatever comes after them.
+type Runs = [([(Letter, Count); 2], Piece); 2]
+
+fn text_of_runs(runs: Runs) -> Text {
+  runs
+    .map(((letters, after)) => {
+      letters.map(((letter, count)) => letter.text.repeat(count)).join("") + after.text
+    })
+    .join("")
+}
+
+test "if nothing can be removed, each character of a long run has been tried" (runs: Runs) {
+  expect_every_unit_tried(text_of_runs(runs))
+}
+
+test "only long runs are divided, until no character can go from one" (runs: Runs, seed: u8) {
+  var best = text_of_runs(runs)
+  for (_, offer) in shrink(best, text => is_unlucky(text.bytes, seed)).offers {
+    expect model.keeps_short_runs_whole(offer.bytes, best)
+    if is_unlucky(offer.bytes, seed) { best = offer }
+  }
+
+  for smaller in model.single_removals(best) { expect not is_unlucky(smaller.bytes, seed) }
+}
