@@ -4,8 +4,6 @@
 - **May a pair of brackets go while its contents stay?** It's taken that a group goes whole. So a bad
   value inside 50 JSON objects keeps all 50, and a bad word at the bottom of a nest takes an offer
   for each level.
-- **Should a long word be divided?** It's taken not to be, since the spec stops at words. So 60 KB of
-  Chinese with no ASCII in it, or a number with a million digits, is returned whole as `complete`.
 - **Should a session that nobody can use count toward the quotas?** It does, for 30 days. That goes
   for one that's `UNCONFIRMED`, and for one whose token was lost with its connection, which can't
   even be forgotten. The alternative is a shorter life for a session that has no confirmed text.
@@ -38,7 +36,11 @@
 - A word ends after white space, commas and semicolons. The words stage then tries smaller pieces:
   runs of letters and digits, of blanks and of line endings, and single symbols. An underscore or a
   character outside ASCII counts as a letter.
-- No offer divides a UTF-8 character or a CR LF.
+- A run of letters and digits is long if it has more than 32 bytes. Last of all, the words stage
+  tries removing characters from long runs, many at a time and then one at a time. No single
+  character can go from a long run of a complete example. A shorter run is never divided.
+- No offer divides a UTF-8 character or a CR LF. A byte that's in no valid UTF-8 character counts as
+  a letter, and as a character by itself.
 - The empty text may be submitted, may be offered, and may be the final example.
 - A connection is closed after an hour's silence, or a minute's if it has never had a session. One
   request may take ten minutes to arrive.

@@ -2,8 +2,8 @@
 
 A TCP server that turns an enormous sample file into a small one that shows the same bug. You submit
 the text. The server offers smaller versions, you try each on your own machine, and you say what
-happened. It removes balanced bracket groups, then lines, then words, and returns the smallest text
-that you confirmed. Sessions are saved, so you can stop and resume.
+happened. It removes balanced bracket groups, then lines, then words and the characters of very long
+words, and returns the smallest text that you confirmed. Sessions are saved, so you can stop and resume.
 
     stet build
     tmp/main --listen 127.0.0.1:7000 --data data
@@ -138,7 +138,7 @@ and take the store's word for how its tables behave and when a change is on disk
   and what a verdict or `FORGET` does to it, refusals included, don't depend on any other session.
 - The text after `TRY`, `DONE` or `BEST` is the one that the saved session gave, and `TRY` has that
   offer's number.
-- The search never proposes a cut inside a UTF-8 character or a CR LF.
+- The search never proposes a cut inside a valid UTF-8 character or a CR LF.
 - A connection waits its turn before it searches, and then only searches if no other has chosen the
   offer. That a session gives just one turn at a time is only tested.
 
@@ -156,8 +156,8 @@ and take the store's word for how its tables behave and when a change is on disk
 or withdraws an open offer, reuses or skips a number, or changes an example without a verdict.
 
 **Only tested:** reading requests and texts, finding groups, lines and words and trying them in that
-order, that a session comes to an end, that no single group, line or word can be removed from a
-complete example, that the choice of the next offer ignores other sessions, that tokens differ and
+order, that a session comes to an end, that no single group, line, word or character of a long run
+can be removed from a complete example, that a short run is never divided, that the choice of the next offer ignores other sessions, that tokens differ and
 are never saved or logged, quotas, time limits, expiry, several connections acting at once, that a
 deep nest is cut down in few offers, that a refused verdict is cheap, and that an answered verdict
 survives a crash, a power failure or a failing disk.

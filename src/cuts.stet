@@ -3,10 +3,18 @@
 // The bytes of a text from `start` up to, but not including, `end`.
 pub data Span { start: Size, end: Size } where start < end
 
-// Whether `at` is between a CR and its LF, or between two bytes that may be of one UTF-8 character.
+// Whether `at` is between a CR and its LF, or between two bytes of one valid UTF-8 character.
 pub spec fn divides_character(text: [u8], at: Int) -> Bool {
   0 < at < text.size
-    and ((text[at - 1] == '\r' and text[at] == '\n') or (text[at - 1] >= 0x80 and text[at] >= 0x80))
+    and ((text[at - 1] == '\r' and text[at] == '\n')
+      or character_size(text, at - 1) > 1
+      or character_size(text, at - 2) > 2
+      or character_size(text, at - 3) > 3)
+}
+
+// The size of the valid character that starts at `at`, or 0 if none does.
+spec fn character_size(text: [u8], at: Int) -> Int {
+  if 0 <= at < text.size and utf8_whole(text, at) { utf8_width(text[at]) } else { 0 }
 }
 
 pub spec fn keeps_characters_whole(text: [u8], spans: [Span]) -> Bool {

@@ -1,6 +1,9 @@
-// Divides a text into lines, words or tokens. Each function covers the whole text with spans that
-// touch, and none of them divides a UTF-8 character or a CR LF.
+// Divides a text into lines, words, tokens or characters. The first three cover the whole text with
+// spans that touch. None of them divides a UTF-8 character or a CR LF.
 import ./cuts { Span }
+
+// A run of letters and digits that has no more bytes than this may be a name, and stays whole.
+const max_name_size = 32
 
 // A line includes its ending.
 pub fn lines(text: [u8]) -> List<Span> {
@@ -24,6 +27,36 @@ pub fn tokens(text: [u8]) -> List<Span> {
   claim cuts.keeps_characters_whole(text, result)
 
   divide(text, (before, after) => kind_of(before) != kind_of(after) or kind_of(before) is :symbol)
+}
+
+// Returns the characters of the runs of letters and digits that are too long to be names. A byte
+// that's in no valid UTF-8 character counts as one by itself.
+pub fn long_run_characters(text: [u8]) -> List<Span> {
+  claim cuts.keeps_characters_whole(text, result)
+
+  var found = List<Span>(), start = 0
+  while start < text.size {
+    invariant cuts.keeps_characters_whole(text, found)
+    invariant start == 0 or start > text.size or kind_of(text[start - 1]) is not :letter
+
+    rest = text[start..]
+    end = start + (rest.find_where(byte => kind_of(byte) is not :letter) else rest.size)
+    if end - start > max_name_size {
+      var at = start
+      while at < end {
+        invariant cuts.keeps_characters_whole(text, found)
+        invariant start <= at and not cuts.divides_character(text, at)
+
+        size = if text.decode_char(at) is some((_, width)) { width } else { 1 }
+        found.push(Span { start: at, end: at + size })
+        at += size
+      }
+    }
+
+    start = end + 1
+  }
+
+  found
 }
 
 type ByteKind = letter | blank | line_ending | symbol

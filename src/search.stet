@@ -26,6 +26,7 @@ pub table Pass | stage: Str {
   words        | "words"
   tokens       | "words"
   look_ahead   | "brackets"
+  characters   | "words"
 }
 
 type Width = Int where it >= 1
@@ -87,6 +88,7 @@ fn units_of(text: [u8], pass: Pass, depth: Size) -> List<Span> {
     :lines => prose.lines(text)
     :words => prose.words(text)
     :tokens => prose.tokens(text)
+    :characters => prose.long_run_characters(text)
   }
 }
 
@@ -106,7 +108,8 @@ fn next_pass(text: [u8], done: Position, has_units: Bool) -> Position? {
     :look_ahead => Position { ..fresh, pass: :entries, depth: look_ahead_depth }
     :lines => Position { ..fresh, pass: :words }
     :words => Position { ..fresh, pass: :tokens }
-    :tokens => if text.size < done.size_before_round { start(text) } else { none }
+    :tokens => Position { ..fresh, pass: :characters }
+    :characters => if text.size < done.size_before_round { start(text) } else { none }
   }
 }
 
@@ -114,7 +117,7 @@ fn first_window(pass: Pass, unit_count: Size) -> Window? {
   if unit_count == 0 { return none }
   width = match pass {
     :entries | :groups | :contents | :look_ahead => min(unit_count, max_groups_per_offer)
-    :lines | :words | :tokens => unit_count
+    :lines | :words | :tokens | :characters => unit_count
   }
 
   Window { width, end: unit_count }
