@@ -68,13 +68,15 @@ test "JSON that has to stay valid shrinks in few offers, with or without line br
     "{gap}\"k{i}\":\{{gap}\"id\":{i},{gap}\"xs\":[1,{value},3]}"
   })
 
-  run = shrink("\{{records.join(",")}}", text => {
-    _ = json.parse(text.replace("1e999", "1")) catch _ { return false }
-    text.contains("1e999")
-  })
-
+  run = shrink("\{{records.join(",")}}", has_bad_number)
   expect run.smallest.size <= 40
   expect run.offers.size <= 200
+}
+
+// Whether the text is valid JSON that contains 1e999.
+fn has_bad_number(text: Str) -> Bool {
+  _ = json.parse(text.replace("1e999", "1")) catch _ { return false }
+  text.contains("1e999")
 }
 
 test "a failure that needs many equal lines is narrowed without going through each line" {
@@ -225,4 +227,29 @@ test "only long runs are divided, until no character can go from one" (runs: Run
   }
 
   for smaller in model.single_removals(best) { expect not is_unlucky(smaller.bytes, seed) }
+}
+
+// ## Brackets that the failure doesn't need
+
+fn has_balanced_bug(text: Str) -> Bool {
+  text.contains("BUG") and text.count("(") == text.count(")")
+}
+
+expect shrink("((((BUG))))", has_balanced_bug).smallest == "BUG"
+
+test "a bad number comes out of 200 levels of JSON" {
+  run = shrink(`{"a":[`.repeat(100) + "1e999" + "]}".repeat(100), has_bad_number)
+  expect run.smallest.size <= 10 and run.offers.size < 1000
+}
+
+// The size and the count of offers are those of a search that only removes groups whole.
+test "unwrapping one record of 2,000 at most doubles the offers" {
+  (bad, size, offer_count) = each((0, 27, 136), (1234, 30, 136), (1999, 27, 99))
+  records = List.filled_by(2000, i => {
+    width = if i == bad { "1e999" } else { "7" }
+    "\{\"id\":{i},\"tags\":[{i},{i + 1}],\"size\":\{\"width\":{width}}}"
+  })
+
+  run = shrink("[{records.join(",")}]", has_bad_number)
+  expect run.smallest.size <= size and run.offers.size < 2 * offer_count
 }
