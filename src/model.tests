@@ -54,10 +54,11 @@ pub fn all_groups(text: [u8]) -> List<(Size, Size)> {
 }
 
 // Returns each text that's left when one group, line, word or smaller piece is removed, or one
-// character of a long run.
+// character of a long run, or when one group loses its brackets or gives way to one that's in it.
 pub fn single_removals(text: Str) -> List<Text> {
+  groups = all_groups(text.bytes)
   var left = List<Text>()
-  for (start, end) in all_groups(text.bytes) {
+  for (start, end) in groups {
     var label_start = start
     while label_start > 0 and not "()[]\{},;\n".has(text[label_start - 1]) { label_start -= 1 }
     rest = text[end..]
@@ -66,6 +67,14 @@ pub fn single_removals(text: Str) -> List<Text> {
     left.push(text[..label_start] + after_separator)
     left.push(text[..start] + rest)
     if end - start > 2 { left.push(text[..start + 1] + text[end - 1..]) }
+
+    left.push(text[..start] + text[start + 1..end - 1] + rest)
+    for (inner_start, inner_end) in groups {
+      is_inside = start < inner_start and inner_end < end
+      if is_inside and is_balanced(text.bytes[start + 1..inner_start]) {
+        left.push(text[..start] + text[inner_start..inner_end] + rest)
+      }
+    }
   }
 
   left
@@ -130,12 +139,15 @@ fn character_size(text: Str) -> Size {
 expect single_removals("") == []
 
 expect single_removals("k: [é],\r\nx") == [
-  "\r\nx", "k: ,\r\nx", "k: [],\r\nx",  // the group
-  "x", "k: [é],\r\n",                   // lines
-  "[é],\r\nx", "k: x", "k: [é],\r\n",   // words
+  "\r\nx", "k: ,\r\nx", "k: [],\r\nx", "k: é,\r\nx",  // the group
+  "x", "k: [é],\r\n",                                 // lines
+  "[é],\r\nx", "k: x", "k: [é],\r\n",                 // words
   ": [é],\r\nx", "k [é],\r\nx", "k:[é],\r\nx", "k: é],\r\nx", "k: [],\r\nx", "k: [é,\r\nx",
   "k: [é]\r\nx", "k: [é],x", "k: [é],\r\n",
 ]
+
+expect single_removals("(a[b(c)]())").has(each("a[b(c)]()", "[b(c)]", "()", "(a(c)())"))
+expect not single_removals("(a[b(c)]())").has("(c)")
 
 // Whether `part` is `whole` with some characters left out.
 pub fn leaves_out_whole_characters(part: [u8], whole: Str) -> Bool {

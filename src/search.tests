@@ -6,8 +6,12 @@ data Run { smallest: Text, offers: List<(Str, Text)>, repeats: Int }
 
 // Searches to the end, as a session does, for a reporter who judges by `shows_failure`.
 fn shrink(original: Str, shows_failure: fn(Str) -> Bool) -> Run {
+  shrink_from(start(original.bytes), original, shows_failure)
+}
+
+fn shrink_from(from: Position, original: Str, shows_failure: fn(Str) -> Bool) -> Run {
   var run = Run { smallest: original, offers: [], repeats: 0 }
-  var position = start(original.bytes), judged = Set<Text>()
+  var position = from, judged = Set<Text>()
   while propose(run.smallest.bytes, position) is some(proposal) {
     position = proposal.position
     candidate = cuts.without(run.smallest.bytes, proposal.cuts).into_text()
@@ -231,9 +235,7 @@ test "only long runs are divided, until no character can go from one" (runs: Run
 
 // ## Brackets that the failure doesn't need
 
-fn has_balanced_bug(text: Str) -> Bool {
-  text.contains("BUG") and text.count("(") == text.count(")")
-}
+fn has_balanced_bug(text: Str) -> Bool { text.contains("BUG") and model.is_balanced(text.bytes) }
 
 expect shrink("((((BUG))))", has_balanced_bug).smallest == "BUG"
 
@@ -252,4 +254,36 @@ test "unwrapping one record of 2,000 at most doubles the offers" {
 
   run = shrink("[{records.join(",")}]", has_bad_number)
   expect run.smallest.size <= size and run.offers.size < 2 * offer_count
+}
+
+test "any nest is taken from around a bad word, in a few offers for each level" (
+  levels: [Level; 3],
+  count: Count,
+) {
+  before = levels.map(level => level.before).join("").repeat(count)
+  after = levels.reversed().map(level => level.after).join("").repeat(count)
+  run = shrink("{before}call(BUG){after}", has_balanced_bug)
+  expect run.smallest == "BUG" and run.offers.size <= 30 + 10 * before.count("[")
+}
+
+type Place = Int where 0 <= it < 2000
+
+test "a group with 2,000 groups in it doesn't cost an offer for each" (level: Level, bad: Place) {
+  inner = List.filled_by(2000, i => {
+    "{level.before}{if i == bad { "BUG" } else { "{i}" }}{level.after}"
+  })
+
+  // Each inner group could stand in for the outer one, if it weren't for the word beside it.
+  run = shrink("(needed {inner.join(" ")})", text => {
+    text.contains("needed") and has_balanced_bug(text)
+  })
+
+  expect run.smallest.size <= 10 and run.offers.size <= 150
+}
+
+// The position is as a build that couldn't unwrap groups saved it.
+test "a round that an earlier build began doesn't end with brackets that can go" {
+  pass = each(Pass.entries, :groups, :contents, :look_ahead, :lines, :words, :tokens)
+  saved = Position { size_before_round: 7, pass }
+  expect shrink_from(saved, "((BUG))", has_balanced_bug).smallest == "BUG"
 }
