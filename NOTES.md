@@ -1,9 +1,6 @@
 # Notes
 
 ## Open questions about the spec
-- **May a pair of brackets go while its contents stay?** It's taken that a group goes whole. So a bad
-  value inside 50 JSON objects keeps all 50, and a bad word at the bottom of a nest takes an offer
-  for each level.
 - **Should a session that nobody can use count toward the quotas?** It does, for 30 days. That goes
   for one that's `UNCONFIRMED`, and for one whose token was lost with its connection, which can't
   even be forgotten. The alternative is a shorter life for a session that has no confirmed text.
@@ -29,10 +26,16 @@
   its word.
 - Groups are tried from the outside in, in three ways: with the label before them and a comma or
   semicolon after, as in `"key": [1],`; alone; and keeping the brackets but not what's between them.
-  A label reaches back to the previous bracket, comma, semicolon or LF. A pair of brackets is never
-  stripped from around its contents in one step.
+  A label reaches back to the previous bracket, comma, semicolon or LF.
 - After 16 levels of a nest, the search tries emptying the groups that are inside 32 others, then 64,
   and so on. Then it goes on level by level.
+- Each group that's left is then tried in two more ways, from the inside out: replaced by a group
+  that's directly inside it, and without its two brackets. In a complete example, neither works for
+  any group. A bad word at the bottom of a nest takes a few offers for each level.
+- Brackets that touch letters or digits on the outside are first tried along with those, so that
+  `call(x)` becomes `x` where it can, and not `callx`.
+- A session that an earlier build saved goes on from its open offer, and isn't complete until it has
+  had a whole round of today's search. One that had finished stays as it was.
 - A word ends after white space, commas and semicolons. The words stage then tries smaller pieces:
   runs of letters and digits, of blanks and of line endings, and single symbols. An underscore or a
   character outside ASCII counts as a letter.

@@ -2,7 +2,7 @@
 
 A TCP server that turns an enormous sample file into a small one that shows the same bug. You submit
 the text. The server offers smaller versions, you try each on your own machine, and you say what
-happened. It removes balanced bracket groups, then lines, then words and the characters of very long
+happened. It removes balanced bracket groups or just their brackets, then lines, then words and the characters of very long
 words, and returns the smallest text that you confirmed. Sessions are saved, so you can stop and resume.
 
     stet build
@@ -157,7 +157,7 @@ or withdraws an open offer, reuses or skips a number, or changes an example with
 
 **Only tested:** reading requests and texts, finding groups, lines and words and trying them in that
 order, that a session comes to an end, that no single group, line, word or character of a long run
-can be removed from a complete example, that a short run is never divided, that the choice of the next offer ignores other sessions, that tokens differ and
+can be removed from a complete example, nor any group unwrapped or replaced by one inside it, that a short run is never divided, that the choice of the next offer ignores other sessions, that tokens differ and
 are never saved or logged, quotas, time limits, expiry, several connections acting at once, that a
 deep nest is cut down in few offers, that a refused verdict is cheap, and that an answered verdict
 survives a crash, a power failure or a failing disk.

@@ -1,6 +1,7 @@
 // Finds balanced groups in (), [] and {}. The text's language isn't known, so a bracket in a string
 // or a comment counts like any other.
 import ./cuts { Span }
+import ./prose
 
 // Returns the groups that are inside exactly `depth` others, each with its own brackets.
 pub fn groups(text: [u8], depth: Size) -> List<Span> {
@@ -51,6 +52,88 @@ pub fn contents(text: [u8], depth: Size) -> List<Span> {
     .filter(group => group.end - group.start > 2)
     .map(group => Span { start: group.start + 1, end: group.end - 1 })
 }
+
+// ## Unwrapping
+//
+// Each function returns two spans for each way to unwrap something: what goes before the part that
+// stays, and what goes after it. They cover every depth, and a group comes before those inside it.
+
+// Returns what surrounds each group in the one that it's directly inside. Of equal groups in a row,
+// only one is listed, since they'd all leave the same text.
+pub fn around_inner_groups(text: [u8]) -> List<Span> {
+  claim cuts.keeps_characters_whole(text, result)
+
+  var found = List<Span>(), enclosing = List<Span>()
+  for group in all_groups(text) {
+    var neighbor: Span? = none
+    while enclosing.last() is some(last) and last.start > group.start { neighbor = enclosing.pop() }
+
+    is_repeat =
+      neighbor is some(next) and text[next.start..next.end] == text[group.start..group.end]
+    if enclosing.last() is some(outer) and not is_repeat {
+      found.push(Span { start: outer.start, end: group.start })
+      found.push(Span { start: group.end, end: outer.end })
+    }
+
+    enclosing.push(group)
+  }
+
+  found
+}
+
+// Returns the brackets of each group that isn't empty.
+pub fn pairs(text: [u8]) -> List<Span> {
+  claim cuts.keeps_characters_whole(text, result)
+
+  var found = List<Span>()
+  for group in all_groups(text) {
+    if group.end - group.start > 2 {
+      found.push(Span { start: group.start, end: group.start + 1 })
+      found.push(Span { start: group.end - 1, end: group.end })
+    }
+  }
+
+  found
+}
+
+// Returns those brackets along with the letters that touch them outside, if there are any.
+// Without its brackets alone, `call(x)` would be `callx`, which is too short ever to be divided.
+pub fn named_pairs(text: [u8]) -> List<Span> {
+  claim cuts.keeps_characters_whole(text, result)
+
+  var found = List<Span>()
+  for group in all_groups(text) {
+    start = prose.run_start(text, group.start)
+    end = prose.run_end(text, group.end)
+    if group.end - group.start > 2 and (start < group.start or end > group.end) {
+      found.push(Span { start, end: group.start + 1 })
+      found.push(Span { start: group.end - 1, end })
+    }
+  }
+
+  found
+}
+
+// Returns the groups at every depth, from the last that closes to the first.
+fn all_groups(text: [u8]) -> List<Span> {
+  claim every group in result { is_bracketed(text, group) }
+
+  var found = List<Span>(), open = List<Size>()
+  for at, is_paired in paired_brackets(text) {
+    if not is_paired { continue }
+    if closer_of(text[at]) is not none {
+      open.push(at)
+    } else {
+      start = open.pop() else panic("a paired bracket was opened")
+      found.push(Span { start, end: at + 1 })
+    }
+  }
+
+  found.reverse()
+  found
+}
+
+// ## Reading brackets
 
 // Says of each byte whether it opens or closes a balanced group.
 fn paired_brackets(text: [u8]) -> List<Bool> {

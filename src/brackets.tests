@@ -11,6 +11,18 @@ expect parts(`a(b[c]){}d`, 0, contents) == ["b[c]"]
 expect parts(`{"a":1,"b":[2],"c":{}}`, 1, entries) == [`"b":[2],`, `"c":{}`]
 expect parts("x\n  f(1); g(2)(3)", 0, entries) == ["  f(1);", " g(2)", "(3)"]
 
+// Returns the text that's left by each way to unwrap something.
+fn unwrapped(text: Str, find: fn([u8]) -> List<Span>) -> List<Text> {
+  find(text.bytes).chunks(2).map(pair => cuts.without(text.bytes, pair).utf8_lossy())
+}
+
+expect unwrapped("(a[b(c)]) ()", pairs) == ["a[b(c)] ()", "(ab(c)) ()", "(a[bc]) ()"]
+expect unwrapped("+é_1(a)b [c] f()", named_pairs) == ["+a [c] f()"]
+expect unwrapped("x(a[b(c)],[d])", around_inner_groups) == ["x[d]", "x[b(c)]", "x(a(c),[d])"]
+
+expect unwrapped("([] [],[][a]) ([])", around_inner_groups)
+  == ["([] [],[][a]) []", "[a] ([])", "[] ([])"]
+
 test "stray brackets are in no group, and don't hide the groups near them" {
   expect parts("((a) [b]", 0, groups) == ["(a)", "[b]"]
   expect parts("(a)) [b]", 0, groups) == ["(a)", "[b]"]

@@ -39,8 +39,7 @@ pub fn long_run_characters(text: [u8]) -> List<Span> {
     invariant cuts.keeps_characters_whole(text, found)
     invariant start == 0 or start > text.size or kind_of(text[start - 1]) is not :letter
 
-    rest = text[start..]
-    end = start + (rest.find_where(byte => kind_of(byte) is not :letter) else rest.size)
+    end = run_end(text, start)
     if end - start > max_name_size {
       var at = start
       while at < end {
@@ -57,6 +56,16 @@ pub fn long_run_characters(text: [u8]) -> List<Span> {
   }
 
   found
+}
+
+// Returns where the letters and digits just before `at` start, which is `at` if there are none.
+pub fn run_start(text: [u8], at: Size) -> Size {
+  text[..at].find_last_where(byte => kind_of(byte) is not :letter).map(other => other + 1) else 0
+}
+
+// Returns where the letters and digits from `at` on end, which is `at` if there are none.
+pub fn run_end(text: [u8], at: Size) -> Size {
+  text[at..].find_where(byte => kind_of(byte) is not :letter).map(size => at + size) else text.size
 }
 
 type ByteKind = letter | blank | line_ending | symbol

@@ -4,6 +4,9 @@
 // A *round* makes the passes in `next_pass`'s order. A *pass* divides the text into units, and
 // sweeps a window over them: first over all of them, then over half as many at a time, and so on
 // down to one. Rounds are repeated until one removes nothing.
+//
+// A pass that *unwraps* removes what's on both sides of something, and so has two units for each
+// try. Those overlap with other tries, so its window only ever covers one such pair.
 import ./brackets
 import ./cuts { Span }
 import ./prose
@@ -17,16 +20,21 @@ const max_groups_per_offer = 1 << 16
 // removed.
 const look_ahead_depth = 16
 
-// The first three are made at each depth, from the outside in.
-pub table Pass | stage: Str {
-  entries      | "brackets"
-  groups       | "brackets"
-  contents     | "brackets"
-  lines        | "lines"
-  words        | "words"
-  tokens       | "words"
-  look_ahead   | "brackets"
-  characters   | "words"
+// The first three are made at each depth, from the outside in. Those that unwrap come after all of
+// that, so that they spend no offers on groups that can simply be removed. They go from the inside
+// out, so that one sweep can lift a value through any number of levels.
+pub table Pass | stage: Str | unwraps: Bool {
+  entries      | "brackets" | false
+  groups       | "brackets" | false
+  contents     | "brackets" | false
+  lines        | "lines"    | false
+  words        | "words"    | false
+  tokens       | "words"    | false
+  look_ahead   | "brackets" | false
+  characters   | "words"    | false
+  inner_groups | "brackets" | true
+  named_pairs  | "brackets" | true
+  pairs        | "brackets" | true
 }
 
 type Width = Int where it >= 1
@@ -40,6 +48,10 @@ pub data Position {
   pass: Pass = :entries,
   depth: Size = 0,
   window: Window? = none,  // none until the pass has begun
+
+  // Whether this round has come to the passes that unwrap. One that an earlier build began may have
+  // gone past without them, and then it can't be the last.
+  has_unwrapped: Bool = false,
 }
 
 // `position` is where the search goes on from, whatever the verdict is.
@@ -56,7 +68,7 @@ pub fn propose(text: [u8], from: Position) -> Proposal? {
   loop {
     units = units_of(text, position.pass, position.depth)
     var next = if position.window is some(saved) {
-      settled(saved, units.size)
+      settled(position.pass, saved, units.size)
     } else {
       first_window(position.pass, units.size)
     }
@@ -64,14 +76,14 @@ pub fn propose(text: [u8], from: Position) -> Proposal? {
     while next is some(window) {
       first = max(window.end - window.width, 0)
       rest = Window { ..window, end: first }
-      if not repeats_previous(text, units, first, window.end) {
+      if position.pass.unwraps or not repeats_previous(text, units, first, window.end) {
         return Proposal {
           cuts: cuts.joined(units[first..window.end]),
           position: Position { ..position, window: rest },
         }
       }
 
-      next = settled(rest, units.size)
+      next = settled(position.pass, rest, units.size)
     }
 
     position = try next_pass(text, position, has_units: not units.is_empty())
@@ -85,6 +97,9 @@ fn units_of(text: [u8], pass: Pass, depth: Size) -> List<Span> {
     :entries => brackets.entries(text, depth)
     :groups => brackets.groups(text, depth)
     :contents | :look_ahead => brackets.contents(text, depth)
+    :inner_groups => brackets.around_inner_groups(text)
+    :named_pairs => brackets.named_pairs(text)
+    :pairs => brackets.pairs(text)
     :lines => prose.lines(text)
     :words => prose.words(text)
     :tokens => prose.tokens(text)
@@ -95,7 +110,12 @@ fn units_of(text: [u8], pass: Pass, depth: Size) -> List<Span> {
 fn next_pass(text: [u8], done: Position, has_units: Bool) -> Position? {
   fresh = Position { ..done, window: none }
   match done.pass {
-    :entries if not has_units => Position { ..fresh, pass: :lines, depth: 0 }
+    :entries if not has_units => Position {
+      ..fresh,
+      pass: :inner_groups,
+      depth: 0,
+      has_unwrapped: true,
+    }
     :entries => Position { ..fresh, pass: :groups }
     :groups => Position { ..fresh, pass: :contents }
     :contents if done.depth + 1 == look_ahead_depth => Position {
@@ -106,10 +126,14 @@ fn next_pass(text: [u8], done: Position, has_units: Bool) -> Position? {
     :contents => Position { ..fresh, pass: :entries, depth: done.depth + 1 }
     :look_ahead if has_units => Position { ..fresh, depth: 2 * done.depth }
     :look_ahead => Position { ..fresh, pass: :entries, depth: look_ahead_depth }
+    :inner_groups => Position { ..fresh, pass: :named_pairs }
+    :named_pairs => Position { ..fresh, pass: :pairs }
+    :pairs => Position { ..fresh, pass: :lines }
     :lines => Position { ..fresh, pass: :words }
     :words => Position { ..fresh, pass: :tokens }
     :tokens => Position { ..fresh, pass: :characters }
-    :characters => if text.size < done.size_before_round { start(text) } else { none }
+    :characters if text.size < done.size_before_round or not done.has_unwrapped => start(text)
+    :characters => none
   }
 }
 
@@ -117,6 +141,7 @@ fn first_window(pass: Pass, unit_count: Size) -> Window? {
   if unit_count == 0 { return none }
   width = match pass {
     :entries | :groups | :contents | :look_ahead => min(unit_count, max_groups_per_offer)
+    :inner_groups | :named_pairs | :pairs => 2
     :lines | :words | :tokens | :characters => unit_count
   }
 
@@ -124,10 +149,11 @@ fn first_window(pass: Pass, unit_count: Size) -> Window? {
 }
 
 // Fits a window to the units that are left, and starts a narrower sweep if its own is over. Returns
-// none after the sweep of single units.
-fn settled(window: Window, unit_count: Size) -> Window? {
+// none after the pass's narrowest sweep.
+fn settled(pass: Pass, window: Window, unit_count: Size) -> Window? {
   end = min(window.end, unit_count)
   if end > 0 { return Window { ..window, end } }
+  if pass.unwraps { return none }
 
   // With powers of two, units that come in pairs, such as keys and values, stay together.
   wider = min(window.width, unit_count)

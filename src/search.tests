@@ -31,16 +31,18 @@ fn shrink_from(from: Position, original: Str, shows_failure: fn(Str) -> Bool) ->
 
 test "groups are tried first, then lines, then words" {
   run = shrink("f(x) y\nz", _ => false)
-  expect run.offers[..7] == [
+  expect run.offers[..9] == [
     ("brackets", " y\nz"),
     ("brackets", "f y\nz"),
     ("brackets", "f() y\nz"),
+    ("brackets", "x y\nz"),
+    ("brackets", "fx y\nz"),
     ("lines", ""),
     ("lines", "f(x) y\n"),
     ("lines", "z"),
     ("words", "f(x) "),
   ]
-  expect run.offers[7..].all(((stage, _)) => stage == "words")
+  expect run.offers[9..].all(((stage, _)) => stage == "words")
   expect run.smallest == "f(x) y\nz"
 }
 
@@ -284,6 +286,6 @@ test "a group with 2,000 groups in it doesn't cost an offer for each" (level: Le
 // The position is as a build that couldn't unwrap groups saved it.
 test "a round that an earlier build began doesn't end with brackets that can go" {
   pass = each(Pass.entries, :groups, :contents, :look_ahead, :lines, :words, :tokens)
-  saved = Position { size_before_round: 7, pass }
+  saved = Position { size_before_round: 7, pass, depth: if pass is :look_ahead { 32 } else { 0 } }
   expect shrink_from(saved, "((BUG))", has_balanced_bug).smallest == "BUG"
 }
