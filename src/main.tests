@@ -494,6 +494,27 @@ test "a session is removed 30 days after its latest verdict" {
   })
 }
 
+test "a session with no confirmed text is removed after a day, and one with any lasts 30" {
+  with_server(() => {
+    (silent, broken, sound) = (submit("silent", "a"), submit("broken", "a"), submit("sound", "a"))
+    expect_dialogue("broken", [("WORKS 1", "UNCONFIRMED")])
+    expect_dialogue("sound", [("SAME 1", "TRY 2 lines 0\n")])
+    wait(23h)
+    expect_dialogue("early", [
+      ("RESUME {silent}", "TRY 1 original 1\na"),
+      ("RESUME {broken}", "UNCONFIRMED"),
+      ("RESUME {sound}", "TRY 2 lines 0\n"),
+    ])
+
+    wait(3h)
+    for token in [silent, broken] { expect_dialogue(token, [("RESUME {token}", "ERR unknown")]) }
+
+    move_clock(day * 28)
+    wait(2h)
+    expect_dialogue("late", [("RESUME {sound}", "TRY 2 lines 0\n")])
+  })
+}
+
 test "a forgotten session's text leaves the server's files within a day" {
   with_server(() => {
     _ = submit("ann", "private words")
