@@ -515,6 +515,31 @@ test "a session with no confirmed text is removed after a day, and one with any 
   })
 }
 
+type Hours = Int where 0 <= it <= 23
+
+test "whatever the verdicts and their times, a session lasts as long as it should, and no longer" (
+  turns: [(Hours, Answer)?; 2],
+) {
+  with_server(() => {
+    token = submit("ann", "a b")
+    var number = 1, lifetime = day
+    for (hours, answer) in turns.filter_map(turn => turn) {
+      if number > 1 and lifetime == day { break }
+      move_clock(1h * hours)
+      expect not send("ann", "{answer.name.upper_ascii()} {number}\n").starts_with("ERR")
+      if answer is :same { lifetime = day * 30 }
+      number += 1
+    }
+
+    // Each wait includes one of the hourly removals.
+    move_clock(lifetime - 65m)
+    wait(61m)
+    expect not send("early", "RESUME {token}\n").starts_with("ERR")
+    wait(66m)
+    expect_dialogue("late", [("RESUME {token}", "ERR unknown")])
+  })
+}
+
 test "a forgotten session's text leaves the server's files within a day" {
   with_server(() => {
     _ = submit("ann", "private words")

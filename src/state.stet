@@ -126,6 +126,13 @@ pub State is saved_state.Stored {
         }
       }
 
+      // A session that can never have an example gives up its text.
+      proved require every id: SessionId {
+        if after.is_unconfirmed(id) and not before.is_unconfirmed(id) {
+          after.sample_text(id).size == 0
+        }
+      }
+
       // An example is only ever replaced by itself with bytes left out.
       proved require every id: SessionId {
         if before.samples.row(id) is some(was) and after.samples.row(id) is some(now) {
@@ -194,6 +201,10 @@ spec fn State.is_due(self, id: SessionId, number: Int) -> Bool {
   @sessions.row(id) is some(session)
     and session.step is :searching(_)
     and number == session.verdict_count + 1
+}
+
+spec fn State.is_unconfirmed(self, id: SessionId) -> Bool {
+  @sessions.row(id) is some(session) and session.step is :unconfirmed
 }
 
 pub spec fn State.has_session(self, id: SessionId) -> Bool { @sessions.row(id) is not none }
