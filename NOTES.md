@@ -1,9 +1,7 @@
 # Notes
 
 ## Open questions about the spec
-- **Should a session that nobody can use count toward the quotas?** It does, for 30 days. That goes
-  for one that's `UNCONFIRMED`, and for one whose token was lost with its connection, which can't
-  even be forgotten. The alternative is a shorter life for a session that has no confirmed text.
+There are none.
 
 ## Rules that must always hold
 1. The example that I end up with is one that I said shows the original failure, and I confirmed
@@ -14,6 +12,7 @@
    from two connections.
 5. Once the server has answered my verdict, no lost connection, restart or power failure loses it.
 6. Nobody can see or change my session without its token.
+7. A session in which I've confirmed a text lasts 30 days from my latest verdict, unless I forget it.
 
 ## Other rules
 - Submitting a text doesn't confirm it. It's offer 1, and if it doesn't show the failure, the session
@@ -53,10 +52,12 @@
   `ERR busy` in place of the second offer.
 - `RESUME` waits for any verdict that's still being saved, and gets `ERR down` while the disk can't
   say whether it was. `BEST` works even then, and only counts the verdicts that are surely saved.
-- Resuming doesn't extend a session's 30 days, and expired sessions are removed once an hour. A
+- Resuming doesn't extend a session's time, and expired sessions are removed once an hour. A
   finished session counts toward the quotas until it's forgotten or expires.
+- A session that an earlier build left `UNCONFIRMED` keeps its size until it goes. The 24 hours apply
+  to that build's sessions too.
 - For the quotas, an address is one IPv4 address or one IPv6 /48. It's saved with the session, so
   the quotas outlast a restart.
 - Reporters who share an address may learn its count of sessions and its total in MiB, by seeing
   what's refused. Behind a tunnel or a proxy, everyone shares an address.
-- A deleted session's text can stay in the server's files for up to a day.
+- A text that's deleted or dropped can stay in the server's files for up to a day.

@@ -62,6 +62,9 @@ while (words := replies.readline().split()) and words[0] in (b"TRY", b"DONE"):
         break
     connection.sendall(b"%s %s\n" % (judge(text), words[1]))
 else:
+    if words == [b"UNCONFIRMED"]:
+        connection.sendall(b"FORGET\n")  # or it counts toward your quota for a day
+        replies.readline()
     raise SystemExit(f"no example: {words}")
 ```
 
@@ -101,8 +104,10 @@ The last five are about the session that the connection last submitted or resume
 
 A text may have 16 MiB, and a session 100,000 verdicts. One address may have 100 sessions, with
 256 MiB of text among them, where each text is rounded up to a whole MiB, and counts for at least
-one. A session is deleted 30 days after its latest verdict. Shrinking the largest text can take
-512 MiB of memory.
+one. An `UNCONFIRMED` session's text is dropped, so it counts for just one. A session is deleted
+30 days after its latest verdict, once you've answered `SAME 1`. Without that, it's deleted 24 hours
+after its submission or its verdict, whichever is later. Shrinking the largest text can take 512 MiB
+of memory.
 
 There are three more limits:
 - A session that was cut short can't go on. A new session on its example starts over.
@@ -136,6 +141,10 @@ and take the store's word for how its tables behave and when a change is on disk
 - Rule 6: a connection only gets a session by submitting it, or by giving a token that hashes to its
   id. A change to one session leaves all others as they were. A session's status, its best example,
   and what a verdict or `FORGET` does to it, refusals included, don't depend on any other session.
+- Rule 7: expiry leaves a session with a confirmed text alone for 30 days from its latest verdict,
+  and any other for 24 hours, and after that deletes it when asked. Only `FORGET` and expiry delete
+  a session. That expiry is asked each hour, and that the times come from the clock, is only tested.
+- A session that becomes `UNCONFIRMED` keeps none of its text.
 - The text after `TRY`, `DONE` or `BEST` is the one that the saved session gave, and `TRY` has that
   offer's number.
 - The search never proposes a cut inside a valid UTF-8 character or a CR LF.
@@ -158,7 +167,7 @@ or withdraws an open offer, reuses or skips a number, or changes an example with
 **Only tested:** reading requests and texts, finding groups, lines and words and trying them in that
 order, that a session comes to an end, that no single group, line, word or character of a long run
 can be removed from a complete example, nor any group unwrapped or replaced by one inside it, that a short run is never divided, that the choice of the next offer ignores other sessions, that tokens differ and
-are never saved or logged, quotas, time limits, expiry, several connections acting at once, that a
+are never saved or logged, quotas, time limits, several connections acting at once, that a
 deep nest is cut down in few offers, that a refused verdict is cheap, and that an answered verdict
 survives a crash, a power failure or a failing disk.
 

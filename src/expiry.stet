@@ -3,9 +3,6 @@ import tasks
 import server/rules
 import ./state { database }
 
-// This is counted from a session's submission or its latest verdict.
-const session_lifetime = 24h * 30
-
 pub fn run() {
   loop {
     remove_expired() catch e { Log.line("can't remove an expired session: {e}") }
@@ -14,11 +11,10 @@ pub fn run() {
 }
 
 fn remove_expired() {
-  cutoff = Clock.now() - session_lifetime
-  for id in database.state().idle_since(cutoff) {
+  for id in database.state().expired(Clock.now()) {
     database.change(rules.no_caller(), (state, tx) => {
       tx.allow_when_full()
-      state.expire(id, cutoff)
+      state.expire(id, tx.now)
     })
   }
 }

@@ -22,6 +22,9 @@ claim before talk.next_unjudged(id, _, _) inside slots.run_when_free {
   last State.status(_, id) returned :searching(_, _, _)
 }
 
+// A session only goes when its reporter asks, or when its time is up.
+claim never uses State.forget except [talk.respond, State.expire]
+
 data Options is cli.Cli {
   listen: net.Address,  // where reporters connect
   data: cli.File?,      // the folder that holds the sessions (data by default)

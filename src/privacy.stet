@@ -48,14 +48,14 @@ pub type Change =
   | judge(number: Int, verdict: Verdict, now: Moment)
   | advance(number: Int, proposal: Proposal?)
   | forget
-  | expire(cutoff: Moment)
+  | expire(now: Moment)
 
 fn State.apply(edit self, id: SessionId, change: Change) {
   match change {
     :judge(number, verdict, now) => @judge(id, number, verdict, now)
     :advance(number, proposal) => @advance(id, number, proposal)
     :forget => @forget(id)
-    :expire(cutoff) => @expire(id, cutoff)
+    :expire(now) => @expire(id, now)
   }
 }
 

@@ -54,14 +54,23 @@ type Step =
   | finished(Ending)
 
 data Session { step: Step, active_at: Moment, verdict_count: Size = 0 }
-data SessionIndexes { active_at: store.Index<Moment> }
+data SessionIndexes { expires_at: store.Index<Moment> }
 
 SessionIndexes is store.Indexes<SessionId, Session> {
-  fn add_keys(edit self, _id: SessionId, session: Session) { @active_at.add(session.active_at) }
+  fn add_keys(edit self, _id: SessionId, session: Session) { @expires_at.add(session.expires_at()) }
 }
 
-// The submitted text, until a smaller one is confirmed. It has a table of its own so that it isn't
-// written again for each verdict.
+// `active_at` is the time of the submission or the latest verdict. A session with no confirmed text
+// goes early, since its reporter may be unable to use it or to forget it.
+fn Session.expires_at(self) -> Moment {
+  match @step {
+    :confirming | :unconfirmed => @active_at + 24h
+    :searching(_) | :offering(_) | :finished(_) => @active_at + 24h * 30
+  }
+}
+
+// The submitted text, until a smaller one is confirmed or the session is unconfirmed. It has a
+// table of its own so that it isn't written again for each verdict.
 data Sample { source: Source, text: Frozen<List<u8>> }
 data SampleIndexes { source: store.Index<Source> }
 
@@ -167,7 +176,7 @@ spec fn State.is_sound_at(self, id: SessionId) -> Bool {
   is_confirmed = @verdict_on(id, sample.text) == some(:same)
   match session.step {
     :confirming => has_no_verdicts
-    :unconfirmed => true
+    :unconfirmed => not @has_confirmed_text(id)
     :offering(offer) => is_confirmed
       and @verdict_on(id, cuts.uncut(sample.text, offer.cuts, sample.text.size)) is none
     :searching(_) | :finished(_) => is_confirmed
@@ -178,6 +187,12 @@ pub spec fn State.verdict_on(self, id: SessionId, text: [u8]) -> Verdict? {
   if text.size > Size.max_items() { return none }
   @verdicts.row((id, digest_of(text)))
 }
+
+spec fn State.has_confirmed_text(self, id: SessionId) -> Bool {
+  any digest: Digest { @verdicts.row((id, digest)) == some(:same) }
+}
+
+spec fn State.active_at(self, id: SessionId) -> Moment? { @sessions.row(id)?.active_at }
 
 pub spec fn State.open_offer(self, id: SessionId) -> Int? {
   session = try @sessions.row(id)
@@ -275,8 +290,8 @@ pub fn State.text_size(self, id: SessionId) -> Size {
   (@samples.get(id) else fail Rejection.unknown).text.size
 }
 
-pub fn State.idle_since(self, cutoff: Moment) -> List<SessionId> {
-  @sessions.all_by(it => it.active_at).before(cutoff).keys()
+pub fn State.expired(self, now: Moment) -> List<SessionId> {
+  @sessions.all_by(it => it.expires_at).before(now).keys()
 }
 
 pub fn digest_of(text: [u8]) -> Digest { sha256.sha256(text) }
@@ -303,7 +318,7 @@ fn State.sample(self, id: SessionId) -> Sample {
 pub fn State.submit(edit self, id: SessionId, source: Source, text: Frozen<List<u8>>, now: Moment) {
   claim @differs_only_in(old self, id)
   claim if succeeds {
-    @sample_text(id) == text.value and @open_offer(id) == some(1)
+    @sample_text(id) == text.value and @open_offer(id) == some(1) and @active_at(id) == some(now)
   }
 
   used = @usage(source)
@@ -323,12 +338,22 @@ pub fn State.judge(edit self, id: SessionId, number: Int, verdict: Verdict, now:
   claim succeeds == (old @open_offer(id) == some(number))
 
   // It's recorded for the text that was offered, which becomes the example if it failed the same
-  // way.
+  // way. Otherwise the example stays, unless the session is left with no use for one.
   claim if succeeds and (old self).status(id) returns :offer(offered_number, _, offered) {
     offered_number == number
       and @verdict_on(id, offered) == some(verdict)
-      and @sample_text(id) == if verdict is :same { offered } else { old @sample_text(id) }
+      and (@is_unconfirmed(id)
+        or @sample_text(id) == if verdict is :same { offered } else { old @sample_text(id) })
   }
+
+  // That only happens when the submitted text is rejected.
+  claim if succeeds {
+    @is_unconfirmed(id)
+      == (verdict is not :same and (old self).sessions.row(id)?.step is some(:confirming))
+  }
+
+  // The session's time starts again.
+  claim if succeeds { @active_at(id) == some(now) }
 
   // No other text gets a verdict, in this session or another.
   claim if succeeds and (old self).status(id) returns :offer(_, _, offered) {
@@ -356,6 +381,8 @@ pub fn State.judge(edit self, id: SessionId, number: Int, verdict: Verdict, now:
   @verdicts.insert((id, digest_of(text)), verdict)
   if verdict is :same {
     @samples.put(id, Sample { ..@sample(id), text: Frozen.of(text) })
+  } else if session.step is :unconfirmed {
+    @samples.put(id, Sample { ..@sample(id), text: Frozen.of([]) })
   }
 }
 
@@ -364,9 +391,10 @@ pub fn State.judge(edit self, id: SessionId, number: Int, verdict: Verdict, now:
 pub fn State.advance(edit self, id: SessionId, number: Int, proposal: Proposal?) {
   claim @differs_only_in(old self, id)
 
-  // It never touches an open offer, a used number, a verdict or an example.
+  // It never touches an open offer, a used number, a verdict, an example or the session's time.
   claim if fails or not old @is_due(id, number) { identical(self, old self) }
   claim identical(@verdicts, old @verdicts) and identical(@samples, old @samples)
+  claim @active_at(id) == old @active_at(id)
 
   // If that offer is due, it's what was proposed. A session is only complete when nothing was.
   claim if succeeds and old @is_due(id, number) {
@@ -412,12 +440,15 @@ pub fn State.forget(edit self, id: SessionId) {
   _ = @verdicts.remove_range(:under(id))
 }
 
-// A verdict may have arrived since `idle_since` listed the session, so this looks again.
-pub fn State.expire(edit self, id: SessionId, cutoff: Moment) {
+// A verdict may have arrived since `expired` listed the session, so this looks again.
+pub fn State.expire(edit self, id: SessionId, now: Moment) {
   claim @differs_only_in(old self, id)
-  claim if (old self).sessions.row(id) is some(session) and session.active_at >= cutoff {
-    identical(self, old self)
+
+  // A session with a confirmed text is left alone for 30 days, and any other for one. Then it goes.
+  claim if (old self).is_sound() and old @active_at(id) is some(active_at) {
+    lifetime = if (old self).has_confirmed_text(id) { 720h } else { 24h }
+    if now - active_at <= lifetime { identical(self, old self) } else { not @has_session(id) }
   }
 
-  if @sessions.get(id) is some(session) and session.active_at < cutoff { @forget(id) }
+  if @sessions.get(id) is some(session) and session.expires_at() < now { @forget(id) }
 }

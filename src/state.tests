@@ -104,6 +104,13 @@ test "an address's texts have a quota, and shrinking one makes room" {
   state.submit("cy", 0, one_byte, now)
 }
 
+test "an unconfirmed session counts as one session and 1 MiB" {
+  var state = State {}
+  state.submit(ann, 0, filler(2 << 20), now)
+  state.judge(ann, 1, each(Verdict.different, Verdict.works), now)
+  expect state.usage(0) == Usage { sessions: 1, total_size: 1 << 20 }
+}
+
 // Someone who shares Ann's address can submit texts of any size, and see which are refused.
 test "the quota doesn't give away the size of a small text, or the verdicts on it" {
   var state = confirmed(each("", "abc", "x".repeat(1 << 20)))
@@ -127,9 +134,10 @@ test "after its last allowed verdict, a session ends with its best example, and 
 
 test "a verdict saves a session that was about to expire" {
   var state = submitted("abc")
-  expect state.idle_since(now) == [] and state.idle_since(now + 1s) == [ann]
-  state.judge(ann, 1, :same, now + 2s)
-  state.expire(ann, now + 1s)
+  late = now + 24h + 1s
+  expect state.expired(now + 24h) == [] and state.expired(late) == [ann]
+  state.judge(ann, 1, :same, late)
+  state.expire(ann, late)
   expect state.best(ann).utf8_lossy() == "abc"
 }
 
