@@ -13,6 +13,7 @@ There are none.
 5. Once the server has answered my verdict, no lost connection, restart or power failure loses it.
 6. Nobody can see or change my session without its token.
 7. A session in which I've confirmed a text lasts 30 days from my latest verdict, unless I forget it.
+8. Another reporter's slow search doesn't make me wait.
 
 ## Other rules
 - Submitting a text doesn't confirm it. It's offer 1, and if it doesn't show the failure, the session

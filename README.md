@@ -150,6 +150,8 @@ and take the store's word for how its tables behave and when a change is on disk
 - The search never proposes a cut inside a valid UTF-8 character or a CR LF.
 - A connection waits its turn before it searches, and then only searches if no other has chosen the
   offer. That a session gives just one turn at a time is only tested.
+- Rule 8: that turn is asked for under the session's own id. That a small session really gets its
+  replies during another's slow search is only tested.
 
 **Where the proofs stop:**
 - Whether `SUBMIT` gets `ERR quota` does depend on other sessions. It's proved to depend only on the
@@ -176,5 +178,5 @@ survives a crash, a power failure or a failing disk.
 - **state.stet** has the saved sessions and their rules, and **expiry.stet** removes old ones.
   Its parts **history.stet** and **privacy.stet** hold only proofs.
 - **search.stet** proposes what to remove, from the units in **brackets.stet** and **prose.stet**. The
-  six rules hold whatever it proposes. The tests judge it by the plain model in **model.tests**.
+  first six rules hold whatever it proposes. The tests judge it by the plain model in **model.tests**.
 - **cuts.stet** does the removing.

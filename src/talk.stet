@@ -138,6 +138,9 @@ fn send_status(edit connection: listener.Connection, id: SessionId) {
   claim before State.status(_, asked) { asked == id }
   claim before State.advance(_, advanced, _, _) { advanced == id }
 
+  // The slot is held for a whole search, so it has to be this session's alone.
+  claim before slots.run_when_free(key, _, _, _, _) { key == id }
+
   // A text goes out just as `status` gave it, and an offer under its own number.
   claim before send_text(_, heading, text) {
     last State.status returned status and match status {
