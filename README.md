@@ -112,7 +112,7 @@ of memory.
 There are three more limits:
 - A session that was cut short can't go on. A new session on its example starts over.
 - Brackets in quotes and comments count like any others, since the text's language isn't known. A
-  `":)"` in each record can take 100 KB of JSON from 200 offers to over 8,000.
+  `":)"` in each record can take 100 KB of JSON from about 100 offers to over 8,000.
 - Verdicts don't count toward the size quota. Each takes about 100 bytes of memory, so one address's
   sessions could hold about 1 GB besides their texts.
 

@@ -196,7 +196,9 @@ test "a run of 32 bytes is never divided, and one of 33 is" {
   name = "x".repeat(16) + "B" + "x".repeat(15)
   run = shrink(name, text => text.contains("B"))
   expect run.offers == [("lines", "")] and run.smallest == name
-  expect shrink("{name}x", text => text.contains("B")).smallest.size < 33
+
+  longer = shrink("{name}x", text => text.contains("B"))
+  expect longer.smallest.size < 33 and longer.offers[1..].all(((stage, _)) => stage == "words")
 }
 
 table Letter  | text: Str {
