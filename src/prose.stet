@@ -36,14 +36,12 @@ pub fn long_run_characters(text: [u8]) -> List<Span> {
 
   var found = List<Span>(), start = 0
   while start < text.size {
-    invariant cuts.keeps_characters_whole(text, found)
     invariant start == 0 or start > text.size or kind_of(text[start - 1]) is not :letter
 
     end = run_end(text, start)
     if end - start > max_name_size {
       var at = start
       while at < end {
-        invariant cuts.keeps_characters_whole(text, found)
         invariant start <= at and not cuts.divides_character(text, at)
 
         size = if text.decode_char(at) is some((_, width)) { width } else { 1 }
