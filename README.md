@@ -2,8 +2,9 @@
 
 A TCP server that turns an enormous sample file into a small one that shows the same bug. You submit
 the text. The server offers smaller versions, you try each on your own machine, and you say what
-happened. It removes balanced bracket groups or just their brackets, then lines, then words and the characters of very long
-words, and returns the smallest text that you confirmed. Sessions are saved, so you can stop and resume.
+happened. It removes balanced bracket groups or just their brackets, then lines, then words and the
+characters of long words, and returns the smallest text that you confirmed. Sessions are saved, so
+you can stop and resume.
 
     stet build
     tmp/main --listen 127.0.0.1:7000 --data data
@@ -166,12 +167,16 @@ and take the store's word for how its tables behave and when a change is on disk
 **Checked as the server runs,** as well as proved: no change is saved that alters a verdict, replaces
 or withdraws an open offer, reuses or skips a number, or changes an example without a verdict.
 
-**Only tested:** reading requests and texts, finding groups, lines and words and trying them in that
-order, that a session comes to an end, that no single group, line, word or character of a long run
-can be removed from a complete example, nor any group unwrapped or replaced by one inside it, that a short run is never divided, that the choice of the next offer ignores other sessions, that tokens differ and
-are never saved or logged, quotas, time limits, several connections acting at once, that a
-deep nest is cut down in few offers, that a refused verdict is cheap, and that an answered verdict
-survives a crash, a power failure or a failing disk.
+**Only tested:**
+- Finding groups, lines and words, trying them in that order, and coming to an end.
+- That no single group, line, word or character of a long run can go from a complete example, and
+  none of its groups can lose its brackets or give way to one inside it.
+- That a short run of letters and digits is never divided.
+- That a deep nest or a wide group is cut down in few offers, and a refused verdict is cheap.
+- That the choice of the next offer ignores other sessions, and that tokens differ and are never
+  saved or logged.
+- Reading requests and texts, quotas, time limits, and several connections acting at once.
+- That an answered verdict survives a crash, a power failure or a failing disk.
 
 ## The code
 - **talk.stet** handles a connection, and **protocol.stet** parses its lines.

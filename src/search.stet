@@ -6,7 +6,8 @@
 // down to one. Rounds are repeated until one removes nothing.
 //
 // A pass that *unwraps* removes what's on both sides of something, and so has two units for each
-// try. Those overlap with other tries, so its window only ever covers one such pair.
+// try. Its tries overlap, so its window only ever covers one. An accepted one may renumber the
+// rest, and whatever is missed that way is tried in the next round.
 import ./brackets
 import ./cuts { Span }
 import ./prose
