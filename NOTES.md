@@ -14,11 +14,16 @@ There are none.
 6. Nobody can see or change my session without its token.
 7. A session in which I've confirmed a text lasts 30 days from my latest verdict, unless I forget it.
 8. Another reporter's slow search doesn't make me wait.
+9. An offer of the `structure` stage never removes one end of a string, comment, tag, group or
+   element and leaves the other.
+
+Rules 1 to 8 hold whatever format I name, even the wrong one.
 
 ## Other rules
 - Submitting a text doesn't confirm it. It's offer 1, and if it doesn't show the failure, the session
   ends with no example.
-- The three stages are repeated, in order, until a whole round removes nothing.
+- The stages are repeated, in order, until a whole round removes nothing. With a format, each round
+  begins with `structure`. The other three stages ignore the format.
 - "Never offered again" covers one session. An offer that has no verdict yet isn't judged, so
   resuming shows it again.
 - `DIFFERENT` and `WORKS` are both recorded, and both mean that the removal is undone.
@@ -62,3 +67,45 @@ There are none.
 - Reporters who share an address may learn its count of sessions and its total in MiB, by seeing
   what's refused. Behind a tunnel or a proxy, everyone shares an address.
 - A text that's deleted or dropped can stay in the server's files for up to a day.
+
+### The `structure` stage
+- A session keeps its format for life. Each offer is chosen by reading the current example from its
+  start. In a complete example, none of the stage's tries works.
+- Removals go from the outside in, many at a time before one at a time. The order is blocks, groups,
+  comments and strings, or for `tags`, elements and attributes.
+- Whatever opens a string, comment or tag that never ends is ordinary text, and reading goes on after
+  all of it, such as all three quotes of `"""`. Such a text isn't slow to read.
+- A line ends with LF or CR LF. The end of the text also ends a `//` or `#` comment. An opener shares
+  no byte with its closer, so `/*/` and `<!-->` don't end themselves.
+
+**`braces`**
+- A string is in `"` or `'`, on one line. A backslash in it escapes the next byte, but doesn't carry
+  it onto another line. A comment runs from `//` up to the line ending, or from `/*` to `*/`.
+- Inside a string or comment, nothing starts another, counts as a bracket or bounds a label.
+- Each group is tried in all the ways above, each comment removed, and each string emptied.
+
+**`indented`** is like `braces`, except:
+- A comment runs only from `#` up to the line ending. Strings in `"""` or `'''` may span lines, and
+  a backslash escapes the next byte in those too.
+- A statement is a line that has more than spaces, tabs and a comment, with further lines while one
+  of its groups or strings is open. A stray bracket is in no group, so it joins no lines.
+- A block is a statement and everything up to the next statement that's indented no deeper, counting
+  bytes of spaces and tabs. Each block is tried removed.
+- A block with others inside is then tried without its first statement and with the rest moved left,
+  in one offer. They move by the extra indent of the first of them, or as far as they can. Each loses
+  the bytes in the columns of that extra indent, or the last ones if its own indent is shorter. Blank
+  lines, comment lines and a statement's further lines don't move.
+
+**`tags`**
+- A tag runs from `<` and a letter, `/`, `!` or `?` to the next `>` outside quotes, which are `"` or
+  `'` and may span lines. A quote that's never closed makes a tag that never ends. `<!--` runs to
+  `-->`, and `<![CDATA[` to `]]>`. Brackets and backslashes mean nothing.
+- A start tag begins with `<` and a letter. A tag's name runs up to white space, a quote, `/` or `>`.
+- An end tag closes the nearest open start tag with exactly its name, making an element. Start tags
+  still open between them stay unpaired. A tag ending in `/>` opens nothing. Every unpaired tag is an
+  element by itself.
+- Each element is tried removed, emptied, replaced by one directly inside it, and without its two
+  tags. The search looks ahead in a nest of elements as in one of groups.
+- Each attribute is tried removed, with its value and the white space before it. Only start tags have
+  attributes, including those that end in `/>`. White space outside quotes divides them, unless it's
+  beside an attribute's `=`.
