@@ -94,12 +94,22 @@ test "a malformed request closes the connection, and the lines after it aren't r
       ("SUBMIT -1", "syntax"),
       ("SUBMIT 2\nabc", "syntax"),
       ("SUBMIT 16777217", "too_large"),
+      ("SUBMIT 16777217 tags", "too_large"),
       ("SUBMIT {"0".repeat(200)}"[..], "syntax"),
     ] {
       reply = write_bytes("client-{at}", "{request}\nSUBMIT 1\na\n", 10s)
       expect reply.bytes() == "ERR {rejection}\n"
       expect reply.is_closed()
     }
+  })
+}
+
+test "a submission with anything but one known format starts no session" {
+  with_server(() => {
+    words = each("yaml", "tags x", "TAGS", "none")
+    reply = write_bytes("ann", "SUBMIT 3 {words}\nBUG\n", 10s)
+    expect reply.bytes() == "ERR syntax\n" and reply.is_closed()
+    expect count_writes_containing("BUG") == 0
   })
 }
 

@@ -81,11 +81,12 @@ pub fn submissions_see_only_usage(
   source: Source,
   text: Frozen<List<u8>>,
   now: Moment,
+  format: Format?,
 ) -> ProofOnly<Bool> fails nothing {
   claim if (old one).agrees_on(old other, id) { result }
 
   has_same_usage = one.usage(source) == other.usage(source)
-  first = outcome(() => one.submit(id, source, text, now))
-  second = outcome(() => other.submit(id, source, text, now))
+  first = outcome(() => one.submit(id, source, text, now, format))
+  second = outcome(() => other.submit(id, source, text, now, format))
   proof_only(if identical(first, second) { one.agrees_on(other, id) } else { not has_same_usage })
 }

@@ -1,12 +1,15 @@
 test parse {
-  "SUBMIT 0"        => :submit(0)
-  "SUBMIT 16777216" => :submit(16_777_216)
-  "RESUME 0aF"      => :resume("0aF")
-  "SAME 12"         => :judge(12, :same)
-  "DIFFERENT 12"    => :judge(12, :different)
-  "WORKS 12"        => :judge(12, :works)
-  "BEST"            => :best
-  "FORGET"          => :forget
+  "SUBMIT 0"          => :submit(0, none)
+  "SUBMIT 16777216"   => :submit(16_777_216, none)
+  "SUBMIT 3 braces"   => :submit(3, :braces)
+  "SUBMIT 3 indented" => :submit(3, :indented)
+  "SUBMIT 3 tags"     => :submit(3, :tags)
+  "RESUME 0aF"        => :resume("0aF")
+  "SAME 12"           => :judge(12, :same)
+  "DIFFERENT 12"      => :judge(12, :different)
+  "WORKS 12"          => :judge(12, :works)
+  "BEST"              => :best
+  "FORGET"            => :forget
 }
 
 // The largest is 1 more than 2^64, which mustn't wrap round to offer 1.

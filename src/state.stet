@@ -6,6 +6,7 @@ import sha256
 import server/saved_state
 import server/store
 import ./cuts
+import ./formats { Format }
 import ./rejection { Rejection }
 import ./search { Position, Proposal }
 
@@ -53,7 +54,7 @@ type Step =
   | offering(Proposal)
   | finished(Ending)
 
-data Session { step: Step, active_at: Moment, verdict_count: Size = 0 }
+data Session { step: Step, active_at: Moment, verdict_count: Size = 0, format: Format? = none }
 data SessionIndexes { expires_at: store.Index<Moment> }
 
 SessionIndexes is store.Indexes<SessionId, Session> {
@@ -114,6 +115,17 @@ pub State is saved_state.Stored {
 
     kept_samples = tx.keeps_rule("an example changes only with a verdict", samples_wait)
     proved require kept_samples
+
+    formats_last = after.sessions.all_changes(before.sessions, (_, was, now) => {
+      if was is some(earlier) and now is some(later) {
+        later.format == earlier.format
+      } else {
+        true
+      }
+    })
+
+    kept_formats = tx.keeps_rule("a session keeps its format", formats_last)
+    proved require kept_formats
 
     if not tx.skips_proof {
       proved require if before.is_sound() { after.is_sound() }
@@ -193,6 +205,8 @@ spec fn State.has_confirmed_text(self, id: SessionId) -> Bool {
 }
 
 spec fn State.active_at(self, id: SessionId) -> Moment? { @sessions.row(id)?.active_at }
+
+spec fn State.format(self, id: SessionId) -> Format? { @sessions.row(id)?.format }
 
 pub spec fn State.open_offer(self, id: SessionId) -> Int? {
   session = try @sessions.row(id)
@@ -315,18 +329,27 @@ fn State.sample(self, id: SessionId) -> Sample {
 
 // ## Changing
 
-pub fn State.submit(edit self, id: SessionId, source: Source, text: Frozen<List<u8>>, now: Moment) {
+pub fn State.submit(
+  edit self,
+  id: SessionId,
+  source: Source,
+  text: Frozen<List<u8>>,
+  now: Moment,
+  format: Format? = none,
+) {
   claim @differs_only_in(old self, id)
   claim if succeeds {
     @sample_text(id) == text.value and @open_offer(id) == some(1) and @active_at(id) == some(now)
   }
+
+  claim if succeeds { @format(id) == format }
 
   used = @usage(source)
   if used.sessions >= max_sessions or used.total_size + quota_size(text.size) > max_total_size {
     fail Rejection.quota
   }
 
-  @sessions.insert(id, Session { step: :confirming, active_at: now })
+  @sessions.insert(id, Session { step: :confirming, active_at: now, format })
   @samples.insert(id, Sample { source, text })
 }
 

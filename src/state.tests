@@ -193,6 +193,12 @@ test "the example can't change under an open offer" {
     == "an example changes only with a verdict"
 }
 
+test "a session's format can't be changed" {
+  expect broken_rule(offering(), state => {
+    _ = state.sessions.update(ann, session => { session.format = each(Format.all) })
+  }) == "a session keeps its format"
+}
+
 test "the rules allow an offer to be opened, judged and kept from expiring" {
   expect is_allowed(state => state.advance(ann, 2, removing(0, 1)))
   expect broken_rule(offering(), state => state.judge(ann, 2, each(Verdict.all), now)) is none

@@ -78,14 +78,22 @@ fn respond(edit connection: listener.Connection, edit session: SessionId?, line:
       and verdict == sent_verdict
   }
 
+  // A session gets just the format that its reporter named.
+  claim before State.submit(_, _, _, _, _, format) {
+    protocol.parse(line) returns :submit(_, named) and format == named
+  }
+
   match protocol.parse(line) {
-    :submit(size) => {
+    :submit(size, format) => {
       session = none  // If this fails, a verdict that follows mustn't reach the previous session.
       text = read_text(edit connection, size)
       token = codec.hex(Random.bytes(16))
       id = session_id(token)
       source = source_of(connection.address())
-      database.change(rules.no_caller(), (state, tx) => state.submit(id, source, text, tx.now))
+      database.change(rules.no_caller(), (state, tx) => {
+        state.submit(id, source, text, tx.now, format)
+      })
+
       session = id
       connection.send("SESSION {token}\n")
       send_status(edit connection, id)
