@@ -1,5 +1,5 @@
-// Finds balanced groups in (), [] and {}. The text's language isn't known, so a bracket in a string
-// or a comment counts like any other.
+// Finds balanced groups in (), [] and {}. Every bracket counts, so to pass over those in strings
+// and comments, give these functions the text's outline (literals.stet).
 import ./cuts { Span }
 import ./prose
 
@@ -59,12 +59,13 @@ pub fn contents(text: [u8], depth: Size) -> List<Span> {
 // stays, and what goes after it. They cover every depth, and a group comes before those inside it.
 
 // Returns what surrounds each group in the one that it's directly inside. Of equal groups in a row,
-// only one is listed, since they'd all leave the same text.
-pub fn around_inner_groups(text: [u8]) -> List<Span> {
-  claim cuts.keeps_characters_whole(text, result)
+// only one is listed, since they'd all leave the same text. So `text` can't be an outline, in which
+// groups with different strings look equal. `nested` is in the order that `all_groups` gives.
+pub fn around_inner_groups(text: [u8], nested: [Span]) -> List<Span> {
+  claim if cuts.keeps_characters_whole(text, nested) { cuts.keeps_characters_whole(text, result) }
 
   var found = List<Span>(), enclosing = List<Span>()
-  for group in all_groups(text) {
+  for group in nested {
     var neighbor: Span? = none
     while enclosing.last() is some(last) and last.start > group.start { neighbor = enclosing.pop() }
 
@@ -115,7 +116,7 @@ pub fn named_pairs(text: [u8]) -> List<Span> {
 }
 
 // Returns the groups at every depth, from the last that closes to the first.
-fn all_groups(text: [u8]) -> List<Span> {
+pub fn all_groups(text: [u8]) -> List<Span> {
   claim every group in result { is_bracketed(text, group) }
 
   var found = List<Span>(), open = List<Size>()

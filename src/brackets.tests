@@ -18,10 +18,13 @@ fn unwrapped(text: Str, find: fn([u8]) -> List<Span>) -> List<Text> {
 
 expect unwrapped("(a[b(c)]) ()", pairs) == ["a[b(c)] ()", "(ab(c)) ()", "(a[bc]) ()"]
 expect unwrapped("+é_1(a)b [c] f()", named_pairs) == ["+a [c] f()"]
-expect unwrapped("x(a[b(c)],[d])", around_inner_groups) == ["x[d]", "x[b(c)]", "x(a(c),[d])"]
 
-expect unwrapped("([] [],[][a]) ([])", around_inner_groups)
-  == ["([] [],[][a]) []", "[a] ([])", "[] ([])"]
+fn replaced(text: Str) -> List<Text> {
+  unwrapped(text, bytes => around_inner_groups(bytes, all_groups(bytes)))
+}
+
+expect replaced("x(a[b(c)],[d])") == ["x[d]", "x[b(c)]", "x(a(c),[d])"]
+expect replaced("([] [],[][a]) ([])") == ["([] [],[][a]) []", "[a] ([])", "[] ([])"]
 
 test "stray brackets are in no group, and don't hide the groups near them" {
   expect parts("((a) [b]", 0, groups) == ["(a)", "[b]"]

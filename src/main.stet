@@ -18,8 +18,8 @@ import ./talk
 // made in a slot, and only if the session still needed one after that slot was taken.
 claim never uses search.propose except [talk.next_unjudged]
 
-claim before talk.next_unjudged(id, _, _) inside slots.run_when_free {
-  last State.status(_, id) returned :searching(_, _, _)
+claim before talk.next_unjudged(id, _, _, _) inside slots.run_when_free {
+  last State.status(_, id) returned :searching(_, _, _, _)
 }
 
 // A session only goes when its reporter asks, or when its time is up.

@@ -19,8 +19,9 @@ fn send(connection: Str, text: Str) -> Text {
 }
 
 // Starts a session, and returns its token.
-fn submit(connection: Str, text: Str) -> Text {
-  reply = send(connection, "SUBMIT {text.size}\n{text}\n")
+fn submit(connection: Str, text: Str, format: Str = "") -> Text {
+  line = "SUBMIT {text.size} {format}"
+  reply = send(connection, "{line.trim_end()}\n{text}\n")
   reply.cut('\n').0.strip_prefix("SESSION ") else panic("no session: {reply}")
 }
 
@@ -120,6 +121,19 @@ fn begin_session(connection: Str) -> Text {
   token = submit(connection, "a b")
   expect_dialogue(connection, [("SAME 1", "TRY 2 lines 0\n"), ("WORKS 2", "TRY 3 words 2\na ")])
   token
+}
+
+test "a session's format outlasts a power failure, even one before the first verdict" {
+  with_server(() => {
+    token = submit("first", "f(')')", "braces")
+    power_loss()
+    start([])
+    expect_dialogue("second", [
+      ("RESUME {token}", "TRY 1 original 6\nf(')')"),
+      ("SAME 1", "TRY 2 structure 0\n"),
+      ("WORKS 2", "TRY 3 structure 1\nf"),
+    ])
+  })
 }
 
 test "a session goes on from its open offer, after a lost connection or a power failure" {

@@ -56,11 +56,20 @@ pub fn all_groups(text: [u8]) -> List<(Size, Size)> {
 // Returns each text that's left when one group, line, word or smaller piece is removed, or one
 // character of a long run, or when one group loses its brackets or gives way to one that's in it.
 pub fn single_removals(text: Str) -> List<Text> {
-  groups = all_groups(text.bytes)
+  group_removals(text, text.bytes)
+    + each_removed(text, line_size)
+    + each_removed(text, word_size)
+    + each_removed(text, token_size)
+    + each_character_removed(text)
+}
+
+// `code` is the text, with any bytes that mean nothing blotted out.
+pub fn group_removals(text: Str, code: [u8]) -> List<Text> {
+  groups = all_groups(code)
   var left = List<Text>()
   for (start, end) in groups {
     var label_start = start
-    while label_start > 0 and not "()[]\{},;\n".has(text[label_start - 1]) { label_start -= 1 }
+    while label_start > 0 and not "()[]\{},;\n".has(code[label_start - 1]) { label_start -= 1 }
     rest = text[end..]
     after_separator = rest.strip_prefix(",") else rest.strip_prefix(";") else rest
 
@@ -71,17 +80,13 @@ pub fn single_removals(text: Str) -> List<Text> {
     left.push(text[..start] + text[start + 1..end - 1] + rest)
     for (inner_start, inner_end) in groups {
       is_inside = start < inner_start and inner_end < end
-      if is_inside and is_balanced(text.bytes[start + 1..inner_start]) {
+      if is_inside and is_balanced(code[start + 1..inner_start]) {
         left.push(text[..start] + text[inner_start..inner_end] + rest)
       }
     }
   }
 
   left
-    + each_removed(text, line_size)
-    + each_removed(text, word_size)
-    + each_removed(text, token_size)
-    + each_character_removed(text)
 }
 
 // `first_size` measures the unit that a text starts with.

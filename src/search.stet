@@ -8,11 +8,17 @@
 // A pass that *unwraps* removes what's on both sides of something, and so has two units for each
 // try. Its tries overlap, so its window only ever covers one. An accepted one may renumber the
 // rest, and whatever is missed that way is tried in the next round.
+//
+// With a format, a round begins with the *structure* stage. That makes the passes on groups as the
+// format reads them, along with some passes of its own. One that the format lacks has no units.
 import ./brackets
 import ./cuts { Span }
+import ./formats { Format }
+import ./literals
 import ./prose
 
-// Bracket groups seldom touch, so each is a cut of its own, and an offer's cuts are saved.
+// Bracket groups seldom touch, so each is a cut of its own, and an offer's cuts are saved. The same
+// goes for all that the structure stage removes.
 const max_groups_per_offer = 1 << 16
 
 // When the search reaches this depth, it first looks ahead: it tries emptying the groups at twice
@@ -24,18 +30,20 @@ const look_ahead_depth = 16
 // The first three are made at each depth, from the outside in. Those that unwrap come after all of
 // that, so that they spend no offers on groups that can simply be removed. They go from the inside
 // out, so that one sweep can lift a value through any number of levels.
-pub table Pass | stage: Str | unwraps: Bool {
-  entries      | "brackets" | false
-  groups       | "brackets" | false
-  contents     | "brackets" | false
-  lines        | "lines"    | false
-  words        | "words"    | false
-  tokens       | "words"    | false
-  look_ahead   | "brackets" | false
-  characters   | "words"    | false
-  inner_groups | "brackets" | true
-  named_pairs  | "brackets" | true
-  pairs        | "brackets" | true
+pub table Pass | stage: Str  | unwraps: Bool {
+  entries      | "brackets"  | false
+  groups       | "brackets"  | false
+  contents     | "brackets"  | false
+  lines        | "lines"     | false
+  words        | "words"     | false
+  tokens       | "words"     | false
+  look_ahead   | "brackets"  | false
+  characters   | "words"     | false
+  inner_groups | "brackets"  | true
+  named_pairs  | "brackets"  | true
+  pairs        | "brackets"  | true
+  comments     | "structure" | false
+  strings      | "structure" | false
 }
 
 type Width = Int where it >= 1
@@ -53,21 +61,34 @@ pub data Position {
   // Whether this round has come to the passes that unwrap. One that an earlier build began may have
   // gone past without them, and then it can't be the last.
   has_unwrapped: Bool = false,
+
+  is_in_structure: Bool = false,
+}
+
+pub fn Position.stage(self) -> Str {
+  if @is_in_structure { "structure" } else { @pass.stage }
 }
 
 // `position` is where the search goes on from, whatever the verdict is.
 pub data Proposal { cuts: List<Span>, position: Position }
 
-pub fn start(text: [u8]) -> Position { Position { size_before_round: text.size } }
+pub fn start(text: [u8], format: Format? = none) -> Position {
+  Position { size_before_round: text.size, is_in_structure: format is not none }
+}
 
 // Returns none when there's nothing left to try. A proposal may give the same text as an earlier
 // one, and the caller has to skip those.
-pub fn propose(text: [u8], from: Position) -> Proposal? {
+pub fn propose(text: [u8], from: Position, format: Format? = none) -> Proposal? {
   claim if result is some(proposal) { cuts.keeps_characters_whole(text, proposal.cuts) }
 
   var position = from
   loop {
-    units = units_of(text, position.pass, position.depth)
+    units = match format {
+      some(known) if position.is_in_structure =>
+        source_units(text, known, position.pass, position.depth)
+      else => plain_units(text, position.pass, position.depth)
+    }
+
     var next = if position.window is some(saved) {
       settled(position.pass, saved, units.size)
     } else {
@@ -87,28 +108,47 @@ pub fn propose(text: [u8], from: Position) -> Proposal? {
       next = settled(position.pass, rest, units.size)
     }
 
-    position = try next_pass(text, position, has_units: not units.is_empty())
+    position = try next_pass(text, format, position, has_units: not units.is_empty())
   }
 }
 
-fn units_of(text: [u8], pass: Pass, depth: Size) -> List<Span> {
+fn plain_units(text: [u8], pass: Pass, depth: Size) -> List<Span> {
   claim cuts.keeps_characters_whole(text, result)
 
   match pass {
     :entries => brackets.entries(text, depth)
     :groups => brackets.groups(text, depth)
     :contents | :look_ahead => brackets.contents(text, depth)
-    :inner_groups => brackets.around_inner_groups(text)
+    :inner_groups => brackets.around_inner_groups(text, brackets.all_groups(text))
     :named_pairs => brackets.named_pairs(text)
     :pairs => brackets.pairs(text)
     :lines => prose.lines(text)
     :words => prose.words(text)
     :tokens => prose.tokens(text)
     :characters => prose.long_run_characters(text)
+    :comments | :strings => []
   }
 }
 
-fn next_pass(text: [u8], done: Position, has_units: Bool) -> Position? {
+fn source_units(text: [u8], format: Format, pass: Pass, depth: Size) -> List<Span> {
+  claim cuts.keeps_characters_whole(text, result)
+
+  match pass {
+    :entries => brackets.entries(literals.outline(text, format), depth)
+    :groups => brackets.groups(literals.outline(text, format), depth)
+    :contents | :look_ahead => brackets.contents(literals.outline(text, format), depth)
+    :inner_groups => {
+      brackets.around_inner_groups(text, brackets.all_groups(literals.outline(text, format)))
+    }
+    :named_pairs => brackets.named_pairs(literals.outline(text, format))
+    :pairs => brackets.pairs(literals.outline(text, format))
+    :comments => literals.comments(text, format)
+    :strings => literals.string_contents(text, format)
+    :lines | :words | :tokens | :characters => []
+  }
+}
+
+fn next_pass(text: [u8], format: Format?, done: Position, has_units: Bool) -> Position? {
   fresh = Position { ..done, window: none }
   match done.pass {
     :entries if not has_units => Position {
@@ -129,11 +169,15 @@ fn next_pass(text: [u8], done: Position, has_units: Bool) -> Position? {
     :look_ahead => Position { ..fresh, pass: :entries, depth: look_ahead_depth }
     :inner_groups => Position { ..fresh, pass: :named_pairs }
     :named_pairs => Position { ..fresh, pass: :pairs }
+    :pairs if done.is_in_structure => Position { ..fresh, pass: :comments }
+    :comments => Position { ..fresh, pass: :strings }
+    :strings => Position { ..fresh, pass: :entries, is_in_structure: false }
     :pairs => Position { ..fresh, pass: :lines }
     :lines => Position { ..fresh, pass: :words }
     :words => Position { ..fresh, pass: :tokens }
     :tokens => Position { ..fresh, pass: :characters }
-    :characters if text.size < done.size_before_round or not done.has_unwrapped => start(text)
+    :characters if text.size < done.size_before_round or not done.has_unwrapped =>
+      start(text, format)
     :characters => none
   }
 }
@@ -142,6 +186,7 @@ fn first_window(pass: Pass, unit_count: Size) -> Window? {
   if unit_count == 0 { return none }
   width = match pass {
     :entries | :groups | :contents | :look_ahead => min(unit_count, max_groups_per_offer)
+    :comments | :strings => min(unit_count, max_groups_per_offer)
     :inner_groups | :named_pairs | :pairs => 2
     :lines | :words | :tokens | :characters => unit_count
   }

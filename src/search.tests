@@ -1,18 +1,28 @@
 import json
 import sha256
 import ./model { Piece }
+import ./source_model
 
 data Run { smallest: Text, offers: List<(Str, Text)>, repeats: Int }
 
 // Searches to the end, as a session does, for a reporter who judges by `shows_failure`.
 fn shrink(original: Str, shows_failure: fn(Str) -> Bool) -> Run {
-  shrink_from(start(original.bytes), original, shows_failure)
+  shrink_as(none, original, shows_failure)
 }
 
-fn shrink_from(from: Position, original: Str, shows_failure: fn(Str) -> Bool) -> Run {
+fn shrink_as(format: Format?, original: Str, shows_failure: fn(Str) -> Bool) -> Run {
+  shrink_from(start(original.bytes, format), format, original, shows_failure)
+}
+
+fn shrink_from(
+  from: Position,
+  format: Format?,
+  original: Str,
+  shows_failure: fn(Str) -> Bool,
+) -> Run {
   var run = Run { smallest: original, offers: [], repeats: 0 }
   var position = from, judged = Set<Text>()
-  while propose(run.smallest.bytes, position) is some(proposal) {
+  while propose(run.smallest.bytes, position, format) is some(proposal) {
     position = proposal.position
     candidate = cuts.without(run.smallest.bytes, proposal.cuts).into_text()
       else panic("a character was divided")
@@ -22,7 +32,7 @@ fn shrink_from(from: Position, original: Str, shows_failure: fn(Str) -> Bool) ->
       continue
     }
 
-    run.offers.push((position.pass.stage, candidate))
+    run.offers.push((position.stage(), candidate))
     if shows_failure(candidate) { run.smallest = candidate }
   }
 
@@ -289,5 +299,123 @@ test "a group with 2,000 groups in it doesn't cost an offer for each" (level: Le
 test "a round that an earlier build began doesn't end with brackets that can go" {
   pass = each(Pass.entries, :groups, :contents, :look_ahead, :lines, :words, :tokens)
   saved = Position { size_before_round: 7, pass, depth: if pass is :look_ahead { 32 } else { 0 } }
-  expect shrink_from(saved, "((BUG))", has_balanced_bug).smallest == "BUG"
+  expect shrink_from(saved, none, "((BUG))", has_balanced_bug).smallest == "BUG"
+}
+
+// ## The structure stage
+
+// Returns the stage's offers when none is confirmed, after checking that they all come first.
+fn structure_offers(format: Format, text: Str) -> List<Text> {
+  offers = shrink_as(format, text, _ => false).offers
+  count = offers.count(((stage, _)) => stage == "structure")
+  expect offers[..count].all(((stage, _)) => stage == "structure")
+  offers[..count].map(((_, offer)) => offer)
+}
+
+test "as braces, brackets and quotes in strings and comments mean nothing" {
+  offers = structure_offers(:braces, "f(\")\", /* ] */ 1) // it's (\n")
+  expect offers.has(
+    each(
+      "f() // it's (\n",
+      "f(\"\", /* ] */ 1) // it's (\n",
+      "f(\")\",  1) // it's (\n",
+      "f(\")\", /* ] */ 1) \n",
+    )
+  )
+  expect offers.all(offer => offer.count(`"`) % 2 == 0)
+}
+
+expect structure_offers(:braces, "a,\"b,]\" /*;\n*/: [1],c")[0] == "a,c"
+
+test "groups that differ only in their strings each get to replace the one around them" {
+  expect structure_offers(:braces, `[["a"],["b"]]`).has(each(`["a"]`, `["b"]`))
+}
+
+test "as braces, JSON with brackets in its strings shrinks in few offers" {
+  records = List.filled_by(2000, i => {
+    x = if i == 1234 { "1e999" } else { "{i}" }
+    `{"id":N,"note":"thanks :) \"[\"","geo":{"x":X}}`.replace("N", "{i}").replace("X", x)
+  })
+
+  run = shrink_as(:braces, "[{records.join(",")}]", has_bad_number)
+  expect run.smallest.size <= 10 and run.offers.size < 300
+}
+
+test "a text that's malformed, or in another format, still shrinks all the way" {
+  run = shrink_as(each(Format.all), `it's ("a BUG") <b`, text => text.contains("BUG"))
+  expect run.smallest == "BUG"
+}
+
+test "thousands of needless parts don't cost an offer each" {
+  (format, part) = each(
+    (Format.braces, "/* N */ a "),
+    (:braces, "'N' + "),
+    (:braces, "f(')', N);"),
+    (:indented, "a # N\n"),
+  )
+  text =
+    List.filled_by(3000, i => part.replace("N", if i == 1234 { "BUG" } else { "{i}" })).join("")
+  run = shrink_as(format, text, offer => offer.contains("BUG"))
+  expect run.smallest == "BUG" and run.offers.size <= 100
+}
+
+test "a later round empties a string that only a word kept full" {
+  run = shrink_as(:braces, "'a b' use", text => text is "'a b' " | "'a b'" | "''")
+  expect run.smallest == "''" and run.offers.has(("structure", "''"))
+}
+
+// A generated text, and the format to read it in.
+type Sample = braces([source_model.Piece; 20]) | indented([source_model.Piece; 20])
+
+fn Sample.read(self) -> (Format, Text) {
+  match self {
+    :braces(pieces) => (:braces, source_model.text_of(pieces))
+    :indented(pieces) => (:indented, source_model.text_of(pieces))
+  }
+}
+
+fn model_tries(format: Format, text: Str) -> List<Text> {
+  source_model.tries(text, is_indented: format is :indented)
+}
+
+fn model_ends(format: Format, text: [u8]) -> List<List<Size>> {
+  source_model.ends(text, is_indented: format is :indented)
+}
+
+test "if nothing can be removed, the stage has made each of its tries" (sample: Sample) {
+  (format, text) = sample.read()
+  offers = structure_offers(format, text)
+  for smaller in model_tries(format, text) { expect offers.has(smaller) }
+}
+
+test "a complete example is one by the rules of its format, and by those of none" (
+  sample: Sample,
+  seed: u8,
+) {
+  (format, original) = sample.read()
+  smallest = shrink_as(format, original, text => is_unlucky(text.bytes, seed)).smallest
+  for smaller in model_tries(format, smallest) + model.single_removals(smallest) {
+    expect not is_unlucky(smaller.bytes, seed)
+  }
+}
+
+test "the stage never removes one end of something and leaves the other" (
+  sample: Sample,
+  seed: u8,
+) {
+  (format, original) = sample.read()
+  var best = copy original, position = start(best.bytes, format)
+  while propose(best.bytes, position, format) is some(proposal) {
+    position = proposal.position
+    if position.stage() == "structure" {
+      for places in model_ends(format, best.bytes) {
+        removed = places.count(at => proposal.cuts.any(cut => cut.start <= at < cut.end))
+        expect removed == 0 or removed == places.size
+      }
+    }
+
+    offer = cuts.without(best.bytes, proposal.cuts)
+    expect model.leaves_out_whole_characters(offer, best)
+    if is_unlucky(offer, seed) { best = offer.utf8_lossy() }
+  }
 }

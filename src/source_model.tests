@@ -1,5 +1,6 @@
 // A slow, plain account of `braces` and `indented`, written from NOTES.md. The tests judge the
 // offers by it, so it mustn't use any of the program's code.
+import ./model
 
 // Texts are generated from these.
 pub table Piece  | text: Str {
@@ -82,4 +83,39 @@ fn string_size(rest: [u8], quote: Str) -> Size? {
   }
 
   none
+}
+
+// Returns the text with each byte of its strings and comments blotted out.
+fn code_of(text: [u8], is_indented: Bool) -> List<u8> {
+  found = literals(text, is_indented)
+  List.filled_by(text.size, at => {
+    if found.any(literal => literal.start <= at < literal.end) { u8('~') } else { text[at] }
+  })
+}
+
+// Returns each text that's left when the structure stage makes one try.
+pub fn tries(text: Str, is_indented: Bool) -> List<Text> {
+  var left = model.group_removals(text, code_of(text.bytes, is_indented))
+  for literal in literals(text.bytes, is_indented) {
+    left.push(text[..literal.start + literal.quote_size] + text[literal.end - literal.quote_size..])
+  }
+
+  left.filter(smaller => smaller != text)
+}
+
+// Returns the places of the bytes that make the two ends of each string, comment and group. A
+// comment is all ends.
+pub fn ends(text: [u8], is_indented: Bool) -> List<List<Size>> {
+  var found =
+    model.all_groups(code_of(text, is_indented)).map(((start, end)) => places(start, end, 1))
+  for literal in literals(text, is_indented) {
+    size = if literal.quote_size == 0 { literal.end - literal.start } else { literal.quote_size }
+    found.push(places(literal.start, literal.end, size))
+  }
+
+  found
+}
+
+fn places(start: Size, end: Size, end_size: Size) -> List<Size> {
+  List<Size>.filled_by(end_size, i => start + i) + List<Size>.filled_by(end_size, i => end - 1 - i)
 }

@@ -248,7 +248,7 @@ pub spec fn State.sample_text(self, id: SessionId) -> [u8] {
 // numbered from 1.
 pub type Status =
   | offer(number: Int, stage: Text, text: List<u8>)
-  | searching(number: Int, text: Frozen<List<u8>>, position: Position)
+  | searching(number: Int, text: Frozen<List<u8>>, position: Position, format: Format?)
   | done(ending: Ending, example: Frozen<List<u8>>)
   | unconfirmed
 
@@ -259,7 +259,8 @@ pub fn State.status(self, id: SessionId) -> Status {
   claim if succeeds {
     match result {
       :offer(number, _, text) => @open_offer(id) == some(number) and text == @offered_text(id)
-      :searching(number, text, _) => @is_due(id, number) and text.value == @sample_text(id)
+      :searching(number, text, _, format) =>
+        @is_due(id, number) and text.value == @sample_text(id) and format == @format(id)
       :done(_, _) | :unconfirmed => @open_offer(id) is none
     }
   }
@@ -280,8 +281,8 @@ pub fn State.status(self, id: SessionId) -> Status {
   text = @sample(id).text
   match session.step {
     :confirming => :offer(number, "original", cuts.without(text, []))
-    :offering(offer) => :offer(number, offer.position.pass.stage, cuts.without(text, offer.cuts))
-    :searching(position) => :searching(number, text, position)
+    :offering(offer) => :offer(number, offer.position.stage(), cuts.without(text, offer.cuts))
+    :searching(position) => :searching(number, text, position, session.format)
     :finished(ending) => :done(ending, text)
     :unconfirmed => :unconfirmed
   }
@@ -397,7 +398,11 @@ pub fn State.judge(edit self, id: SessionId, number: Int, verdict: Verdict, now:
   session.active_at = now
   session.step = match session.step {
     :offering(offer) => :searching(offer.position)
-    else => if verdict is :same { :searching(search.start(text)) } else { :unconfirmed }
+    else => if verdict is :same {
+      :searching(search.start(text, session.format))
+    } else {
+      :unconfirmed
+    }
   }
 
   @sessions.put(id, session)

@@ -71,7 +71,7 @@ test "a search that finishes late doesn't replace an offer" {
 
   state.judge(ann, 2, :works, now)
   state.advance(ann, 2, none)
-  expect state.status(ann) is :searching(3, _, _)
+  expect state.status(ann) is :searching(3, _, _, _)
 }
 
 test "sessions with the same text don't share verdicts" {

@@ -9,6 +9,7 @@ import server/rules
 import server/saved_state
 import server/slots
 import ./cuts
+import ./formats { Format }
 import ./protocol { TextSize }
 import ./rejection { Rejection }
 import ./search { Position, Proposal }
@@ -154,7 +155,7 @@ fn send_status(edit connection: listener.Connection, id: SessionId) {
     last State.status returned status and match status {
       :offer(number, stage, offered) => heading == "TRY {number} {stage}" and text == offered
       :done(ending, example) => heading == "DONE {ending.name}" and text == example.value
-      :searching(_, _, _) | :unconfirmed => false
+      :searching(_, _, _, _) | :unconfirmed => false
     }
   }
 
@@ -166,13 +167,13 @@ fn send_status(edit connection: listener.Connection, id: SessionId) {
     :offer(number, stage, text) => send_text(edit connection, "TRY {number} {stage}", text)
     :done(ending, example) => send_text(edit connection, "DONE {ending.name}", example)
     :unconfirmed => connection.send("UNCONFIRMED\n")
-    :searching(_, _, _) => panic("the status has settled")
+    :searching(_, _, _, _) => panic("the status has settled")
   }
 }
 
 // Returns the session's status, after choosing the next offer if that's due.
 fn settled_status(edit connection: listener.Connection, id: SessionId) -> Status {
-  claim if succeeds { result is not :searching(_, _, _) }
+  claim if succeeds { result is not :searching(_, _, _, _) }
   claim if succeeds {
     last State.status returned status and identical(status, result)
   }
@@ -180,10 +181,10 @@ fn settled_status(edit connection: listener.Connection, id: SessionId) -> Status
   loop {
     reserve_for_reply(edit connection, id)
     status = database.state().status(id)
-    :searching(number, text, position) = status else return status
+    :searching(number, text, position, format) = status else return status
 
     connection.reserve_memory(search_memory_per_byte * text.size)
-    proposal = next_unjudged(id, text, position)
+    proposal = next_unjudged(id, text, position, format)
     database.change(
       rules.no_caller(),
       (state, _) => state.advance(id, number, proposal),
@@ -202,11 +203,16 @@ fn send_best(edit connection: listener.Connection, id: SessionId) {
 }
 
 // Dividing a large text takes a while, so it's done on another thread, and outside any change.
-fn next_unjudged(id: SessionId, text: Frozen<List<u8>>, from: Position) -> Proposal? {
+fn next_unjudged(
+  id: SessionId,
+  text: Frozen<List<u8>>,
+  from: Position,
+  format: Format?,
+) -> Proposal? {
   var position = from
   loop {
     found = cores.compute(() => {
-      proposal = try search.propose(text, position)
+      proposal = try search.propose(text, position, format)
       some((proposal, digest_of(cuts.without(text, proposal.cuts))))
     }) else fail listener.EndReason.aborted
 
