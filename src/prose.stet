@@ -66,6 +66,9 @@ pub fn run_end(text: [u8], at: Size) -> Size {
   text[at..].find_where(byte => kind_of(byte) is not :letter).map(size => at + size) else text.size
 }
 
+// A digit isn't one here, though it is part of a run.
+pub fn is_letter(byte: u8) -> Bool { kind_of(byte) is :letter and not byte.is_digit() }
+
 type ByteKind = letter | blank | line_ending | symbol
 
 table kind_of(byte: u8) -> ByteKind {
