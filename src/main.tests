@@ -1,5 +1,6 @@
 // These tests run the real main on a simulated network, disk and clock.
 import tasks
+import xml
 import server/scenarios {
   checkpoint, close, count_files_containing, count_writes_containing, day, move_clock, power_loss,
   send_sigterm, set_disk_fault, start, wait, write_bytes,
@@ -598,5 +599,50 @@ test "a shutdown doesn't wait for an idle client" {
     expect since.exit_codes() == [0]
     elapsed_ms = checkpoint().at - since.at
     expect elapsed_ms < 1000
+  })
+}
+
+// ## Formats
+
+// Whether the text is well-formed XML that contains the CDATA section.
+fn has_bad_section(text: Str) -> Bool {
+  _ = xml.read_all(text, xml.Limits {}) catch _ { return false }
+  text.contains("<![CDATA[x]]>")
+}
+
+// Returns each reply after the first verdict. If `restart_after` is an offer's number, the power
+// fails while that offer is open.
+fn shrink_xml(text: Str, restart_after: Int?) -> List<Text> {
+  token = submit("ann", text, "tags")
+  var replies: List<Text> = [send("ann", "SAME 1\n")]
+  while replies[replies.size - 1].starts_with("TRY ") {
+    number = replies.size + 1
+    reply = copy replies[replies.size - 1]
+    if restart_after == number {
+      close("ann")
+      power_loss()
+      start([])
+      expect send("ann", "RESUME {token}\n") == reply
+    }
+
+    offer = reply.cut('\n').1?.strip_suffix("\n") else panic("no text")
+    replies.push(send("ann", "{if has_bad_section(offer) { "SAME" } else { "WORKS" }} {number}\n"))
+  }
+
+  replies
+}
+
+test "as tags, minified XML shrinks in few offers, and a restart changes none of them" {
+  items = List.filled_by(500, i => {
+    price = if i == 321 { "<![CDATA[x]]>" } else { "{i}" }
+    "<item id=\"{i}\"><name>Thing {i}</name><price cur=\"EUR\">{price}</price></item>"
+  })
+
+  text = `<?xml version="1.0"?><shop><items>` + items.join("") + "</items></shop>"
+  with_server(() => {
+    replies = shrink_xml(text, restart_after: none)
+    expect replies.size <= 300
+    expect replies.last() == "DONE complete 26\n<shop><![CDATA[x]]></shop>\n"
+    expect shrink_xml(text, restart_after: 5) == replies
   })
 }

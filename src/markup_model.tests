@@ -132,3 +132,45 @@ pub fn attributes(text: [u8]) -> List<Range> {
 
   found
 }
+
+// Returns each text that's left when the structure stage makes one try.
+pub fn tries(text: Str) -> List<Text> {
+  all = elements(text.bytes)
+  var left = attributes(text.bytes).map(range => text[..range.start] + text[range.end..])
+  for element in all {
+    (before, after) = (text[..element.first.start], text[element.last.end..])
+    left.push(before + after)
+    if element.first.end < element.last.start {
+      left.push(text[..element.first.end] + text[element.last.start..])
+      left.push(before + text[element.first.end..element.last.start] + after)
+    }
+
+    inside = all.filter(inner => is_inside(inner, element))
+    for inner in inside {
+      if not inside.any(between => is_inside(inner, between)) {
+        left.push(before + text[inner.first.start..inner.last.end] + after)
+      }
+    }
+  }
+
+  left
+}
+
+// Returns the places of the bytes that make the ends of each element's tags, and of each pair of
+// quotes in a start tag.
+pub fn ends(text: [u8]) -> List<List<Size>> {
+  var found = List<List<Size>>()
+  for element in elements(text) {
+    (first, last) = (element.first, element.last)
+    found.push([first.start, first.end - 1, last.start, last.end - 1])
+    if not is_letter(text[first.start + 1]) { continue }
+
+    quotes = List<Size>.filled_by(first.end - first.start, i => first.start + i).filter(at => {
+      ends_in_quotes(text[first.start..at]) != ends_in_quotes(text[first.start..at + 1])
+    })
+
+    for pair in quotes.chunks(2) { found.push(pair) }
+  }
+
+  found
+}

@@ -16,6 +16,7 @@ import ./cuts { Span }
 import ./formats { Format }
 import ./literals
 import ./prose
+import ./tags
 
 // Bracket groups seldom touch, so each is a cut of its own, and an offer's cuts are saved. The same
 // goes for all that the structure stage removes.
@@ -44,6 +45,7 @@ pub table Pass | stage: Str  | unwraps: Bool {
   pairs        | "brackets"  | true
   comments     | "structure" | false
   strings      | "structure" | false
+  attributes   | "structure" | false
 }
 
 type Width = Int where it >= 1
@@ -83,10 +85,11 @@ pub fn propose(text: [u8], from: Position, format: Format? = none) -> Proposal? 
 
   var position = from
   loop {
-    units = match format {
-      some(known) if position.is_in_structure =>
-        source_units(text, known, position.pass, position.depth)
-      else => plain_units(text, position.pass, position.depth)
+    reading = if position.is_in_structure { format } else { none }
+    units = match reading {
+      none => plain_units(text, position.pass, position.depth)
+      some(:tags) => markup_units(text, position.pass, position.depth)
+      some(language) => source_units(text, language, position.pass, position.depth)
     }
 
     var next = if position.window is some(saved) {
@@ -126,7 +129,7 @@ fn plain_units(text: [u8], pass: Pass, depth: Size) -> List<Span> {
     :words => prose.words(text)
     :tokens => prose.tokens(text)
     :characters => prose.long_run_characters(text)
-    :comments | :strings => []
+    :comments | :strings | :attributes => []
   }
 }
 
@@ -144,6 +147,21 @@ fn source_units(text: [u8], format: Format, pass: Pass, depth: Size) -> List<Spa
     :pairs => brackets.pairs(literals.outline(text, format))
     :comments => literals.comments(text, format)
     :strings => literals.string_contents(text, format)
+    :attributes | :lines | :words | :tokens | :characters => []
+  }
+}
+
+// An element takes the place of a group. It has no label, so it's a whole entry by itself.
+fn markup_units(text: [u8], pass: Pass, depth: Size) -> List<Span> {
+  claim cuts.keeps_characters_whole(text, result)
+
+  match pass {
+    :entries => tags.elements(text, depth)
+    :contents | :look_ahead => tags.contents(text, depth)
+    :inner_groups => brackets.around_inner_groups(text, tags.all_elements(text))
+    :pairs => tags.pairs(text)
+    :attributes => tags.attributes(text)
+    :groups | :named_pairs | :comments | :strings => []
     :lines | :words | :tokens | :characters => []
   }
 }
@@ -171,7 +189,8 @@ fn next_pass(text: [u8], format: Format?, done: Position, has_units: Bool) -> Po
     :named_pairs => Position { ..fresh, pass: :pairs }
     :pairs if done.is_in_structure => Position { ..fresh, pass: :comments }
     :comments => Position { ..fresh, pass: :strings }
-    :strings => Position { ..fresh, pass: :entries, is_in_structure: false }
+    :strings => Position { ..fresh, pass: :attributes }
+    :attributes => Position { ..fresh, pass: :entries, is_in_structure: false }
     :pairs => Position { ..fresh, pass: :lines }
     :lines => Position { ..fresh, pass: :words }
     :words => Position { ..fresh, pass: :tokens }
@@ -186,7 +205,7 @@ fn first_window(pass: Pass, unit_count: Size) -> Window? {
   if unit_count == 0 { return none }
   width = match pass {
     :entries | :groups | :contents | :look_ahead => min(unit_count, max_groups_per_offer)
-    :comments | :strings => min(unit_count, max_groups_per_offer)
+    :comments | :strings | :attributes => min(unit_count, max_groups_per_offer)
     :inner_groups | :named_pairs | :pairs => 2
     :lines | :words | :tokens | :characters => unit_count
   }

@@ -1,5 +1,6 @@
 import json
 import sha256
+import ./markup_model
 import ./model { Piece }
 import ./source_model
 
@@ -341,6 +342,30 @@ test "as braces, JSON with brackets in its strings shrinks in few offers" {
   expect run.smallest.size <= 10 and run.offers.size < 300
 }
 
+test "as tags, elements are removed, emptied and unwrapped, and attributes are removed" {
+  expect structure_offers(:tags, `<p k="a>b">a<br>b</i><!-- </p> --></p>`).has(
+    each(
+      `<p k="a>b"></p>`,
+      `a<br>b</i><!-- </p> -->`,
+      `<br>`,
+      `<p k="a>b">a<br>b<!-- </p> --></p>`,
+      `<p>a<br>b</i><!-- </p> --></p>`,
+    )
+  )
+}
+
+expect structure_offers(:tags, "f(x) [y]") == []
+
+test "a nest of elements that has to be deep is cut down without an offer for each level" {
+  run = shrink_as(:tags, "<a>".repeat(2000) + "</a>".repeat(2000), text => {
+    depth = text.count("<a>")
+    depth >= 100 and text == "<a>".repeat(depth) + "</a>".repeat(depth)
+  })
+
+  expect run.offers[..50].any(((_, offer)) => offer == "<a>".repeat(129) + "</a>".repeat(129))
+  expect run.smallest.count("<a>") == 100
+}
+
 test "a text that's malformed, or in another format, still shrinks all the way" {
   run = shrink_as(each(Format.all), `it's ("a BUG") <b`, text => text.contains("BUG"))
   expect run.smallest == "BUG"
@@ -352,6 +377,8 @@ test "thousands of needless parts don't cost an offer each" {
     (:braces, "'N' + "),
     (:braces, "f(')', N);"),
     (:indented, "a # N\n"),
+    (:tags, "<a><b k='>'/> N </a>"),
+    (:tags, "<br k='N'>"),
   )
   text =
     List.filled_by(3000, i => part.replace("N", if i == 1234 { "BUG" } else { "{i}" })).join("")
@@ -365,20 +392,26 @@ test "a later round empties a string that only a word kept full" {
 }
 
 // A generated text, and the format to read it in.
-type Sample = braces([source_model.Piece; 20]) | indented([source_model.Piece; 20])
+type Sample =
+  | braces([source_model.Piece; 20])
+  | indented([source_model.Piece; 20])
+  | tags([markup_model.Piece; 16])
 
 fn Sample.read(self) -> (Format, Text) {
   match self {
     :braces(pieces) => (:braces, source_model.text_of(pieces))
     :indented(pieces) => (:indented, source_model.text_of(pieces))
+    :tags(pieces) => (:tags, markup_model.text_of(pieces))
   }
 }
 
 fn model_tries(format: Format, text: Str) -> List<Text> {
+  if format is :tags { return markup_model.tries(text) }
   source_model.tries(text, is_indented: format is :indented)
 }
 
 fn model_ends(format: Format, text: [u8]) -> List<List<Size>> {
+  if format is :tags { return markup_model.ends(text) }
   source_model.ends(text, is_indented: format is :indented)
 }
 
