@@ -7,10 +7,12 @@
 //
 // A pass that *unwraps* removes what's on both sides of something, and so has two units for each
 // try. Its tries overlap, so its window only ever covers one. An accepted one may renumber the
-// rest, and whatever is missed that way is tried in the next round.
+// rest, and whatever is missed that way is tried in the next round. A block takes any number of
+// cuts to unwrap, so there the unit is the block itself.
 //
 // With a format, a round begins with the *structure* stage. That makes the passes on groups as the
 // format reads them, along with some passes of its own. One that the format lacks has no units.
+import ./blocks
 import ./brackets
 import ./cuts { Span }
 import ./formats { Format }
@@ -46,6 +48,8 @@ pub table Pass | stage: Str  | unwraps: Bool {
   comments     | "structure" | false
   strings      | "structure" | false
   attributes   | "structure" | false
+  blocks       | "structure" | false
+  outer_blocks | "structure" | true
 }
 
 type Width = Int where it >= 1
@@ -75,7 +79,8 @@ pub fn Position.stage(self) -> Str {
 pub data Proposal { cuts: List<Span>, position: Position }
 
 pub fn start(text: [u8], format: Format? = none) -> Position {
-  Position { size_before_round: text.size, is_in_structure: format is not none }
+  plain = Position { size_before_round: text.size }
+  if format is none { plain } else { Position { ..plain, pass: :blocks, is_in_structure: true } }
 }
 
 // Returns none when there's nothing left to try. A proposal may give the same text as an earlier
@@ -103,7 +108,7 @@ pub fn propose(text: [u8], from: Position, format: Format? = none) -> Proposal? 
       rest = Window { ..window, end: first }
       if position.pass.unwraps or not repeats_previous(text, units, first, window.end) {
         return Proposal {
-          cuts: cuts.joined(units[first..window.end]),
+          cuts: cuts_for(text, position.pass, units[first..window.end]),
           position: Position { ..position, window: rest },
         }
       }
@@ -113,6 +118,12 @@ pub fn propose(text: [u8], from: Position, format: Format? = none) -> Proposal? 
 
     position = try next_pass(text, format, position, has_units: not units.is_empty())
   }
+}
+
+fn cuts_for(text: [u8], pass: Pass, units: [Span]) -> List<Span> {
+  claim if cuts.keeps_characters_whole(text, units) { cuts.keeps_characters_whole(text, result) }
+
+  if pass is :outer_blocks { blocks.around_body(text, units[0]) } else { cuts.joined(units) }
 }
 
 fn plain_units(text: [u8], pass: Pass, depth: Size) -> List<Span> {
@@ -129,7 +140,7 @@ fn plain_units(text: [u8], pass: Pass, depth: Size) -> List<Span> {
     :words => prose.words(text)
     :tokens => prose.tokens(text)
     :characters => prose.long_run_characters(text)
-    :comments | :strings | :attributes => []
+    :blocks | :outer_blocks | :comments | :strings | :attributes => []
   }
 }
 
@@ -137,6 +148,8 @@ fn source_units(text: [u8], format: Format, pass: Pass, depth: Size) -> List<Spa
   claim cuts.keeps_characters_whole(text, result)
 
   match pass {
+    :blocks if format is :indented => blocks.blocks(text, depth)
+    :outer_blocks if format is :indented => blocks.outer_blocks(text)
     :entries => brackets.entries(literals.outline(text, format), depth)
     :groups => brackets.groups(literals.outline(text, format), depth)
     :contents | :look_ahead => brackets.contents(literals.outline(text, format), depth)
@@ -147,7 +160,8 @@ fn source_units(text: [u8], format: Format, pass: Pass, depth: Size) -> List<Spa
     :pairs => brackets.pairs(literals.outline(text, format))
     :comments => literals.comments(text, format)
     :strings => literals.string_contents(text, format)
-    :attributes | :lines | :words | :tokens | :characters => []
+    :blocks | :outer_blocks | :attributes => []
+    :lines | :words | :tokens | :characters => []
   }
 }
 
@@ -161,7 +175,7 @@ fn markup_units(text: [u8], pass: Pass, depth: Size) -> List<Span> {
     :inner_groups => brackets.around_inner_groups(text, tags.all_elements(text))
     :pairs => tags.pairs(text)
     :attributes => tags.attributes(text)
-    :groups | :named_pairs | :comments | :strings => []
+    :blocks | :outer_blocks | :groups | :named_pairs | :comments | :strings => []
     :lines | :words | :tokens | :characters => []
   }
 }
@@ -169,6 +183,9 @@ fn markup_units(text: [u8], pass: Pass, depth: Size) -> List<Span> {
 fn next_pass(text: [u8], format: Format?, done: Position, has_units: Bool) -> Position? {
   fresh = Position { ..done, window: none }
   match done.pass {
+    :blocks if has_units => Position { ..fresh, depth: done.depth + 1 }
+    :blocks => Position { ..fresh, pass: :outer_blocks, depth: 0 }
+    :outer_blocks => Position { ..fresh, pass: :entries }
     :entries if not has_units => Position {
       ..fresh,
       pass: :inner_groups,
@@ -205,7 +222,8 @@ fn first_window(pass: Pass, unit_count: Size) -> Window? {
   if unit_count == 0 { return none }
   width = match pass {
     :entries | :groups | :contents | :look_ahead => min(unit_count, max_groups_per_offer)
-    :comments | :strings | :attributes => min(unit_count, max_groups_per_offer)
+    :blocks | :comments | :strings | :attributes => min(unit_count, max_groups_per_offer)
+    :outer_blocks => 1
     :inner_groups | :named_pairs | :pairs => 2
     :lines | :words | :tokens | :characters => unit_count
   }

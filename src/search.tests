@@ -342,6 +342,47 @@ test "as braces, JSON with brackets in its strings shrinks in few offers" {
   expect run.smallest.size <= 10 and run.offers.size < 300
 }
 
+test "as indented, blocks are removed and unwrapped, and their further lines go with them" {
+  offers = structure_offers(:indented, "if a:  # (\n  s = \"\"\"\n x\n\"\"\"\n  t = [1,\n2]\nz\n")
+  expect offers.has(
+    each(
+      "z\n",
+      "if a:  # (\n  t = [1,\n2]\nz\n",
+      "if a:  # (\n  s = \"\"\"\n x\n\"\"\"\nz\n",
+      "s = \"\"\"\n x\n\"\"\"\nt = [1,\n2]\nz\n",
+    )
+  )
+}
+
+test "blocks are tried from the outside in, and before groups, comments and strings" {
+  expect structure_offers(:indented, "a #b\n ()'c'\n")
+    == ["", "a #b\n", "()'c'\n", "a #b\n'c'\n", "a #b\n 'c'\n", "a \n ()'c'\n", "a #b\n ()''\n"]
+}
+
+// Whether the text has BUG, and only the sample's lines, indented as Python requires.
+fn is_python_with_bug(text: Str) -> Bool {
+  lines = text.lines()
+  indents = lines.map(line => line.size - line.trim_start().size) + [0]
+  for at, line in lines {
+    code = line.trim_start()
+    number = code.strip_prefix("class C")?.strip_suffix(":")?.to_int()
+    is_submitted = code is "def f():" | "if a:" | "x" | "y" | "BUG"
+      or (number is some(n) and 0 <= n < 500 and code == "class C{n}:")
+    if not is_submitted or code.ends_with(":") != (indents[at + 1] > indents[at]) { return false }
+  }
+
+  text.contains("BUG") and indents[0] == 0
+}
+
+test "as indented, Python that has to stay valid shrinks to its bad line" {
+  classes = List.filled_by(500, i => {
+    "class C{i}:\n  def f():\n    if a:\n      {if i == 321 { "BUG" } else { "x" }}\n    y\n"
+  })
+
+  run = shrink_as(:indented, classes.join(""), is_python_with_bug)
+  expect run.smallest == "BUG" and run.offers.size < 200
+}
+
 test "as tags, elements are removed, emptied and unwrapped, and attributes are removed" {
   expect structure_offers(:tags, `<p k="a>b">a<br>b</i><!-- </p> --></p>`).has(
     each(
@@ -377,6 +418,8 @@ test "thousands of needless parts don't cost an offer each" {
     (:braces, "'N' + "),
     (:braces, "f(')', N);"),
     (:indented, "a # N\n"),
+    (:indented, "# N\n"),
+    (:indented, "if a:\n  b(\n)\n  N\n"),
     (:tags, "<a><b k='>'/> N </a>"),
     (:tags, "<br k='N'>"),
   )

@@ -100,7 +100,62 @@ pub fn tries(text: Str, is_indented: Bool) -> List<Text> {
     left.push(text[..literal.start + literal.quote_size] + text[literal.end - literal.quote_size..])
   }
 
+  if is_indented { left.append(block_tries(text)) }
   left.filter(smaller => smaller != text)
+}
+
+data Statement { start: Size, end: Size, indent: Size }
+
+fn statements(text: Str) -> List<Statement> {
+  spanning = model.all_groups(code_of(text.bytes, true))
+    + literals(text.bytes, true).map(literal => (literal.start, literal.end))
+  var found = List<Statement>(), start = 0
+  for at, byte in text.bytes {
+    is_open = spanning.any(((first, end)) => first <= at < end)
+    if (byte == '\n' and not is_open) or at == text.size - 1 {
+      line = text[start..at + 1]
+      rest = line.trim_start_chars(ascii_set(" \t"))
+      if not (rest is "" | "\n" | "\r\n" or rest.starts_with("#")) {
+        found.push(Statement { start, end: at + 1, indent: line.size - rest.size })
+      }
+
+      start = at + 1
+    }
+  }
+
+  found
+}
+
+fn block_tries(text: Str) -> List<Text> {
+  all = statements(text)
+  var left = List<Text>()
+  for at, first in all {
+    end = all[at + 1..].first_where(next => next.indent <= first.indent)?.start else text.size
+    left.push(text[..first.start] + text[end..])
+
+    inside = all[at + 1..].filter(next => next.start < end)
+    if inside.first() is some(second) {
+      var moved = copy text
+      for statement in reverse inside {
+        var indent = copy text.bytes[statement.start..][..statement.indent]
+        for _ in first.indent..second.indent {
+          if indent.size > first.indent {
+            _ = indent.remove(first.indent)
+          } else {
+            _ = indent.pop()
+          }
+        }
+
+        moved = moved[..statement.start]
+          + indent.utf8_lossy()
+          + moved[statement.start + statement.indent..]
+      }
+
+      left.push(moved[..first.start] + moved[first.end..])
+    }
+  }
+
+  left
 }
 
 // Returns the places of the bytes that make the two ends of each string, comment and group. A
