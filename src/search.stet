@@ -75,8 +75,9 @@ pub fn Position.stage(self) -> Str {
   if @is_in_structure { "structure" } else { @pass.stage }
 }
 
-// `position` is where the search goes on from, whatever the verdict is.
-pub data Proposal { cuts: List<Span>, position: Position }
+// `position` is where the search goes on from, whatever the verdict is. There can be millions of
+// cuts, and they're frozen so that reading a session doesn't copy them.
+pub data Proposal { cuts: Frozen<List<Span>>, position: Position }
 
 pub fn start(text: [u8], format: Format? = none) -> Position {
   plain = Position { size_before_round: text.size }
@@ -108,7 +109,7 @@ pub fn propose(text: [u8], from: Position, format: Format? = none) -> Proposal? 
       rest = Window { ..window, end: first }
       if position.pass.unwraps or not repeats_previous(text, units, first, window.end) {
         return Proposal {
-          cuts: cuts_for(text, position.pass, units[first..window.end]),
+          cuts: Frozen.of(cuts_for(text, position.pass, units[first..window.end])),
           position: Position { ..position, window: rest },
         }
       }

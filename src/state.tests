@@ -17,7 +17,7 @@ fn confirmed(text: Str) -> State {
 }
 
 fn removing(start: Size, end: Size) -> Proposal {
-  Proposal { cuts: [cuts.Span { start, end }], position: search.start("") }
+  Proposal { cuts: Frozen.of([cuts.Span { start, end }]), position: search.start("") }
 }
 
 // Returns the open offer's number and text.
@@ -51,7 +51,10 @@ test "a text that was judged can't be offered again, even by another cut" {
   state.advance(ann, 2, removing(0, 1))
   state.judge(ann, 2, each(Verdict.different, Verdict.works), now)
   expect state.advance(ann, 3, removing(1, 2)) fails AlreadyJudged {}
-  expect state.advance(ann, 3, Proposal { ..removing(0, 1), cuts: [] }) fails AlreadyJudged {}
+  expect state.advance(ann, 3, Proposal {
+    ..removing(0, 1),
+    cuts: Frozen.of([]),
+  }) fails AlreadyJudged {}
 }
 
 test "a verdict counts once, and only for the open offer" {
@@ -222,6 +225,19 @@ test "a stale verdict is refused without building the open offer" {
   var large = State {}
   large.submit(ann, 0, filler(16 << 20), now)
   in_little_memory(large, state => { expect state.judge(ann, 9, :same, now) fails Rejection.stale })
+}
+
+// Unwrapping a block takes a cut for each of its statements, and there can be millions.
+test "a short request doesn't copy the open offer's cuts" {
+  var large = confirmed("x".repeat(1 << 20))
+  many = List.filled_by(1 << 18, i => cuts.Span { start: 2 * i, end: 2 * i + 1 })
+  large.advance(ann, 2, Proposal { ..removing(0, 1), cuts: Frozen.of(many) })
+  in_little_memory(large, state => {
+    expect state.judge(ann, 9, :same, now) fails Rejection.stale
+    state.advance(ann, 2, removing(0, 1))
+    _ = state.best(ann)
+    state.expire(ann, now)
+  })
 }
 
 // A reporter pays for an offer by receiving it. Nothing else may cost as much, however short the
