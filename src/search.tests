@@ -332,14 +332,39 @@ test "groups that differ only in their strings each get to replace the one aroun
   expect structure_offers(:braces, `[["a"],["b"]]`).has(each(`["a"]`, `["b"]`))
 }
 
-test "as braces, JSON with brackets in its strings shrinks in few offers" {
+fn json_with_smiles() -> Text {
   records = List.filled_by(2000, i => {
     x = if i == 1234 { "1e999" } else { "{i}" }
     `{"id":N,"note":"thanks :) \"[\"","geo":{"x":X}}`.replace("N", "{i}").replace("X", x)
   })
 
-  run = shrink_as(:braces, "[{records.join(",")}]", has_bad_number)
+  "[{records.join(",")}]"
+}
+
+// Unlike `has_bad_number`, this lets an object repeat a name, as most parsers do.
+fn fails_lenient_parser(text: [u8]) -> Bool {
+  if not text.contains("1e999") { return false }
+  _ = json.parse_with(text, json.Options { allow_duplicates: true }) catch _ { return false }
+  true
+}
+
+test "as braces, JSON with brackets in its strings shrinks in few offers" {
+  run = shrink_as(:braces, json_with_smiles(), text => fails_lenient_parser(text))
   expect run.smallest.size <= 10 and run.offers.size < 300
+}
+
+// The offers would take too much memory to keep, as `shrink` does.
+test "with no format, that JSON takes as many offers as it did before there were formats" {
+  set_time_limit(120s)
+  var best = json_with_smiles().into_bytes(), position = start(best)
+  var judged = Set.of([sha256.sha256(best)])
+  while propose(best, position) is some(proposal) {
+    position = proposal.position
+    offer = cuts.without(best, proposal.cuts)
+    if judged.add(sha256.sha256(offer)) and fails_lenient_parser(offer) { best = offer }
+  }
+
+  expect judged.size == 8693
 }
 
 test "as indented, blocks are removed and unwrapped, and their further lines go with them" {

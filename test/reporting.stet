@@ -4,10 +4,10 @@ import sha256
 import server/listener
 import ./client { read_text, read_words }
 
-const max_text_size = 16 << 20
+pub const max_text_size = 16 << 20
 
 // What a reporter remembers, through any number of connections.
-pub type Reporter { token: Text, best: List<u8>, judged: Set<[u8; 32]> = Set() }
+pub type Reporter { pub token: Text, best: List<u8>, judged: Set<[u8; 32]> = Set() }
 
 // Returns a text of the largest size, with `culprit` about a third of the way through the filler.
 pub fn around(filler: Str, culprit: Str) -> List<u8> {
@@ -17,9 +17,9 @@ pub fn around(filler: Str, culprit: Str) -> List<u8> {
   text
 }
 
-pub fn expect_shrinks(port: net.Port, name: Str, text: [u8], culprit: Str) {
+pub fn expect_shrinks(port: net.Port, name: Str, text: [u8], culprit: Str, format: Str? = none) {
   began = Clock.monotonic()
-  var reporter = submit(port, text)
+  var reporter = submit(port, text, format)
   expect_finishes(port, edit reporter, culprit)
   Console.print("{name}: {reporter.judged.size} offers in {Clock.monotonic() - began}")
 }
@@ -29,10 +29,11 @@ pub fn expect_finishes(port: net.Port, edit reporter: Reporter, culprit: Str) {
   if reporter.best != culprit.bytes { panic("the example could be smaller") }
 }
 
-pub fn submit(port: net.Port, text: [u8]) -> Reporter {
+pub fn submit(port: net.Port, text: [u8], format: Str? = none) -> Reporter {
   socket = net.connect("127.0.0.1", port)
   var connection = listener.wrap_outgoing(socket.id(), 1m)
-  connection.send(concat(["SUBMIT {text.size}\n", text, "\n"]))
+  ending = if format is some(name) { " {name}\n" } else { "\n" }
+  connection.send(concat(["SUBMIT {text.size}{ending}", text, "\n"]))
   ["SESSION", token] = read_words(edit connection) else panic("no session")
   Reporter { token, best: text }
 }
