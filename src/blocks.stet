@@ -42,6 +42,8 @@ pub fn around_body(text: [u8], block: Span) -> List<Span> {
 // Returns the blocks that are wanted, in the order in which they start. `is_wanted` is told how
 // many others a block is inside, and whether any is inside it.
 fn all_blocks(text: [u8], is_wanted: fn(Size, Bool) -> Bool) -> List<Span> {
+  claim cuts.keeps_characters_whole(text, result)
+
   all = statements(text)
   var found = List<Span>(), open = List<OpenBlock>()
   for at, statement in all {
@@ -68,13 +70,19 @@ data OpenBlock { indent: Size, place: Size? }
 
 // A statement includes its indent and its last line's ending.
 fn statements(text: [u8]) -> List<Span> {
+  claim cuts.keeps_characters_whole(text, result)
+
   // With its groups masked as its strings are, each statement is one line.
   var outline = literals.outline(text, :indented)
   for group in brackets.groups(outline, 0) {
-    for at in group.start..group.end { outline[at] = literals.mask }
+    invariant outline.size == text.size
+      and every at, byte in outline { byte == text[at] or byte == literals.mask }
+
+    literals.hide(edit outline, group)
   }
 
   var found = prose.lines(outline)
+  prove cuts.keeps_characters_whole(text, found)
   found.retain(line => {
     text[line.start + indent_of(text, line)..line.end] is not ([]
       | ['#', ..]

@@ -66,6 +66,10 @@ pub fn around_inner_groups(text: [u8], nested: [Span]) -> List<Span> {
 
   var found = List<Span>(), enclosing = List<Span>()
   for group in nested {
+    invariant if cuts.keeps_characters_whole(text, nested) {
+      cuts.keeps_characters_whole(text, found) and cuts.keeps_characters_whole(text, enclosing)
+    }
+
     var neighbor: Span? = none
     while enclosing.last() is some(last) and last.start > group.start { neighbor = enclosing.pop() }
 

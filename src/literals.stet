@@ -22,12 +22,36 @@ data Literal { kind: Kind, span: Span }
 // Returns the text with its literals masked, so that whatever reads it sees only the code. Each
 // byte stays where it was.
 pub fn outline(text: [u8], format: Format) -> List<u8> {
+  claim is_outline(result, text)
+
   var masked = copy text
   for literal in all_literals(text, format) {
-    for at in literal.span.start..literal.span.end { masked[at] = mask }
+    invariant is_outline(masked, text)
+
+    hide(edit masked, literal.span)
   }
 
   masked
+}
+
+// Whether `masked` is the text with some whole characters masked.
+pub spec fn is_outline(masked: [u8], text: [u8]) -> Bool {
+  masked.size == text.size
+    and (every at, byte in masked { byte == text[at] or byte == mask })
+    and every at in 1..text.size {
+      not cuts.divides_character(text, at)
+        or (masked[at - 1] == mask and masked[at] == mask)
+        or (masked[at - 1] == text[at - 1] and masked[at] == text[at])
+    }
+}
+
+pub fn hide(edit masked: List<u8>, span: Span) {
+  claim masked.size == (old masked).size
+  claim every at, byte in masked {
+    byte == if span.start <= at < span.end { mask } else { (old masked)[at] }
+  }
+
+  for at in span.start..span.end { masked[at] = mask }
 }
 
 pub fn comments(text: [u8], format: Format) -> List<Span> {
@@ -56,6 +80,11 @@ pub fn string_contents(text: [u8], format: Format) -> List<Span> {
 }
 
 fn all_literals(text: [u8], format: Format) -> List<Literal> {
+  claim every literal in result {
+    not cuts.divides_character(text, literal.span.start)
+      and not cuts.divides_character(text, literal.span.end)
+  }
+
   // Where the last search for each kind's closer gave up. A later opener before that place would
   // fail there too, and searching again for each of millions would take hours.
   var endless_until = List.filled(Kind.all.size, 0)

@@ -8,6 +8,10 @@ const max_name_size = 32
 // A line includes its ending.
 pub fn lines(text: [u8]) -> List<Span> {
   claim cuts.keeps_characters_whole(text, result)
+  claim every line in result {
+    (line.start == 0 or text.get(line.start - 1) == some('\n'))
+      and (line.end == text.size or text.get(line.end - 1) == some('\n'))
+  }
 
   divide(text, (before, _) => before == '\n')
 }

@@ -83,6 +83,8 @@ pub fn attributes(text: [u8]) -> List<Span> {
 
 // `from` is where the white space before the attribute starts.
 fn attribute_end(inside: [u8], from: Size) -> Size {
+  claim is_word_end(inside, result)
+
   var end = word_end(inside, inside.skip(from, white_space))
   loop {
     next = inside.skip(end, white_space)
@@ -93,7 +95,14 @@ fn attribute_end(inside: [u8], from: Size) -> Size {
 
 // Returns where the next white space outside quotes is, or else the size.
 fn word_end(inside: [u8], from: Size) -> Size {
+  claim if from >= inside.size or not white_space.has(inside[from]) { is_word_end(inside, result) }
+
   find_unquoted(inside, from, white_space) else inside.size
+}
+
+spec fn is_word_end(inside: [u8], at: Int) -> Bool {
+  at == inside.size
+    or (0 < at < inside.size and white_space.has(inside[at]) and inside[at - 1] != '\r')
 }
 
 // ## Pairing tags
@@ -144,7 +153,13 @@ fn first_tags(partners: [Size], depth: Size) -> List<Size> {
 
 // ## Reading tags
 
+spec fn is_tag(text: [u8], span: Span) -> Bool {
+  span.end <= text.size and text[span.start] == '<' and text[span.end - 1] == '>'
+}
+
 fn all_tags(text: [u8]) -> List<Span> {
+  claim every tag in result { is_tag(text, tag) }
+
   endings = Endings {
     comment: text.find_last_bytes("-->"),
     cdata: text.find_last_bytes("]]>"),
@@ -168,6 +183,8 @@ data Endings { comment: Int?, cdata: Int?, has_end: List<Bool> }
 
 // Returns none if the `<` at `start` is ordinary text.
 fn tag_end(text: [u8], start: Size, endings: Endings) -> Size? {
+  claim if result is some(end) { 0 < end <= text.size and text[end - 1] == '>' }
+
   if text[start..].starts_with("<!--") {
     return closer_end(text, start + "<!--".size, "-->", endings.comment)
   }
@@ -177,8 +194,8 @@ fn tag_end(text: [u8], start: Size, endings: Endings) -> Size? {
   }
 
   second = try text.get(start + 1)
-  is_tag = (prose.is_letter(second) or second is '/' | '!' | '?') and endings.has_end[start]
-  if is_tag { find_unquoted(text, start, ">").map(at => at + 1) } else { none }
+  opens_tag = (prose.is_letter(second) or second is '/' | '!' | '?') and endings.has_end[start]
+  if opens_tag { find_unquoted(text, start, ">").map(at => at + 1) } else { none }
 }
 
 fn closer_end(text: [u8], from: Size, closer: Str, last_closer: Int?) -> Size? {
@@ -207,8 +224,20 @@ fn ends_ahead(text: [u8]) -> List<Bool> {
 }
 
 fn find_unquoted(text: [u8], from: Size, wanted: AsciiSet) -> Size? {
+  claim if result is some(at) {
+    from <= at < text.size
+      and wanted.has(text[at])
+      and (at == from or not wanted.has(text[at - 1]) or text[at - 1] is '"' | '\'')
+  }
+
   var quote: u8? = none
   for at in from..text.size {
+    invariant if quote is some(open) {
+      open is '"' | '\''
+    } else {
+      at == from or not wanted.has(text[at - 1]) or text[at - 1] is '"' | '\''
+    }
+
     byte = text[at]
     if quote is some(open) {
       if byte == open { quote = none }
