@@ -1,6 +1,7 @@
 // Finds balanced groups in (), [] and {}. Every bracket counts, so to pass over those in strings
 // and comments, give these functions the text's outline (literals.stet).
 import ./cuts { Span }
+import ./literals
 import ./prose
 
 // Returns the groups that are inside exactly `depth` others, each with its own brackets.
@@ -36,6 +37,7 @@ spec fn is_bracketed(text: [u8], span: Span) -> Bool {
 // as in `"key": [1],` or `call(x);`. In most formats a group can't leave without them.
 pub fn entries(text: [u8], depth: Size) -> List<Span> {
   claim cuts.keeps_characters_whole(text, result)
+  claim literals.keeps_masks_whole(text, result)
 
   groups(text, depth).map(group => {
     start = text[..group.start].find_last_where(bounds_label).map(at => at + 1) else 0
@@ -47,6 +49,7 @@ pub fn entries(text: [u8], depth: Size) -> List<Span> {
 // Returns what's between the brackets of those groups, unless that's nothing.
 pub fn contents(text: [u8], depth: Size) -> List<Span> {
   claim cuts.keeps_characters_whole(text, result)
+  claim literals.keeps_masks_whole(text, result)
 
   groups(text, depth)
     .filter(group => group.end - group.start > 2)
@@ -63,11 +66,20 @@ pub fn contents(text: [u8], depth: Size) -> List<Span> {
 // groups with different strings look equal. `nested` is in the order that `all_groups` gives.
 pub fn around_inner_groups(text: [u8], nested: [Span]) -> List<Span> {
   claim if cuts.keeps_characters_whole(text, nested) { cuts.keeps_characters_whole(text, result) }
+  claim every part: Span {
+    if cuts.keeps_whole(part, nested) { cuts.keeps_whole(part, result) }
+  }
 
   var found = List<Span>(), enclosing = List<Span>()
   for group in nested {
     invariant if cuts.keeps_characters_whole(text, nested) {
       cuts.keeps_characters_whole(text, found) and cuts.keeps_characters_whole(text, enclosing)
+    }
+
+    invariant every part: Span {
+      if cuts.keeps_whole(part, nested) {
+        cuts.keeps_whole(part, found) and cuts.keeps_whole(part, enclosing)
+      }
     }
 
     var neighbor: Span? = none
@@ -89,6 +101,7 @@ pub fn around_inner_groups(text: [u8], nested: [Span]) -> List<Span> {
 // Returns the brackets of each group that isn't empty.
 pub fn pairs(text: [u8]) -> List<Span> {
   claim cuts.keeps_characters_whole(text, result)
+  claim literals.keeps_masks_whole(text, result)
 
   var found = List<Span>()
   for group in all_groups(text) {
@@ -105,6 +118,7 @@ pub fn pairs(text: [u8]) -> List<Span> {
 // Without its brackets alone, `call(x)` would be `callx`, which is too short ever to be divided.
 pub fn named_pairs(text: [u8]) -> List<Span> {
   claim cuts.keeps_characters_whole(text, result)
+  claim literals.keeps_masks_whole(text, result)
 
   var found = List<Span>()
   for group in all_groups(text) {

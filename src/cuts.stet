@@ -23,6 +23,13 @@ pub spec fn keeps_characters_whole(text: [u8], spans: [Span]) -> Bool {
   }
 }
 
+// Whether none of the spans starts or ends inside `part`, so that each has all of it or none.
+pub spec fn keeps_whole(part: Span, spans: [Span]) -> Bool {
+  every span in spans {
+    not (part.start < span.start < part.end) and not (part.start < span.end < part.end)
+  }
+}
+
 // Whether `part` is `whole` with some bytes left out, and the rest in their order.
 pub spec fn is_subsequence(part: [u8], whole: [u8]) -> Bool {
   if part.size == 0 { return true }
@@ -107,6 +114,10 @@ proof fn leaving_out_more(kept: [u8], text: [u8], from: Int, to: Int) {
 pub fn joined(spans: [Span]) -> List<Span> {
   claim every text: List<u8> {
     if keeps_characters_whole(text, spans) { keeps_characters_whole(text, result) }
+  }
+
+  claim every part: Span {
+    if keeps_whole(part, spans) { keeps_whole(part, result) }
   }
 
   var cuts = List<Span>()

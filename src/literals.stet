@@ -7,7 +7,7 @@ import ./formats { Format }
 pub const mask: u8 = '"'
 
 // A comment with no closer runs up to its line's ending.
-table Kind           | opener: Str | closer: Str | is_string: Bool | spans_lines: Bool {
+pub table Kind       | opener: Str | closer: Str | is_string: Bool | spans_lines: Bool {
   double_quoted      | `"`         | `"`         | true            | false
   single_quoted      | "'"         | "'"         | true            | false
   long_double_quoted | `"""`       | `"""`       | true            | true
@@ -17,16 +17,19 @@ table Kind           | opener: Str | closer: Str | is_string: Bool | spans_lines
   star_comment       | "/*"        | "*/"        | false           | true
 }
 
-data Literal { kind: Kind, span: Span }
+pub data Literal { kind: Kind, span: Span }
 
 // Returns the text with its literals masked, so that whatever reads it sees only the code. Each
 // byte stays where it was.
 pub fn outline(text: [u8], format: Format) -> List<u8> {
   claim is_outline(result, text)
+  claim every literal in all_literals(text, format) { is_masked(result, literal.span) }
 
   var masked = copy text
-  for literal in all_literals(text, format) {
+  all = all_literals(text, format)
+  for at, literal in all {
     invariant is_outline(masked, text)
+    invariant every done in all[..at] { is_masked(masked, done.span) }
 
     hide(edit masked, literal.span)
   }
@@ -43,6 +46,23 @@ pub spec fn is_outline(masked: [u8], text: [u8]) -> Bool {
         or (masked[at - 1] == mask and masked[at] == mask)
         or (masked[at - 1] == text[at - 1] and masked[at] == text[at])
     }
+}
+
+pub spec fn is_masked(masked: [u8], span: Span) -> Bool {
+  every at, byte in masked {
+    if span.start <= at < span.end { byte == mask }
+  }
+}
+
+// Whether none of the spans starts or ends between two masked bytes.
+pub spec fn keeps_masks_whole(masked: [u8], spans: [Span]) -> Bool {
+  every span in spans {
+    not divides_mask(masked, span.start) and not divides_mask(masked, span.end)
+  }
+}
+
+spec fn divides_mask(masked: [u8], at: Int) -> Bool {
+  0 < at < masked.size and masked[at - 1] == mask and masked[at] == mask
 }
 
 pub fn hide(edit masked: List<u8>, span: Span) {
@@ -79,7 +99,8 @@ pub fn string_contents(text: [u8], format: Format) -> List<Span> {
   found
 }
 
-fn all_literals(text: [u8], format: Format) -> List<Literal> {
+pub fn all_literals(text: [u8], format: Format) -> List<Literal> {
+  claim every literal in result { literal.span.end <= text.size }
   claim every literal in result {
     not cuts.divides_character(text, literal.span.start)
       and not cuts.divides_character(text, literal.span.end)

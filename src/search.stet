@@ -89,6 +89,17 @@ pub fn start(text: [u8], format: Format? = none) -> Position {
 pub fn propose(text: [u8], from: Position, format: Format? = none) -> Proposal? {
   claim if result is some(proposal) { cuts.keeps_characters_whole(text, proposal.cuts) }
 
+  // In the structure stage, a try on groups takes all of a string or comment, or none of it.
+  claim if result is some(proposal)
+      and proposal.position.is_in_structure
+      and proposal.position.pass.stage == "brackets"
+      and format is some(language)
+      and language is not :tags {
+    every literal in literals.all_literals(text, language) {
+      cuts.keeps_whole(literal.span, proposal.cuts)
+    }
+  }
+
   var position = from
   loop {
     reading = if position.is_in_structure { format } else { none }
@@ -147,6 +158,9 @@ fn plain_units(text: [u8], pass: Pass, depth: Size) -> List<Span> {
 
 fn source_units(text: [u8], format: Format, pass: Pass, depth: Size) -> List<Span> {
   claim cuts.keeps_characters_whole(text, result)
+  claim if pass.stage == "brackets" {
+    every literal in literals.all_literals(text, format) { cuts.keeps_whole(literal.span, result) }
+  }
 
   match pass {
     :blocks if format is :indented => blocks.blocks(text, depth)
