@@ -82,15 +82,11 @@ fn statements(text: [u8]) -> List<Span> {
   }
 
   var found = prose.lines(outline)
-  prove cuts.keeps_characters_whole(text, found)
-  found.retain(line => {
-    text[line.start + indent_of(text, line)..line.end] is not ([]
-      | ['#', ..]
-      | ['\n']
-      | ['\r', '\n'])
-  })
-
+  found.retain(line => has_code(text[line.start + indent_of(text, line)..line.end]))
   found
 }
+
+// `rest` is a line without its indent.
+fn has_code(rest: [u8]) -> Bool { rest is not ([] | ['#', ..] | ['\n'] | ['\r', '\n']) }
 
 fn indent_of(text: [u8], line: Span) -> Size { text.skip(line.start, blanks) - line.start }

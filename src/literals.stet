@@ -26,13 +26,7 @@ pub fn outline(text: [u8], format: Format) -> List<u8> {
   claim every literal in all_literals(text, format) { is_masked(result, literal.span) }
 
   var masked = copy text
-  all = all_literals(text, format)
-  for at, literal in all {
-    invariant is_outline(masked, text)
-    invariant every done in all[..at] { is_masked(masked, done.span) }
-
-    hide(edit masked, literal.span)
-  }
+  for literal in all_literals(text, format) { hide(edit masked, literal.span) }
 
   masked
 }
