@@ -5,6 +5,7 @@ import server/scenarios {
   checkpoint, close, count_files_containing, count_writes_containing, day, move_clock, power_loss,
   send_sigterm, set_disk_fault, start, wait, write_bytes,
 }
+import ./formats { Format }
 import ./model
 
 with scenarios
@@ -173,9 +174,9 @@ type Interruption = nothing | lost_reply | power_failure
 
 // Plays a whole session. The verdicts needn't make sense, as with a failure that comes and goes.
 // After the listed turns, every text works.
-fn expect_rules_hold(original: Str, turns: [(Answer, Interruption)]) {
+fn expect_rules_hold(original: Str, turns: [(Answer, Interruption)], format: Str = "") {
   var best = copy original
-  token = submit("ann", best)
+  token = submit("ann", best, format)
   var judged = Set.of([best]), reply = send("ann", "SAME 1\n")
   while reply.starts_with("TRY {judged.size + 1} ") {
     (heading, body) = reply.cut('\n')
@@ -603,6 +604,14 @@ test "a shutdown doesn't wait for an idle client" {
 }
 
 // ## Formats
+
+// Each format has several tries here, and misreads what's meant for the others.
+test "the rules hold in any format, for any verdicts and interruptions" (
+  format: Format,
+  turns: List<(Answer, Interruption)>,
+) {
+  with_server(() => expect_rules_hold("<a k='é'>(#\r\n [a]//)\n</a>", turns, format.name))
+}
 
 // Whether the text is well-formed XML that contains the CDATA section.
 fn has_bad_section(text: Str) -> Bool {

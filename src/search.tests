@@ -327,6 +327,7 @@ test "as braces, brackets and quotes in strings and comments mean nothing" {
 }
 
 expect structure_offers(:braces, "a,\"b,]\" /*;\n*/: [1],c")[0] == "a,c"
+expect structure_offers(:braces, "'a'f('(')x").has("'a''('")
 
 test "groups that differ only in their strings each get to replace the one around them" {
   expect structure_offers(:braces, `[["a"],["b"]]`).has(each(`["a"]`, `["b"]`))
