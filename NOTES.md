@@ -73,6 +73,7 @@ Rules 1 to 8 hold whatever format I name, even the wrong one.
   start. In a complete example, none of the stage's tries works.
 - Removals go from the outside in, many at a time before one at a time. The order is blocks, groups,
   comments and strings, or for `tags`, elements and attributes.
+- Unwrapping a block or an element is tried one at a time and from the inside out, as for a group.
 - Whatever opens a string, comment or tag that never ends is ordinary text, and reading goes on after
   all of it, such as all three quotes of `"""`. Such a text isn't slow to read.
 - A line ends with LF or CR LF. The end of the text also ends a `//` or `#` comment. An opener shares

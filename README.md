@@ -3,8 +3,8 @@
 A TCP server that turns an enormous sample file into a small one that shows the same bug. You submit
 the text. The server offers smaller versions, you try each on your own machine, and you say what
 happened. It removes balanced bracket groups or just their brackets, then lines, then words and the
-characters of long words, and returns the smallest text that you confirmed. Sessions are saved, so
-you can stop and resume.
+characters of long words, and returns the smallest text that you confirmed. If you name the sample's
+format, it first goes by that format's structure. Sessions are saved, so you can stop and resume.
 
     stet build
     tmp/main --listen 127.0.0.1:7000 --data data
@@ -40,8 +40,8 @@ Lines with `>` are yours. This failure occurs whenever the text contains `BUG`.
     BUG
 
 One bad line in 16 MiB takes about 50 offers. A format that breaks easily takes more: a few hundred
-for 8 MB of JSON, and a few thousand for 100 KB of Python. So let a script answer. This one shrinks
-sample.txt, and `judge` is where you'd run the parser:
+for 8 MB of JSON, and a few thousand for 100 KB of Python, unless you name it (see Formats). So let a
+script answer. This one shrinks sample.txt, and `judge` is where you'd run the parser:
 
 ```python
 import socket
@@ -69,6 +69,31 @@ else:
     raise SystemExit(f"no example: {words}")
 ```
 
+## Formats
+Name a format after the size, as in `SUBMIT 105782 braces`, and each round begins with a `structure`
+stage. With a `":)"` in each record, 106 KB of JSON then takes 66 offers and not 8,693. One needed
+line in 100 KB of Python took 66 and not 2,625. The other stages follow as usual, so the wrong format
+costs offers, but the example is still complete. NOTES.md says exactly how each one is read.
+
+| Format | Suits | The stage tries |
+|-|-|-|
+| `braces` | JSON, C, Java, JavaScript, Go, Rust, CSS and most other source code | Groups, passing over the brackets in strings and comments. Removing comments, and emptying strings |
+| `indented` | Python, and YAML fairly well | Removing a block, or putting its body in its place. Then the same as `braces` |
+| `tags` | XML, HTML and SVG | Removing, emptying and unwrapping elements. Removing attributes |
+
+What each misreads:
+- **`braces`** takes two apostrophes on a line for a string, as in Rust's lifetimes, and an unquoted
+  `//` for a comment, as in CSS's `url(http://…)`. It doesn't know `#` or `--` comments, nested
+  comments, regular expressions, backticks, raw strings or strings of several lines.
+- **`indented`** takes any unquoted `#` for a comment, as in YAML's `a#b`. It doesn't know that a
+  backslash continues a line, that `else:` belongs to its `if` or a decorator to its function, or
+  that YAML's block text is only text and its list items needn't be indented. A tab counts as one
+  space, and a quote inside an f-string's braces may end the string.
+- **`tags`** finds tags inside `<script>` and `<style>`, as in `a<b`. It doesn't pair `<P>` with
+  `</p>`, or know which end tags HTML lets you leave out, so an unclosed `<li>` has no contents. A
+  lone apostrophe in a tag, as in `<a title=it's>`, opens a quote, and a `<!DOCTYPE` with
+  declarations inside ends with the first of them.
+
 ## The protocol
 A request is one line, ending in LF or CR LF. A line that gives a *size* is followed by exactly that
 many bytes, of any kind, and then a line ending that isn't part of them.
@@ -76,6 +101,7 @@ many bytes, of any kind, and then a line ending that isn't part of them.
 | Request | Meaning | Reply |
 |-|-|-|
 | `SUBMIT size` | Start a session on this text | `SESSION token`, and then the status |
+| `SUBMIT size format` | The same, for a text in `braces`, `indented` or `tags`. The session keeps that format for life | The same |
 | `RESUME token` | Go on with a session | The status |
 | `SAME n` | Offer n shows the original failure | The status |
 | `DIFFERENT n` | It fails in some other way | The status |
@@ -87,7 +113,7 @@ The last five are about the session that the connection last submitted or resume
 
 | Status | Meaning |
 |-|-|
-| `TRY n stage size` | Please judge offer n. The stage is `original`, `brackets`, `lines` or `words` |
+| `TRY n stage size` | Please judge offer n. The stage is `original`, `structure`, `brackets`, `lines` or `words` |
 | `DONE complete size` | This is your example, and there's nothing left to try |
 | `DONE cut_short size` | This is your example, but the session ran out of verdicts. Submitting it starts the search over, which only helps if it has shrunk |
 | `UNCONFIRMED` | You said that the submitted text doesn't show the failure, so there's no example |
@@ -99,7 +125,7 @@ The last five are about the session that the connection last submitted or resume
 | `unconfirmed` | Nothing has been confirmed, so there's no `BEST` | no |
 | `down` | A save failed, and the request may or may not have counted. `RESUME` shows whether a verdict did, once the disk works again | no |
 | `unknown` | No session has that token | yes |
-| `syntax` | That isn't a request, or a text didn't end where its size said | yes |
+| `syntax` | That isn't a request or a format, or a text didn't end where its size said | yes |
 | `too_large`, `quota` | See the limits below | yes |
 | `busy` | The server has no room at the moment | yes |
 
@@ -112,10 +138,10 @@ of memory.
 
 There are three more limits:
 - A session that was cut short can't go on. A new session on its example starts over.
-- Brackets in quotes and comments count like any others, since the text's language isn't known. A
-  `":)"` in each record can take 100 KB of JSON from about 100 offers to over 8,000.
+- Outside the `structure` stage, brackets in quotes and comments count like any others.
 - Verdicts don't count toward the size quota. Each takes about 100 bytes of memory, so one address's
-  sessions could hold about 1 GB besides their texts.
+  sessions could hold about 1 GB besides their texts. Nor does the open offer count. One that moves a
+  block's statements left takes 16 bytes for each, or at most 90 MB.
 
 Anyone who can connect may submit, and anyone who has a token may use its session. There's no
 encryption, so use a tunnel for a confidential sample.
@@ -133,6 +159,8 @@ and take the store's word for how its tables behave and when a change is on disk
 4. An offer's number stands for one text. The offer stays open until it has a verdict, that verdict
    stands, and the number is never used again.
 
+Those hold in any format, and a session's format never changes.
+
 **Of the requests that there are today:**
 - Rule 4: a verdict is accepted exactly when it names the open offer, and is recorded for that text
   and no other. It's the number and verdict that were parsed from the line, for the connection's own
@@ -148,7 +176,10 @@ and take the store's word for how its tables behave and when a change is on disk
 - A session that becomes `UNCONFIRMED` keeps none of its text.
 - The text after `TRY`, `DONE` or `BEST` is the one that the saved session gave, and `TRY` has that
   offer's number.
+- A session's format is the one that was parsed from its `SUBMIT`.
 - The search never proposes a cut inside a valid UTF-8 character or a CR LF.
+- Part of rule 9: when the `structure` stage tries groups, it takes all or none of each string and
+  comment that it found. Finding them, and the rest of rule 9, are only tested.
 - A connection waits its turn before it searches, and then only searches if no other has chosen the
   offer. That a session gives just one turn at a time is only tested.
 - Rule 8: that turn is asked for under the session's own id. That a small session really gets its
@@ -165,12 +196,16 @@ and take the store's word for how its tables behave and when a change is on disk
 - Nothing is proved of a call that panics.
 
 **Checked as the server runs,** as well as proved: no change is saved that alters a verdict, replaces
-or withdraws an open offer, reuses or skips a number, or changes an example without a verdict.
+or withdraws an open offer, reuses or skips a number, changes an example without a verdict, or
+changes a session's format.
 
 **Only tested:**
 - Finding groups, lines and words, trying them in that order, and coming to an end.
 - That no single group, line, word or character of a long run can go from a complete example, and
   none of its groups can lose its brackets or give way to one inside it.
+- That the search uses the session's format, and how each format is read. That the `structure` stage
+  makes each of its tries, that none works on a complete example, and that malformed text is read
+  quickly.
 - That a short run of letters and digits is never divided.
 - That a deep nest or a wide group is cut down in few offers, and a refused verdict is cheap.
 - That the choice of the next offer ignores other sessions, and that tokens differ and are never
@@ -184,4 +219,6 @@ or withdraws an open offer, reuses or skips a number, or changes an example with
   Its parts **history.stet** and **privacy.stet** hold only proofs.
 - **search.stet** proposes what to remove, from the units in **brackets.stet** and **prose.stet**. The
   first six rules hold whatever it proposes. The tests judge it by the plain model in **model.tests**.
+- **formats.stet** names the formats. **literals.stet** (strings and comments), **blocks.stet** and
+  **tags.stet** read them. Their plain models are **source_model.tests** and **markup_model.tests**.
 - **cuts.stet** does the removing.
