@@ -219,6 +219,7 @@ changes a session's format.
   Its parts **history.stet** and **privacy.stet** hold only proofs.
 - **search.stet** proposes what to remove, from the units in **brackets.stet** and **prose.stet**. The
   first six rules hold whatever it proposes. The tests judge it by the plain model in **model.tests**.
-- **formats.stet** names the formats. **literals.stet** (strings and comments), **blocks.stet** and
-  **tags.stet** read them. Their plain models are **source_model.tests** and **markup_model.tests**.
+- **formats.stet** names the formats, and **literals.stet** (strings and comments), **blocks.stet**
+  and **tags.stet** read them. Their plain models are **source_model.tests** and
+  **markup_model.tests**.
 - **cuts.stet** does the removing.
