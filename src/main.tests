@@ -1,6 +1,5 @@
 // These tests run the real main on a simulated network, disk and clock.
 import tasks
-import xml
 import server/scenarios {
   checkpoint, close, count_files_containing, count_writes_containing, day, move_clock, power_loss,
   send_sigterm, set_disk_fault, start, wait, write_bytes,
@@ -615,8 +614,37 @@ test "the rules hold in any format, for any verdicts and interruptions" (
 
 // Whether the text is well-formed XML that contains the CDATA section.
 fn has_bad_section(text: Str) -> Bool {
-  _ = xml.read_all(text, xml.Limits {}) catch _ { return false }
-  text.contains("<![CDATA[x]]>")
+  section = "<![CDATA[x]]>"
+  text.contains(section)
+    and is_one_element(text.trim_prefix(`<?xml version="1.0"?>`).replace(section, "x"))
+}
+
+// This knows only start tags, end tags and attributes in double quotes.
+fn is_one_element(text: Str) -> Bool {
+  var open = List<Str>(), rest = text.trim()
+  loop {
+    (tag, after) = (rest.strip_prefix("<") else return false).cut('>')
+    rest = after else return false
+    if tag.strip_prefix("/") is some(name) {
+      if open.pop() != name.trim_end() { return false }
+      if open.is_empty() { return rest.is_empty() }
+    } else {
+      words = tag.words().list()
+      if not (tag.get(0) is some(first) and first.is_letter()) { return false }
+      if not (is_name(words[0]) and words[1..].all(is_attribute)) { return false }
+      open.push(words[0])
+    }
+
+    rest = rest[rest.find_or_end('<')..]
+  }
+}
+
+fn is_name(word: Str) -> Bool {
+  not word.is_empty() and word.bytes.all(byte => byte.is_letter())
+}
+
+fn is_attribute(word: Str) -> Bool {
+  word.split('"').list() is [key, _, ""] and key.strip_suffix("=") is some(name) and is_name(name)
 }
 
 // Returns each reply after the first verdict. If `restart_after` is an offer's number, the power
