@@ -1,7 +1,10 @@
 # Notes
 
 ## Open questions about the spec
-There are none.
+- Should I be able to suggest a text that I've already judged, or one that isn't my example with
+  bytes left out? The ticket for `SUGGEST` doesn't list those among its refusals, but offering them
+  would break rules 2 and 3, which SPEC.md gives too. So both get `ERR unsuitable`. That includes a
+  text that brings back bytes which the search had removed, since only the current example is kept.
 
 ## Rules that must always hold
 1. The example that I end up with is one that I said shows the original failure, and I confirmed
@@ -16,8 +19,10 @@ There are none.
 8. Another reporter's slow search doesn't make me wait.
 9. An offer of the `structure` stage never removes one end of a string, comment, tag, group or
    element and leaves the other.
+10. A suggestion becomes my example only when I've answered `SAME` to it.
+11. A suggestion that's refused, or doesn't show the failure, never costs me the example that I had.
 
-Rules 1 to 8 hold whatever format I name, even the wrong one.
+All but rule 9 hold whatever format I name, even the wrong one.
 
 ## Other rules
 - Submitting a text doesn't confirm it. It's offer 1, and if it doesn't show the failure, the session
@@ -40,16 +45,22 @@ Rules 1 to 8 hold whatever format I name, even the wrong one.
 - Brackets that touch letters or digits on the outside are first tried along with those, so that
   `call(x)` becomes `x` where it can, and not `callx`.
 - A session that an earlier build saved goes on from its open offer, and isn't complete until it has
-  had a whole round of today's search. One that had finished stays as it was.
+  had a whole round of today's search. One that had finished stays as it was, until I confirm a
+  suggestion.
 - A word ends after white space, commas and semicolons. The words stage then tries smaller pieces:
   runs of letters and digits, of blanks and of line endings, and single symbols. An underscore or a
   character outside ASCII counts as a letter.
 - A run of letters and digits is long if it has more than 32 bytes. Last of all, the words stage
   tries removing characters from long runs, many at a time and then one at a time. No single
-  character can go from a long run of a complete example. A shorter run is never divided.
-- No offer divides a UTF-8 character or a CR LF. A byte that's in no valid UTF-8 character counts as
-  a letter, and as a character by itself.
+  character can go from a long run of a complete example. The search never divides a shorter run.
+- No offer but a suggestion divides a UTF-8 character or a CR LF. A byte that's in no valid UTF-8
+  character counts as a letter, and as a character by itself.
 - The empty text may be submitted, may be offered, and may be the final example.
+- In a complete session, I can suggest a smaller text, which becomes the next offer. `SAME` starts a
+  new round from it, and any other verdict makes the session complete again at once, even if that
+  verdict was its last. Only the verdict counts toward the session's limit and extends its time.
+- A session whose next offer is still being chosen isn't complete, so a suggestion doesn't wait for
+  that search, and gets `ERR not_complete`.
 - A connection is closed after an hour's silence, or a minute's if it has never had a session. One
   request may take ten minutes to arrive.
 - A reply can take minutes, when there are many judged texts to skip. The search goes on if the
