@@ -1,4 +1,4 @@
-// Removing parts of a text. This is the only way in which a candidate is made.
+// Removing parts of a text. This is the only way in which the search makes a candidate.
 
 // The bytes of a text from `start` up to, but not including, `end`.
 pub data Span { start: Size, end: Size } where start < end
@@ -108,6 +108,14 @@ proof fn leaving_out_more(kept: [u8], text: [u8], from: Int, to: Int) {
   decreases to - from
 
   if from < to { leaving_out_more(kept, text, from, to - 1) }
+}
+
+// Whether some cuts would leave `part`. Each byte takes the last place that's left for it, which
+// leaves the most room for those before it.
+pub fn can_leave(text: [u8], part: [u8]) -> Bool {
+  var end = text.size
+  for byte in reverse part { end = text[..end].find_last(byte) else return false }
+  true
 }
 
 // Joins the spans that touch, so that a run of lines or words is one cut.
