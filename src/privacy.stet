@@ -47,6 +47,7 @@ pub fn reads_ignore_other_sessions(
 pub type Change =
   | judge(number: Int, verdict: Verdict, now: Moment)
   | advance(number: Int, proposal: Proposal?)
+  | suggest(text: Frozen<List<u8>>)
   | forget
   | expire(now: Moment)
 
@@ -54,6 +55,7 @@ fn State.apply(edit self, id: SessionId, change: Change) {
   match change {
     :judge(number, verdict, now) => @judge(id, number, verdict, now)
     :advance(number, proposal) => @advance(id, number, proposal)
+    :suggest(text) => @suggest(id, text)
     :forget => @forget(id)
     :expire(now) => @expire(id, now)
   }

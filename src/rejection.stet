@@ -10,4 +10,6 @@ pub table Rejection | closes_connection: Bool {
   no_session        | false  // The connection has no session yet.
   unconfirmed       | false  // No text of this session has been confirmed.
   stale             | false  // The verdict isn't about the offer that's open.
+  not_complete      | false  // Only a complete session takes a suggestion.
+  unsuitable        | false  // The suggested text can't be the session's next offer.
 }

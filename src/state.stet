@@ -53,6 +53,7 @@ type Step =
   | searching(Position)  // The latest offer was judged, and the next hasn't been chosen.
   | offering(Proposal)
   | finished(Ending)
+  | suggested(Frozen<List<u8>>)  // It was complete, and the reporter's own idea is on offer.
 
 data Session { step: Step, active_at: Moment, verdict_count: Size = 0, format: Format? = none }
 data SessionIndexes { expires_at: store.Index<Moment> }
@@ -66,7 +67,7 @@ SessionIndexes is store.Indexes<SessionId, Session> {
 fn Session.expires_at(self) -> Moment {
   match @step {
     :confirming | :unconfirmed => @active_at + 24h
-    :searching(_) | :offering(_) | :finished(_) => @active_at + 24h * 30
+    :searching(_) | :offering(_) | :finished(_) | :suggested(_) => @active_at + 24h * 30
   }
 }
 
@@ -166,7 +167,7 @@ pub State is saved_state.Stored {
 
 // The open offer's number is one more than the count of verdicts.
 fn Session.may_become(self, next: Session) -> Bool {
-  is_open = @step is :confirming | :offering(_)
+  is_open = @step is :confirming | :offering(_) | :suggested(_)
   if next.verdict_count == @verdict_count { return not is_open or next.step == @step }
   is_open and next.verdict_count - 1 == @verdict_count
 }
@@ -191,6 +192,8 @@ spec fn State.is_sound_at(self, id: SessionId) -> Bool {
     :unconfirmed => not @has_confirmed_text(id)
     :offering(offer) => is_confirmed
       and @verdict_on(id, cuts.uncut(sample.text, offer.cuts, sample.text.size)) is none
+    :suggested(text) =>
+      is_confirmed and @verdict_on(id, text) is none and cuts.is_subsequence(text, sample.text)
     :searching(_) | :finished(_) => is_confirmed
   }
 }
@@ -210,14 +213,22 @@ spec fn State.format(self, id: SessionId) -> Format? { @sessions.row(id)?.format
 
 pub spec fn State.open_offer(self, id: SessionId) -> Int? {
   session = try @sessions.row(id)
-  if session.step is :confirming | :offering(_) { session.verdict_count + 1 } else { none }
+  if session.step is :confirming | :offering(_) | :suggested(_) {
+    session.verdict_count + 1
+  } else {
+    none
+  }
 }
 
 // The text of the open offer, if there is one.
 pub spec fn State.offered_text(self, id: SessionId) -> [u8] {
   text = @sample_text(id)
   session = @sessions.row(id) else return text
-  if session.step is :offering(offer) { cuts.uncut(text, offer.cuts, text.size) } else { text }
+  match session.step {
+    :offering(offer) => cuts.uncut(text, offer.cuts, text.size)
+    :suggested(suggestion) => suggestion
+    else => text
+  }
 }
 
 spec fn State.has_on_offer(self, id: SessionId, digest: Digest) -> Bool {
@@ -282,6 +293,7 @@ pub fn State.status(self, id: SessionId) -> Status {
   match session.step {
     :confirming => :offer(number, "original", cuts.without(text, []))
     :offering(offer) => :offer(number, offer.position.stage(), cuts.without(text, offer.cuts))
+    :suggested(suggestion) => :offer(number, "suggested", copy suggestion.value)
     :searching(position) => :searching(number, text, position, session.format)
     :finished(ending) => :done(ending, text)
     :unconfirmed => :unconfirmed
@@ -296,7 +308,7 @@ pub fn State.best(self, id: SessionId) -> Frozen<List<u8>> {
 
   match @session(id).step {
     :confirming | :unconfirmed => fail Rejection.unconfirmed
-    :searching(_) | :offering(_) | :finished(_) => @sample(id).text
+    :searching(_) | :offering(_) | :finished(_) | :suggested(_) => @sample(id).text
   }
 }
 
@@ -398,11 +410,9 @@ pub fn State.judge(edit self, id: SessionId, number: Int, verdict: Verdict, now:
   session.active_at = now
   session.step = match session.step {
     :offering(offer) => :searching(offer.position)
-    else => if verdict is :same {
-      :searching(search.start(text, session.format))
-    } else {
-      :unconfirmed
-    }
+    _ if verdict is :same => :searching(search.start(text, session.format))
+    :suggested(_) => :finished(:complete)
+    else => :unconfirmed
   }
 
   @sessions.put(id, session)
@@ -457,6 +467,25 @@ pub fn State.advance(edit self, id: SessionId, number: Int, proposal: Proposal?)
 }
 
 pub data AlreadyJudged {}
+
+// Opens an offer of the reporter's own text, in a session that's complete.
+pub fn State.suggest(edit self, id: SessionId, text: Frozen<List<u8>>) {
+  var session = @session(id)
+  if session.step is not :finished(:complete) { fail Rejection.not_complete }
+
+  example = @sample(id).text
+  if text.size >= example.size or session.verdict_count >= max_verdicts {
+    fail Rejection.unsuitable
+  }
+
+  // Like any other offer, it has to be a new text that only leaves bytes out.
+  if @has_judged(id, digest_of(text)) or not cuts.can_leave(example, text) {
+    fail Rejection.unsuitable
+  }
+
+  session.step = :suggested(text)
+  @sessions.put(id, session)
+}
 
 pub fn State.forget(edit self, id: SessionId) {
   claim @differs_only_in(old self, id)

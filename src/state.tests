@@ -144,6 +144,87 @@ test "a verdict saves a session that was about to expire" {
   expect state.best(ann).utf8_lossy() == "abc"
 }
 
+// ## Suggestions
+
+fn frozen(text: Str) -> Frozen<List<u8>> { Frozen.of(copy text.bytes) }
+
+fn completed(text: Str) -> State {
+  var state = confirmed(text)
+  state.advance(ann, 2, none)
+  state
+}
+
+// Offer 2 is open, and is "ac".
+fn suggesting() -> State {
+  var state = completed("abc")
+  state.suggest(ann, frozen("ac"))
+  state
+}
+
+test "a suggestion is the next offer, and only the same failure makes it the example" {
+  var state = suggesting()
+  expect offered(state, ann) == "2 ac" and state.best(ann).utf8_lossy() == "abc"
+
+  verdict = each(Verdict.all)
+  state.judge(ann, 2, verdict, now)
+  if verdict is :same {
+    expect state.status(ann) == :searching(3, frozen("ac"), search.start("ac"), none)
+  } else {
+    expect state.status(ann) == :done(:complete, frozen("abc"))
+  }
+}
+
+test "only a complete session takes a suggestion, however unsuitable it is" {
+  var state = confirmed("abc")
+  set_session(
+    edit state,
+    1,
+    each(
+      Step.confirming,
+      Step.unconfirmed,
+      Step.searching(search.start("")),
+      Step.offering(removing(0, 1)),
+      Step.finished(:cut_short),
+      Step.suggested(frozen("a")),
+    ),
+  )
+
+  expect state.suggest(ann, frozen(each("ac", "abcd"))) fails Rejection.not_complete
+  expect state.suggest(bob, frozen("ac")) fails Rejection.unknown
+}
+
+test "a suggestion has to be smaller, unjudged, and the example with bytes left out" {
+  var state = suggesting()
+  state.judge(ann, 2, each(Verdict.different, Verdict.works), now)
+  expect state.suggest(ann, frozen(each("abc", "abcd", "ac", "ca", "x"))) fails Rejection.unsuitable
+  expect state.status(ann) == :done(:complete, frozen("abc"))
+
+  state.suggest(ann, frozen(""))
+  expect offered(state, ann) == "3 "
+}
+
+test "a suggestion may take a session's last verdict, and then there can be no other" {
+  var state = completed("abc")
+  set_session(edit state, max_verdicts - 1, :finished(:complete))
+  state.suggest(ann, frozen("ac"))
+  state.judge(ann, max_verdicts, each(Verdict.all), now)
+  state.advance(ann, max_verdicts + 1, none)
+  expect state.status(ann) is :done(:complete, _)
+  expect state.suggest(ann, frozen("a")) fails Rejection.unsuitable
+}
+
+test "a search that finishes late doesn't replace a suggestion, or reopen the session after it" {
+  var state = suggesting()
+  state.advance(ann, 2, each(none, some(removing(0, 1))))
+  expect offered(state, ann) == "2 ac"
+
+  state.judge(ann, 2, :works, now)
+  state.advance(ann, each(2, 3), removing(0, 1))
+  expect state.status(ann) is :done(:complete, _)
+}
+
+// ## The rules of every change
+
 // Returns the rule that this edit breaks.
 fn broken_rule(before: State, make_edit: fn(edit State)) -> Text? {
   var after = copy before, tx = saved_state.fake_tx("", now)
@@ -180,6 +261,7 @@ test "an open offer can't be replaced, or withdrawn so that its number is free a
   other = Step.offering(removing(1, 2))
   step = each(other, Step.confirming, Step.searching(search.start("")), Step.finished(:complete))
   expect broken_rule(offering(), state => set_session(edit state, 1, step)) == offer_rule
+  expect broken_rule(suggesting(), state => set_session(edit state, 1, step)) == offer_rule
   expect broken_rule(submitted("abc"), state => set_session(edit state, 0, other)) == offer_rule
 }
 
@@ -234,6 +316,18 @@ test "a short request doesn't copy the open offer's cuts" {
   large.advance(ann, 2, Proposal { ..removing(0, 1), cuts: Frozen.of(many) })
   in_little_memory(large, state => {
     expect state.judge(ann, 9, :same, now) fails Rejection.stale
+    state.advance(ann, 2, removing(0, 1))
+    _ = state.best(ann)
+    state.expire(ann, now)
+  })
+}
+
+test "a short request doesn't copy the open suggestion" {
+  var large = completed("x".repeat(4 << 20))
+  large.suggest(ann, filler(2 << 20))
+  in_little_memory(large, state => {
+    expect state.judge(ann, 9, :same, now) fails Rejection.stale
+    expect state.suggest(ann, frozen("x")) fails Rejection.not_complete
     state.advance(ann, 2, removing(0, 1))
     _ = state.best(ann)
     state.expire(ann, now)
