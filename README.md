@@ -94,6 +94,30 @@ What each misreads:
   lone apostrophe in a tag, as in `<a title=it's>`, opens a quote, and a `<!DOCTYPE` with
   declarations inside ends with the first of them.
 
+## Suggesting the last step
+If you can see a smaller example when the search is complete, suggest it. Here it has left `xxBUGxx`,
+since it doesn't divide short words:
+
+    > SUGGEST 3
+    > xxB
+    TRY 3 suggested 3
+    xxB
+    > WORKS 3
+    DONE complete 7
+    xxBUGxx
+    > SUGGEST 3
+    > BUG
+    TRY 4 suggested 3
+    BUG
+    > SAME 4
+    DONE complete 3
+    BUG
+
+After `SAME`, it's your example, and the search goes on from it with a new round. After any other
+verdict, you keep the example that you had. Like every offer, a suggestion has to be your example
+with bytes left out, and a text that you haven't judged. It may divide words, characters and line
+endings. To try a text with bytes changed or added, submit it as a new session.
+
 ## The protocol
 A request is one line, ending in LF or CR LF. A line that gives a *size* is followed by exactly that
 many bytes, of any kind, and then a line ending that isn't part of them.
@@ -106,15 +130,16 @@ many bytes, of any kind, and then a line ending that isn't part of them.
 | `SAME n` | Offer n shows the original failure | The status |
 | `DIFFERENT n` | It fails in some other way | The status |
 | `WORKS n` | It doesn't fail | The status |
+| `SUGGEST size` | Make this text the next offer, in a session that's `DONE complete` | The status |
 | `BEST` | Fetch the smallest text confirmed so far | `BEST size` |
 | `FORGET` | Delete the session | `FORGOTTEN` |
 
-The last five are about the session that the connection last submitted or resumed.
+All but `SUBMIT` and `RESUME` are about the session that the connection last submitted or resumed.
 
 | Status | Meaning |
 |-|-|
-| `TRY n stage size` | Please judge offer n. The stage is `original`, `structure`, `brackets`, `lines` or `words` |
-| `DONE complete size` | This is your example, and there's nothing left to try |
+| `TRY n stage size` | Please judge offer n. The stage is `original`, `structure`, `brackets`, `lines`, `words` or `suggested` |
+| `DONE complete size` | This is your example, and the search has nothing left to try |
 | `DONE cut_short size` | This is your example, but the session ran out of verdicts. Submitting it starts the search over, which only helps if it has shrunk |
 | `UNCONFIRMED` | You said that the submitted text doesn't show the failure, so there's no example |
 
@@ -123,7 +148,9 @@ The last five are about the session that the connection last submitted or resume
 | `stale` | That offer isn't the open one. `RESUME` shows where the session is | no |
 | `no_session` | Submit or resume first | no |
 | `unconfirmed` | Nothing has been confirmed, so there's no `BEST` | no |
-| `down` | A save failed, and the request may or may not have counted. `RESUME` shows whether a verdict did, once the disk works again | no |
+| `not_complete` | You can only suggest a text when the status is `DONE complete` | no |
+| `unsuitable` | The suggestion is no smaller than your example, isn't that example with bytes left out, or has been judged already. Or the session has no verdicts left | no |
+| `down` | A save failed, and the request may or may not have counted. `RESUME` shows whether a verdict or a suggestion did, once the disk works again | no |
 | `unknown` | No session has that token | yes |
 | `syntax` | That isn't a request or a format, or a text didn't end where its size said | yes |
 | `too_large`, `quota` | See the limits below | yes |
@@ -141,7 +168,7 @@ There are three more limits:
 - Outside the `structure` stage, brackets in quotes and comments count like any others.
 - Verdicts don't count toward the size quota. Each takes about 100 bytes of memory, so one address's
   sessions could hold about 1 GB besides their texts. Nor does the open offer count. One that moves a
-  block's statements left takes 16 bytes for each, or at most 90 MB.
+  block's statements left takes 16 bytes for each, or at most 90 MB. A suggestion takes its own size.
 
 Anyone who can connect may submit, and anyone who has a token may use its session. There's no
 encryption, so use a tunnel for a confidential sample.

@@ -1,4 +1,5 @@
 // These tests run the real main on a simulated network, disk and clock.
+import json
 import tasks
 import server/scenarios {
   checkpoint, close, count_files_containing, count_writes_containing, day, move_clock, power_loss,
@@ -98,6 +99,11 @@ test "a malformed request closes the connection, and the lines after it aren't r
       ("SUBMIT 16777217", "too_large"),
       ("SUBMIT 16777217 tags", "too_large"),
       ("SUBMIT {"0".repeat(200)}"[..], "syntax"),
+      ("SUGGEST", "syntax"),
+      ("SUGGEST -1", "syntax"),
+      ("SUGGEST 1 braces\na", "syntax"),
+      ("SUGGEST 2\nabc", "syntax"),
+      ("SUGGEST 16777217", "too_large"),
     ] {
       reply = write_bytes("client-{at}", "{request}\nSUBMIT 1\na\n", 10s)
       expect reply.bytes() == "ERR {rejection}\n"
@@ -681,5 +687,138 @@ test "as tags, minified XML shrinks in few offers, and a restart changes none of
     expect replies.size <= 300
     expect replies.last() == "DONE complete 26\n<shop><![CDATA[x]]></shop>\n"
     expect shrink_xml(text, restart_after: 5) == replies
+  })
+}
+
+// ## Suggestions
+
+// Judges the offer in `status`, and each one after it. Returns the last offer's number and the
+// status that follows it.
+fn judge_all(connection: Str, status: Str, shows_failure: fn(Str) -> Bool) -> (Text, Text) {
+  var reply = copy status, last = ""
+  while reply.cut('\n').0.words().list() is ["TRY", number, _, _] {
+    last = number
+    offer = reply.cut('\n').1?.strip_suffix("\n") else panic("no text")
+    reply = send(connection, "{if shows_failure(offer) { "SAME" } else { "WORKS" }} {last}\n")
+  }
+
+  (last, reply)
+}
+
+// Returns the token of a session that's complete after 2 offers, with "xxBUGxx" as its example.
+fn complete_session(connection: Str) -> Text {
+  token = submit(connection, "xxBUGxx")
+  expect_dialogue(connection, [
+    ("SAME 1", "TRY 2 lines 0\n"),
+    ("WORKS 2", "DONE complete 7\nxxBUGxx"),
+  ])
+
+  token
+}
+
+fn is_bad_array(text: Str) -> Bool {
+  _ = json.parse(text.replace("1e999", "1")) catch _ { return false }
+  text.trim().starts_with("[") and text.contains("1e999")
+}
+
+test "a suggestion takes the last step that the search couldn't" {
+  with_server(() => {
+    _ = submit("ann", `["a",1e999,"b"]`, "braces")
+    expect judge_all("ann", send("ann", "SAME 1\n"), is_bad_array)
+      == ("23", "DONE complete 13\n[\"\",1e999,\"\"]\n")
+
+    expect_dialogue("ann", [("SUGGEST 7\n[1e999]", "TRY 24 suggested 7\n[1e999]")])
+    expect judge_all("ann", send("ann", "SAME 24\n"), is_bad_array).1
+      == "DONE complete 7\n[1e999]\n"
+  })
+}
+
+test "a wrong suggestion costs nothing, and I can suggest again after a wrong or a right one" {
+  with_server(() => {
+    _ = complete_session("ann")
+    expect_dialogue("ann", [
+      ("SUGGEST 3\nxxB", "TRY 3 suggested 3\nxxB"),
+      ("WORKS 3", "DONE complete 7\nxxBUGxx"),
+      ("SUGGEST 4\nBUGx", "TRY 4 suggested 4\nBUGx"),
+      ("SAME 4", "DONE complete 4\nBUGx"),
+      ("SUGGEST 3\nBUG", "TRY 5 suggested 3\nBUG"),
+      ("SAME 5", "DONE complete 3\nBUG"),
+    ])
+  })
+}
+
+test "the search goes on from a confirmed suggestion, in the session's format" {
+  with_server(() => {
+    _ = submit("ann", "xBUG(a)", "braces")
+    expect judge_all("ann", send("ann", "SAME 1\n"), text => {
+      text.contains("BUG") and not text.contains("x")
+    }) == ("11", "DONE complete 7\nxBUG(a)\n")
+
+    expect_dialogue("ann", [
+      ("SUGGEST 6\nBUG(a)", "TRY 12 suggested 6\nBUG(a)"),
+      ("SAME 12", "TRY 13 structure 3\nBUG"),
+      ("SAME 13", "DONE complete 3\nBUG"),
+    ])
+  })
+}
+
+test "a suggestion is refused after its text is read, and the session goes on as it was" {
+  with_server(() => {
+    expect_dialogue("ann", [("SUGGEST 3\nBUG", "ERR no_session")])
+    _ = submit("ann", "xxBUGxx")
+    expect_dialogue("ann", [
+      ("SUGGEST 3\nBUG", "ERR not_complete"),
+      ("SAME 1", "TRY 2 lines 0\n"),
+      ("SUGGEST 3\nBUG", "ERR not_complete"),
+      ("WORKS 2", "DONE complete 7\nxxBUGxx"),
+      ("SUGGEST 8\nxxBUGxxx", "ERR unsuitable"),
+      ("SUGGEST 7\nFORGET\n", "ERR unsuitable"),
+      ("BEST", "BEST 7\nxxBUGxx"),
+    ])
+
+    _ = submit("ann", "xxBUGxx")
+    expect_dialogue("ann", [("WORKS 1", "UNCONFIRMED"), ("SUGGEST 3\nBUG", "ERR not_complete")])
+  })
+}
+
+test "a suggestion can't get me asked about a judged text, or one that isn't from my example" {
+  with_server(() => {
+    _ = complete_session("ann")
+    expect_dialogue("ann", [
+      ("SUGGEST 0\n", "ERR unsuitable"),
+      ("SUGGEST 3\nGUB", "ERR unsuitable"),
+      ("SUGGEST 3\nbug", "ERR unsuitable"),
+      ("SUGGEST 3\nxxB", "TRY 3 suggested 3\nxxB"),
+      ("DIFFERENT 3", "DONE complete 7\nxxBUGxx"),
+      ("SUGGEST 3\nxxB", "ERR unsuitable"),
+    ])
+  })
+}
+
+test "a suggestion may divide a character and a CR LF" {
+  with_server(() => {
+    _ = submit("ann", "é\r\n")
+    (last, _) = judge_all("ann", send("ann", "SAME 1\n"), _ => false)
+    expect last == "4"
+
+    text: List<u8> = [0xc3, '\r']
+    reply = write_bytes("ann", concat(["SUGGEST 2\n", text, "\n"]), 10s)
+    expect reply.bytes() == concat(["TRY 5 suggested 2\n", text, "\n"])
+  })
+}
+
+test "a suggestion outlasts a restart, and isn't the example meanwhile" {
+  with_server(() => {
+    token = complete_session("first")
+    expect_dialogue("first", [("SUGGEST 3\nBUG", "TRY 3 suggested 3\nBUG")])
+    if each(true, false) { power_loss() } else { send_sigterm() }
+    start([])
+    expect_dialogue("second", [
+      ("RESUME {token}", "TRY 3 suggested 3\nBUG"),
+      ("BEST", "BEST 7\nxxBUGxx"),
+      ("SUGGEST 4\nBUGx", "ERR not_complete"),
+      ("DIFFERENT 3", "DONE complete 7\nxxBUGxx"),
+      ("SAME 3", "ERR stale"),
+    ])
   })
 }

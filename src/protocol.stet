@@ -12,6 +12,7 @@ pub type Request =
   | submit(size: TextSize, format: Format?)
   | resume(token: Text)
   | judge(number: Int, verdict: Verdict)
+  | suggest(size: TextSize)
   | best
   | forget
 
@@ -27,6 +28,7 @@ pub fn parse(line: [u8]) -> Request {
     ["SAME", number] => :judge(parse_number(number), :same)
     ["DIFFERENT", number] => :judge(parse_number(number), :different)
     ["WORKS", number] => :judge(parse_number(number), :works)
+    ["SUGGEST", size] => :suggest(parse_size(size))
     ["BEST"] => :best
     ["FORGET"] => :forget
     else => fail Rejection.syntax

@@ -8,6 +8,7 @@ test parse {
   "SAME 12"           => :judge(12, :same)
   "DIFFERENT 12"      => :judge(12, :different)
   "WORKS 12"          => :judge(12, :works)
+  "SUGGEST 16777216"  => :suggest(16_777_216)
   "BEST"              => :best
   "FORGET"            => :forget
 }

@@ -112,6 +112,12 @@ fn respond(edit connection: listener.Connection, edit session: SessionId?, line:
       database.change(rules.no_caller(), (state, tx) => state.judge(id, number, verdict, tx.now))
       send_status(edit connection, id)
     }
+    :suggest(size) => {
+      text = read_text(edit connection, size)  // Even a refusal leaves the connection open.
+      id = session else fail Rejection.no_session
+      database.change(rules.no_caller(), (state, _) => state.suggest(id, text))
+      send_status(edit connection, id)
+    }
     :best => send_best(edit connection, session else fail Rejection.no_session)
     :forget => {
       id = session else fail Rejection.no_session
