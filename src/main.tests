@@ -822,3 +822,114 @@ test "a suggestion outlasts a restart, and isn't the example meanwhile" {
     ])
   })
 }
+
+test "a suggestion doesn't extend a session's time or shorten it, and its verdict extends it" {
+  with_server(() => {
+    (left, active) = (complete_session("left"), complete_session("active"))
+    move_clock(day * 29)
+    for name in ["left", "active"] {
+      expect_dialogue(name, [("SUGGEST 3\nxxB", "TRY 3 suggested 3\nxxB")])
+    }
+
+    expect_dialogue("active", [("WORKS 3", "DONE complete 7\nxxBUGxx")])
+    wait(2h)
+    expect_dialogue("early", [("RESUME {left}", "TRY 3 suggested 3\nxxB")])
+
+    move_clock(day)
+    wait(2h)
+    expect_dialogue("late", [
+      ("RESUME {active}", "DONE complete 7\nxxBUGxx"),
+      ("RESUME {left}", "ERR unknown"),
+    ])
+  })
+}
+
+test "when two connections suggest at once, exactly one text is offered" {
+  with_server(() => {
+    token = complete_session("left")
+    _ = send("right", "RESUME {token}\n")
+    (left, right) = simulate(only: [], () => {
+      tasks.all(() => send("left", "SUGGEST 3\nBUG\n"), () => send("right", "SUGGEST 3\nxxB\n"))
+    })
+
+    expect (left, right, send("later", "RESUME {token}\n")) is (
+      "TRY 3 suggested 3\nBUG\n",
+      "ERR not_complete\n",
+      "TRY 3 suggested 3\nBUG\n",
+    ) | ("ERR not_complete\n", "TRY 3 suggested 3\nxxB\n", "TRY 3 suggested 3\nxxB\n")
+  })
+}
+
+test "a suggestion is checked against the session as it is once the whole text has arrived" {
+  with_server(() => {
+    token = complete_session("slow")
+    expect write_bytes("slow", "SUGGEST 3\nxx", 1s).bytes().is_empty()
+    expect_dialogue("quick", [
+      ("RESUME {token}", "DONE complete 7\nxxBUGxx"),
+      ("SUGGEST 4\nBUGx", "TRY 3 suggested 4\nBUGx"),
+      ("SAME 3", "DONE complete 4\nBUGx"),
+    ])
+
+    expect_dialogue("slow", [("B", "ERR unsuitable"), ("BEST", "BEST 4\nBUGx")])
+  })
+}
+
+test "whatever fails, an answered suggestion or its verdict is kept, and so is the example" {
+  with_server(() => {
+    token = complete_session("before")
+    (complete, offer) = ("DONE complete 7\nxxBUGxx\n", "TRY 3 suggested 3\nxxB\n")
+    (request, was, next) =
+      each(("SUGGEST 3\nxxB\n", complete, offer), ("WORKS 3\n", offer, complete))
+    if was == offer { expect send("before", "SUGGEST 3\nxxB\n") == offer }
+    reply = simulate(() => send("before", request))
+    power_loss()
+    start([])
+
+    resumed = send("after", "RESUME {token}\n")
+    expect resumed == next or (resumed == was and reply is "" | "ERR down\n")
+    expect_dialogue("after", [("BEST", "BEST 7\nxxBUGxx")])
+  })
+}
+
+// Each idea keeps the marked bytes of the submitted text. So it may be too large, have been judged,
+// or need bytes that the example has lost.
+test "the rules hold for any suggestions, and any verdicts on them and on the search after them" (
+  format: Format?,
+  ideas: [([Bool; 6], Answer); 5],
+  search_answers: [Bool; 16],
+) {
+  with_server(() => {
+    original = "aab(a)"
+    var best = copy original, judged = Set.of([best])
+    _ = submit("ann", original, format?.name else "")
+    var reply = send("ann", "SAME 1\n")
+    for (marks, answer) in ideas {
+      (_, ending) = judge_all("ann", reply, offer => {
+        expect judged.add(offer) and model.leaves_out_whole_characters(offer.bytes, best)
+        is_same = judged.size % 4 == 0 and search_answers[judged.size / 4 % 16]
+        if is_same { best = offer }
+        is_same
+      })
+
+      reply = "DONE complete {best.size}\n{best}\n"
+      expect ending == reply
+      for smaller in model.single_removals(best) { expect judged.has(smaller) }
+
+      var idea = ""
+      for at, is_kept in marks {
+        if is_kept { idea.push(original[at]) }
+      }
+
+      offered = send("ann", "SUGGEST {idea.size}\n{idea}\n")
+      expect send("ann", "BEST\n") == "BEST {best.size}\n{best}\n"
+      if not (model.leaves_out_whole_characters(idea.bytes, best) and judged.add(idea)) {
+        expect offered == "ERR unsuitable\n"
+        continue
+      }
+
+      expect offered == "TRY {judged.size} suggested {idea.size}\n{idea}\n"
+      next = send("ann", "{answer.name.upper_ascii()} {judged.size}\n")
+      if answer is :same { (best, reply) = (idea, next) } else { expect next == reply }
+    }
+  })
+}
