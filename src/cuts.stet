@@ -113,9 +113,48 @@ proof fn leaving_out_more(kept: [u8], text: [u8], from: Int, to: Int) {
 // Whether some cuts would leave `part`. Each byte takes the last place that's left for it, which
 // leaves the most room for those before it.
 pub fn can_leave(text: [u8], part: [u8]) -> Bool {
+  claim result == is_subsequence(part, text)
+
   var end = text.size
-  for byte in reverse part { end = text[..end].find_last(byte) else return false }
+  for at, byte in reverse part {
+    invariant 0 <= end <= text.size
+    invariant is_subsequence(part, text) == is_subsequence(part[..at], text[..end])
+
+    proof matching_last(part[..at + 1], text[..end])
+    end = text[..end].find_last(byte) else return false
+  }
+
   true
+}
+
+// A part's last byte may as well take its last place in the text.
+proof fn matching_last(part: [u8], text: [u8]) {
+  require part.size > 0
+
+  claim if not text.has(part[part.size - 1]) { not is_subsequence(part, text) }
+  claim every at in 0..text.size {
+    if text[at] == part[part.size - 1]
+        and every later in at + 1..text.size { text[later] != text[at] } {
+      is_subsequence(part, text) == is_subsequence(part[..part.size - 1], text[..at])
+    }
+  }
+
+  decreases text.size
+
+  if text.size > 0 {
+    matching_last(part, text[..text.size - 1])
+    dropping_last(part, text[..text.size - 1])
+  }
+}
+
+proof fn dropping_last(part: [u8], text: [u8]) {
+  require part.size > 0
+
+  claim if is_subsequence(part, text) { is_subsequence(part[..part.size - 1], text) }
+
+  decreases text.size
+
+  if text.size > 0 { dropping_last(part, text[..text.size - 1]) }
 }
 
 // Joins the spans that touch, so that a run of lines or words is one cut.

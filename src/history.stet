@@ -68,7 +68,7 @@ pub proof fn no_text_is_offered_twice(early: State, late: State, id: SessionId) 
 
 // Rule 3: an offer is any earlier example with bytes left out, and the first is the submitted text.
 pub proof fn offers_are_from_my_text(early: State, late: State, id: SessionId) {
-  require early.leads_to(late, id)
+  require early.leads_to(late, id), late.is_sound()
 
   claim if late.status(id) returns :offer(_, _, text) {
     cuts.is_subsequence(text, early.sample_text(id))
@@ -94,4 +94,17 @@ pub proof fn a_used_number_never_opens(early: State, late: State, id: SessionId,
   require early.sessions.row(id) is some(session) and number <= session.verdict_count
 
   claim late.open_offer(id) != some(number)
+}
+
+// Rules 10 and 11: whatever I suggest or answer, I still have an example. It's the one that I had,
+// or else one with bytes left out of that, to which I answered `SAME`.
+pub proof fn my_example_is_never_lost(early: State, late: State, id: SessionId) {
+  require early.leads_to(late, id), early.is_sound(), late.is_sound()
+
+  claim if early.best(id) returns had {
+    late.has_confirmed_text(id)
+      and if late.best(id) returns best {
+        is_within(best, had) and late.verdict_on(id, best) == some(:same)
+      }
+  }
 }

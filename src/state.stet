@@ -157,7 +157,9 @@ pub State is saved_state.Stored {
 
       // An example is only ever replaced by itself with bytes left out.
       proved require every id: SessionId {
-        if before.samples.row(id) is some(was) and after.samples.row(id) is some(now) {
+        if before.is_sound()
+            and before.samples.row(id) is some(was)
+            and after.samples.row(id) is some(now) {
           now.text == was.text or cuts.is_subsequence(now.text, was.text)
         }
       }
@@ -247,6 +249,10 @@ spec fn State.is_unconfirmed(self, id: SessionId) -> Bool {
   @sessions.row(id) is some(session) and session.step is :unconfirmed
 }
 
+spec fn State.is_complete(self, id: SessionId) -> Bool {
+  @sessions.row(id) is some(session) and session.step is :finished(:complete)
+}
+
 pub spec fn State.has_session(self, id: SessionId) -> Bool { @sessions.row(id) is not none }
 
 pub spec fn State.sample_text(self, id: SessionId) -> [u8] {
@@ -277,9 +283,8 @@ pub fn State.status(self, id: SessionId) -> Status {
   }
 
   // An offer only leaves bytes out, and has never been judged.
-  claim if succeeds and result is :offer(_, _, text) { cuts.is_subsequence(text, @sample_text(id)) }
   claim if succeeds and @is_sound() and result is :offer(_, _, text) {
-    @verdict_on(id, text) is none
+    cuts.is_subsequence(text, @sample_text(id)) and @verdict_on(id, text) is none
   }
 
   // The final example was confirmed.
@@ -302,6 +307,7 @@ pub fn State.status(self, id: SessionId) -> Status {
 
 // Returns the smallest text that has been confirmed so far.
 pub fn State.best(self, id: SessionId) -> Frozen<List<u8>> {
+  claim if @is_sound() { succeeds == @has_confirmed_text(id) }
   claim if succeeds and @is_sound() {
     result.value == @sample_text(id) and @verdict_on(id, result) == some(:same)
   }
@@ -388,6 +394,15 @@ pub fn State.judge(edit self, id: SessionId, number: Int, verdict: Verdict, now:
       == (verdict is not :same and (old self).sessions.row(id)?.step is some(:confirming))
   }
 
+  // The search starts a new round from a suggestion that's confirmed, and stays over otherwise.
+  claim if succeeds and (old self).sessions.row(id)?.step is some(:suggested(suggestion)) {
+    if verdict is :same {
+      @sessions.row(id)?.step == some(:searching(search.start(suggestion, @format(id))))
+    } else {
+      @is_complete(id) and @sample_text(id) == old @sample_text(id)
+    }
+  }
+
   // The session's time starts again.
   claim if succeeds { @active_at(id) == some(now) }
 
@@ -470,6 +485,28 @@ pub data AlreadyJudged {}
 
 // Opens an offer of the reporter's own text, in a session that's complete.
 pub fn State.suggest(edit self, id: SessionId, text: Frozen<List<u8>>) {
+  claim @differs_only_in(old self, id)
+
+  // It never touches a verdict, an example or the session's time, and a refusal changes nothing.
+  claim if fails { identical(self, old self) }
+  claim identical(@verdicts, old @verdicts) and identical(@samples, old @samples)
+  claim @active_at(id) == old @active_at(id)
+
+  claim if old @sessions.row(id) is some(was) {
+    if not old @is_complete(id) {
+      fails Rejection.not_complete
+    } else if text.size < @sample_text(id).size
+        and was.verdict_count < max_verdicts
+        and @verdict_on(id, text) is none
+        and cuts.is_subsequence(text, @sample_text(id)) {
+      succeeds
+        and @open_offer(id) == some(was.verdict_count + 1)
+        and @offered_text(id) == text.value
+    } else {
+      fails Rejection.unsuitable
+    }
+  }
+
   var session = @session(id)
   if session.step is not :finished(:complete) { fail Rejection.not_complete }
 

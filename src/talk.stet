@@ -57,7 +57,10 @@ fn respond(edit connection: listener.Connection, edit session: SessionId?, line:
 
   // It's told about no other session.
   claim before send_status(_, id) {
-    is_token_of(id, line) or State.submit(id: id) returned _ or State.judge(id: id) returned _
+    is_token_of(id, line)
+      or State.submit(id: id) returned _
+      or State.judge(id: id) returned _
+      or State.suggest(id: id) returned _
   }
 
   // A change only returns once it and all earlier ones are on disk. So a status is never behind a
@@ -77,6 +80,10 @@ fn respond(edit connection: listener.Connection, edit session: SessionId?, line:
       and protocol.parse(line) returns :judge(sent_number, sent_verdict)
       and number == sent_number
       and verdict == sent_verdict
+  }
+
+  claim before State.suggest(_, id, text) {
+    old session == some(id) and any read_text(_, _) returned sent { text == sent }
   }
 
   // A session gets just the format that its reporter named.
