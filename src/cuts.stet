@@ -117,7 +117,6 @@ pub fn can_leave(text: [u8], part: [u8]) -> Bool {
 
   var end = text.size
   for at, byte in reverse part {
-    invariant 0 <= end <= text.size
     invariant is_subsequence(part, text) == is_subsequence(part[..at], text[..end])
 
     proof matching_last(part[..at + 1], text[..end])
