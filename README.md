@@ -4,7 +4,8 @@ A TCP server that turns an enormous sample file into a small one that shows the 
 the text. The server offers smaller versions, you try each on your own machine, and you say what
 happened. It removes balanced bracket groups or just their brackets, then lines, then words and the
 characters of long words, and returns the smallest text that you confirmed. If you name the sample's
-format, it first goes by that format's structure. Sessions are saved, so you can stop and resume.
+format, it first goes by that format's structure. If you can see a smaller example at the end, you
+can suggest it. Sessions are saved, so you can stop and resume.
 
     stet build
     tmp/main --listen 127.0.0.1:7000 --data data
@@ -186,17 +187,26 @@ and take the store's word for how its tables behave and when a change is on disk
 4. An offer's number stands for one text. The offer stays open until it has a verdict, that verdict
    stands, and the number is never used again.
 
-Those hold in any format, and a session's format never changes.
+Those hold in any format and for suggestions too, and a session's format never changes. Rules 10 and
+11 are proved in the same way: once you have an example, you have one for as long as the session
+lasts, and it only gives way to a text whose verdict was `SAME`.
 
 **Of the requests that there are today:**
 - Rule 4: a verdict is accepted exactly when it names the open offer, and is recorded for that text
   and no other. It's the number and verdict that were parsed from the line, for the connection's own
   session.
+- A suggestion becomes the next offer exactly when the session is complete and has a verdict left,
+  and the text is smaller, unjudged and the example with bytes left out. Otherwise it gets the
+  refusal in the table above, and changes nothing. It's the text that was read, for the connection's
+  own session, and it never changes an example, a verdict or the session's time.
+- After `SAME` on a suggestion, the search is at the start of a round. After any other verdict, the
+  session is complete, with the example that it had.
 - Rules 2 and 5: a status is only sent after the store has reported that the request's change, and
   all earlier ones, are on disk. That goes for `RESUME` too.
 - Rule 6: a connection only gets a session by submitting it, or by giving a token that hashes to its
   id. A change to one session leaves all others as they were. A session's status, its best example,
-  and what a verdict or `FORGET` does to it, refusals included, don't depend on any other session.
+  and what a verdict, a suggestion or `FORGET` does to it, refusals included, don't depend on any
+  other session.
 - Rule 7: expiry leaves a session with a confirmed text alone for 30 days from its latest verdict,
   and any other for 24 hours, and after that deletes it when asked. Only `FORGET` and expiry delete
   a session. That expiry is asked each hour, and that the times come from the clock, is only tested.
@@ -233,12 +243,12 @@ changes a session's format.
 - That the search uses the session's format, and how each format is read. That the `structure` stage
   makes each of its tries, that none works on a complete example, and that malformed text is read
   quickly.
-- That a short run of letters and digits is never divided.
+- That the search never divides a short run of letters and digits.
 - That a deep nest or a wide group is cut down in few offers, and a refused verdict is cheap.
 - That the choice of the next offer ignores other sessions, and that tokens differ and are never
   saved or logged.
 - Reading requests and texts, quotas, time limits, and several connections acting at once.
-- That an answered verdict survives a crash, a power failure or a failing disk.
+- That an answered verdict or suggestion survives a crash, a power failure or a failing disk.
 
 ## The code
 - **talk.stet** handles a connection, and **protocol.stet** parses its lines.
@@ -249,4 +259,4 @@ changes a session's format.
 - **formats.stet** names the formats, and **literals.stet** (strings and comments), **blocks.stet**
   and **tags.stet** read them. Their plain models are **source_model.tests** and
   **markup_model.tests**.
-- **cuts.stet** does the removing.
+- **cuts.stet** does the removing, and checks that a suggestion only removes.
