@@ -227,6 +227,8 @@ lasts, and it only gives way to a text whose verdict was `SAME`.
   address's count of sessions and their total size. Working those out, in whole MiB, is only tested.
 - The claims about `SUBMIT` and `BEST` would also hold if they were always refused. That they're
   accepted is only tested.
+- Which suggestions are accepted is proved of the saved session. That a `SUGGEST` gets that far, or
+  else gets `ERR no_session` after its text has been read, is only tested.
 - Timing, `ERR busy` and `ERR down` can show that the server is loaded.
 - The claims about sending end at `send_text`. The bytes that it writes, and the replies that carry
   no text, are only tested. So is the loop in `handle_connection` that keeps a connection's session.
