@@ -1,0 +1,64 @@
+# Reviews
+
+## 2027-01-09, at 9818374
+Two bugs, both on a server whose memory is limited. The first also shows on a large one under load.
+I found no wrong example, no repeated offer and no answered verdict lost in a crash.
+
+### Bugs
+**1. Another reporter's slow search makes me wait, and then ends my connection.**
+- Input: run with `STET_MEMORY=1G`. Reporter A submits 16 MiB with no format: the numbers 0 to 511,
+  each padded with zeros to 32,767 digits and followed by LF. A answers `SAME 1`, and `WORKS` to
+  offers 2 to 1024. The last reply takes 84 s. Reporter B, at another address, has submitted the
+  first 3,000 bytes of `line 0\nline 1\n…` and answered `SAME 1`. During A's wait, B sends `WORKS 2`.
+- Right answer: `TRY 3 lines 710` at once. Rule 8 in NOTES.md has no exception, and the server was
+  using under 60 MB.
+- What it did: B waited 30 s, got `ERR busy` and was disconnected. `RESUME` worked after A's search.
+  A text of 2,000 bytes got its reply at once, and so did B with `STET_MEMORY=2G`.
+- With more memory it takes more searches. With 24 GiB and no limit, two addresses each had 16 such
+  sessions of 32 lines, and sent `WORKS 64` in all of them. B waited 11 s, with under 700 MB in use.
+
+**2. A stranger's submissions can lock me out of my session, including `BEST` and `FORGET`.**
+- Input: run with `STET_MEMORY=1G`. I submit 16 MiB (the numbers 0 to 2,097,151, each padded to 7
+  digits and followed by LF), and `SAME 1` gets `TRY 2`. Another address submits 16 texts of 16 MiB,
+  which is within its quota, and answers nothing. I send `WORKS 2`. Then I send `RESUME` and `BEST`
+  on a new connection, and `RESUME` and `FORGET` on another.
+- Right answer: offer 3, since this server could search my text a moment before, and has under 350 MB
+  in use. If it must refuse, I should still be able to fetch what I confirmed and delete my sample.
+  NOTES.md only warns of `ERR busy` for the second offer, where the limit is too low for the text.
+- What it did: the verdict and each `RESUME` waited 30 s, got `ERR busy` and closed the connection,
+  so `BEST` and `FORGET` never ran. A restart didn't help, but one with more memory did. The
+  stranger's sessions last a day, or 30 days after `SAME 1`.
+
+### Known gaps that could hurt, for the owner to decide
+- **Too little memory for a text.** With `STET_MEMORY=512M`, a 16 MiB text is accepted, and `SAME 1`
+  gets `ERR busy` after 30 s, as NOTES.md says. So does each `RESUME`, so that session can't be
+  forgotten, and stays in the quota for 30 days.
+- **A bad word at the bottom of a deep nest.** `BUG` inside 100,000 pairs of `[]` used all 100,000
+  verdicts in 7 minutes, and ended `cut_short` with no byte removed. Suggesting `BUG` then gets
+  `ERR not_complete`, as the ticket asks, so the reporter can't take the obvious step.
+- **Slow replies.** With 3,000 lines of 1,000 bytes that are all needed, the reply to `WORKS 6000`
+  took 69 s on a busy machine, with nothing sent meanwhile. A client's timeout could end that.
+- **Suggestions that the ticket doesn't refuse** (the open question in NOTES.md). `f(x) xxBUGxx`
+  shrank to `xxBUGxx`, and suggesting `f(x)` got `ERR unsuitable`. So did a text that I had judged,
+  so a mistaken `WORKS` can only be undone in a new session. The reply doesn't say which cause it is.
+- **A deleted sample stays on disk,** for up to a day by NOTES.md. After `FORGOTTEN` and after
+  `UNCONFIRMED`, I could still read the text in the data folder.
+
+### What else I tried, through the built server
+- 23,887 random sessions from 16 callers at once, in every format, with 2.6 million offers and 29,183
+  accepted suggestions. The texts mixed brackets, quotes, tags, CR LF and bad UTF-8. My client checked
+  rules 1 to 4, 10 and 11, which suggestions are refused, and that each line of an example was tried.
+- Real parsers as judges: Python source (also with tabs, CR LF and a BOM), JSON and XML, and nests
+  that overflow the stack. Also CSV and 16 MiB of random bytes. All were complete within seconds.
+  JSON in UTF-16, and XML named as `indented`, had hardly shrunk when I stopped at 1,100 and 1,400
+  offers.
+- The ticket's cases 1, 2, 3 and 6, README.md's script, malformed and oversized requests, the empty
+  text, and pipelined requests on a half-closed connection.
+- Two callers suggesting or judging at once, 150 submissions racing for one quota, and 16 slow
+  searches of 2 MiB beside a small session, which didn't wait.
+- 80 kills and restarts under load, 60 sessions saved by the build from 9aae828, and a second server
+  on the same data.
+- A data folder reached through a link works, and a damaged or missing log is refused. A log that I
+  cut in half was taken for a torn write: the server logged that, and went back to an earlier offer.
+
+I didn't try expiry, the connection's time limits or a failing disk, which the simulated tests cover.
