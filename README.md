@@ -192,43 +192,48 @@ Those hold in any format and for suggestions too, and a session's format never c
 lasts, and it only gives way to a text whose verdict was `SAME`.
 
 **Of the requests that there are today:**
-- Rule 4: a verdict is accepted exactly when it names the open offer, and is recorded for that text
-  and no other. It's the number and verdict that were parsed from the line, for the connection's own
-  session.
-- A suggestion becomes the next offer exactly when the session is complete and has a verdict left,
-  and the text is smaller, unjudged and the example with bytes left out. Otherwise it gets the
-  refusal in the table above, and changes nothing. It's the text that was read, for the connection's
-  own session, and it never changes an example, a verdict or the session's time.
-- After `SAME` on a suggestion, the search is at the start of a round. After any other verdict, the
-  session is complete, with the example that it had.
-- Rules 2 and 5: a status is only sent after the store has reported that the request's change, and
-  all earlier ones, are on disk. That goes for `RESUME` too.
-- Rule 6: a connection only gets a session by submitting it, or by giving a token that hashes to its
-  id. A change to one session leaves all others as they were. A session's status, its best example,
-  and what a verdict, a suggestion or `FORGET` does to it, refusals included, don't depend on any
-  other session.
-- Rule 7: expiry leaves a session with a confirmed text alone for 30 days from its latest verdict,
-  and any other for 24 hours, and after that deletes it when asked. Only `FORGET` and expiry delete
-  a session. That expiry is asked each hour, and that the times come from the clock, is only tested.
-- A session that becomes `UNCONFIRMED` keeps none of its text.
-- The text after `TRY`, `DONE` or `BEST` is the one that the saved session gave, and `TRY` has that
-  offer's number.
+- Rule 4: a session accepts a verdict exactly when it names the open offer, and records it for that
+  text and no other. The number and verdict are those parsed from your line, and they go to your
+  connection's own session.
+- A session accepts a suggestion exactly when it's complete and has a verdict left, and the text is
+  smaller, unjudged and the example with bytes left out. The text that you sent is then the next
+  offer. Otherwise you get `not_complete` or `unsuitable`, and nothing changes. Suggesting never
+  changes an example, a verdict or the session's time.
+- After `SAME` on a suggestion, the search starts over from it, as it would in a new session. After
+  any other verdict, the session is complete, with the example that it had.
+- Rules 2 and 5: a status is only sent once your request's change, and all earlier ones, are on disk.
+  That goes for `RESUME` too.
+- Rule 6: a connection only gets a session by submitting it, or by giving a token with the hash that
+  was saved for it. A change to one session leaves all others as they were. A session's status, its
+  best example, and what a verdict, a suggestion or `FORGET` does to it, refusals included, don't
+  depend on any other session.
+- Rule 7: only `FORGET` and expiry delete a session. Expiry spares one with a confirmed text for
+  30 days from its latest verdict, and any other for 24 hours, and deletes it if it runs after that.
+  That it runs each hour, and that the times come from the clock, is only tested.
+- A session that becomes `UNCONFIRMED` drops its text. But a dropped or forgotten text can stay in
+  the server's files for up to a day, and that it goes from there is only tested.
+- The text after `TRY`, `DONE` or `BEST` comes from the saved session, and `TRY` has that offer's
+  number.
 - A session's format is the one that was parsed from its `SUBMIT`.
 - The search never proposes a cut inside a valid UTF-8 character or a CR LF.
-- Part of rule 9: when the `structure` stage tries groups, it takes all or none of each string and
-  comment that it found. Finding them, and the rest of rule 9, are only tested.
-- A connection waits its turn before it searches, and then only searches if no other has chosen the
-  offer. That a session gives just one turn at a time is only tested.
-- Rule 8: that turn is asked for under the session's own id. That a small session really gets its
-  replies during another's slow search is only tested.
+- Part of rule 9, in `braces` and `indented`: when the `structure` stage tries groups, it takes all
+  or none of each string and comment that it found. Finding them, and the rest of rule 9, including
+  all of it for `tags`, are only tested.
+- Part of rule 8: a connection waits its turn before it searches, and only shares those turns with
+  its own session's connections. It then only searches if none of them has chosen the offer. That
+  they get one turn at a time is only tested.
 
 **Where the proofs stop:**
+- Rule 8, that another reporter's slow search doesn't make you wait, is otherwise only tested, and
+  **doesn't hold when memory is short.** With a limit of 1 GiB, one slow search of a 16 MiB text can
+  hold up any session whose example is over 2 KiB, or give it `ERR busy`. See REVIEWS.md.
+- The proofs say what a request does once it reaches the saved sessions. They'd also hold if the
+  server refused it before that. So it's only tested that requests get through, that `SUBMIT` is
+  accepted within the quotas, and when you get `ERR no_session`.
+- "The submitted text" is the one that `SUBMIT` saved. That it's exactly the bytes that you sent is
+  only tested.
 - Whether `SUBMIT` gets `ERR quota` does depend on other sessions. It's proved to depend only on the
   address's count of sessions and their total size. Working those out, in whole MiB, is only tested.
-- The claims about `SUBMIT` and `BEST` would also hold if they were always refused. That they're
-  accepted is only tested.
-- Which suggestions are accepted is proved of the saved session. That a `SUGGEST` gets that far, or
-  else gets `ERR no_session` after its text has been read, is only tested.
 - Timing, `ERR busy` and `ERR down` can show that the server is loaded.
 - The claims about sending end at `send_text`. The bytes that it writes, and the replies that carry
   no text, are only tested. So is the loop in `handle_connection` that keeps a connection's session.
