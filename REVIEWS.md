@@ -62,3 +62,67 @@ I found no wrong example, no repeated offer and no answered verdict lost in a cr
   cut in half was taken for a torn write: the server logged that, and went back to an earlier offer.
 
 I didn't try expiry, the connection's time limits or a failing disk, which the simulated tests cover.
+
+## 2027-01-09, at 97ab09c
+A second review of the same code, looking where the first didn't. I found two more bugs: one in the
+search, and one in README.md's script. I didn't retry the two above.
+
+### Bugs
+**1. One bad line in an ordinary log uses all 100,000 verdicts, and nothing is removed.**
+- Input: with no format, 20,000 lines (1.4 MB) of
+  `10.0.0.1 - - [09/Jan/2027:03:00:00 +0000] "GET /N HTTP/1.1" 200 512`, with N from 0 to 19,999.
+  The last has `-` in place of `512`. The parser matches each line in turn against
+  `(\S+) \S+ \S+ \[([^]]+)\] "([^"]*)" (\d+) (\S+)`, and stops at its first error. A size of `-` is
+  `SAME`, any other error is `DIFFERENT`, and no error is `WORKS`.
+- Right answer: one short line, within seconds. Any other line can go. README.md says that one bad
+  line in 16 MiB takes about 50 offers, and a format that breaks easily a few hundred or thousand.
+  SPEC.md puts groups before lines, but it also promises a compact report.
+- What it did: `DONE cut_short 1428888`, the whole text, after 18 minutes and 133 GiB of offers. All
+  but the first were `brackets`, so it never came to the lines. `SUGGEST` with the bad line got
+  `ERR not_complete`, and a new session would start over on the same text. The cost is 7 offers for
+  each line: 100 lines took 814, and 1,000 took 7,120, or 14,100 as `braces`.
+- JSON Lines does it too, as `braces`, which README.md gives for JSON. I sent 11,999 lines of
+  `{"id":N,"n":1}` and then `{"id":0,"n":1e999}` (217 KB). The parser was Python's
+  `int(json.loads(line)["n"])` on each line, with `OverflowError` as `SAME`. It ended as
+  `DONE cut_short 200888`.
+- Named as `indented`, those two were complete in 120 and 75 offers. Nothing tells a reporter that.
+
+**2. README.md's script saves a text that was never confirmed, and reports success.**
+- Input: run the script on `f(1) the BUG`, through a tunnel that closes after passing on
+  `DONE complete 3`, its LF and `BU`. I changed only the script's port.
+- Right answer: an error and no smallest.txt, so that the reporter resumes. SPEC.md says that the
+  final example is always a confirmed one, and README.md tells reporters to let this script answer.
+- What it did: it wrote `B` to smallest.txt, printed only the token, and exited with 0. The server
+  was right, and `RESUME` still gave `BUG`. Killing the server as it sent an example of 10,000,000
+  bytes likewise left a file of 767,999, and exit code 0.
+
+### Known gaps that could hurt, for the owner to decide
+- **On a nearly full disk, a forgotten text stays for more than a day.** With 4.5 MB of other texts
+  and 2 MB free, I could still read it in the data folder 99 hours after `FORGOTTEN`, while the
+  server went on accepting texts. It logged that erasing had failed, and erased it once there was
+  room. NOTES.md and README.md say "up to a day", with no exception.
+- **Full memory is reported as a failing disk.** With `STET_MEMORY=1G`, once other addresses had
+  submitted 757 MiB, a verdict on my 11 bytes got `ERR down`, for which README.md says to wait for
+  the disk. `BEST` worked. With 256M and with 1G, the 16 MiB `SUBMIT` that no longer fitted had its
+  connection reset with no reply, and not `ERR busy`.
+
+### What else I tried, through the built server
+The disk's faults and the jumps of the clock were made by changing the results of its system calls.
+- **A failing disk:** 2,455 sessions from 8 callers, through 70 spells of failed syncs or writes and
+  24 kills. No answered verdict was lost, no offer changed or came twice, and each example was right.
+  A restart, `RESUME`, `BEST` and `FORGET` work on a full disk. A data folder that's removed or
+  replaced while in use gives `ERR down`.
+- **Expiry,** both while running and across restarts: sessions went after 24 hours or 30 days, as
+  they should, and their texts then left the files within a day.
+- **Time limits,** in real time: a minute's silence with no session, 700 s over a verdict, requests
+  that took 550 s and 650 s, and 16 MiB sent and read slowly. I didn't wait out the full hour.
+- **Quotas:** IPv4 callers on an IPv6 socket are kept apart, and resetting the connection doesn't
+  get around a quota.
+- **The largest texts:** the first 12 to 40 offers for nine awkward texts of 16 MiB, in all formats.
+  Memory peaked at about 340 MB, and a neighbor's replies took about 0.3 s at worst. A server with
+  full memory restarts, and a session with 100,000 verdicts is forgotten in 0.2 s.
+- **Other real parsers:** Go source, Go's XML and its JSON depth limit, and SQLite, which all shrank
+  well. Against that limit, 50,000 of `[{"":` was down to 25,001 bytes when I stopped at 37,000
+  offers. With no format, 61 KB of TOML had lost 17 bytes when I stopped at 2,284, all `brackets`
+  as in bug 1.
+- Samples that look like HTTP, TLS or this protocol, a sample of 500 MiB, and 20,000 wrong tokens.
