@@ -521,3 +521,100 @@ test "the stage never removes one end of something and leaves the other" (
     if is_unlucky(offer, seed) { best = offer.utf8_lossy() }
   }
 }
+
+// ## One line among many
+
+// Fails unless the search is complete within this many offers, counting the submitted text's.
+// Returns the example. The offers would take too much memory to keep, as `shrink` does.
+fn shrink_within(
+  max_offers: Int,
+  format: Format?,
+  original: Str,
+  shows_failure: fn(Str) -> Bool,
+  from: Position? = none,
+) -> Text {
+  var best = copy original, position = from else start(original.bytes, format)
+  var judged = Set.of([sha256.sha256(original)])
+  while propose(best.bytes, position, format) is some(proposal) {
+    position = proposal.position
+    offer =
+      cuts.without(best.bytes, proposal.cuts).into_text() else panic("a character was divided")
+    if judged.add(sha256.sha256(offer)) and shows_failure(offer) { best = offer }
+    expect judged.size <= max_offers
+  }
+
+  best
+}
+
+// Returns the last field of a line that matches `(\S+) \S+ \S+ \[([^]]+)\] "([^"]*)" (\d+) (\S+)`.
+fn logged_size(line: Str) -> Str? {
+  var rest = line
+  for _ in 0..3 {
+    (field, after) = rest.cut(' ')
+    if field.is_empty() { return none }
+    rest = try after
+  }
+
+  (time, after_time) = (try rest.strip_prefix("[")).cut(']')
+  after_request = try (try after_time?.strip_prefix(` "`)).cut('"').1
+  ["", status, size] = after_request.split(' ').list() else return none
+  if time.is_empty() or status.parse_digits(10) is none or size.is_empty() { return none }
+  size
+}
+
+// The parser stops at its first error.
+fn has_no_size(log: Str) -> Bool {
+  for line in log.lines() {
+    size = logged_size(line) else return false
+    if size.parse_digits(10) is none { return size == "-" }
+  }
+
+  false
+}
+
+fn access_log(bad: Int) -> Text {
+  List
+    .filled_by(20_000, i => {
+      size = if i == bad { "-" } else { "512" }
+      "10.0.0.1 - - [09/Jan/2027:03:00:00 +0000] \"GET /{i} HTTP/1.1\" 200 {size}\n"
+    })
+    .join("")
+}
+
+fn each_format() -> Format? {
+  each(none, some(Format.braces), some(:indented), some(:tags))
+}
+
+test "a log of 20,000 lines shrinks to its bad line" {
+  set_time_limit(120s)
+  example = shrink_within(1000, each_format(), access_log(each(19_999, 0, 10_000)), has_no_size)
+  expect example.lines().size == 1 and example.size < 30
+}
+
+// This parser stops at its first error too.
+fn has_bad_record(text: Str) -> Bool {
+  for line in text.lines() {
+    record = json.parse(line.replace("1e999", "999")).tree() catch _ { return false }
+    if (record.get("n")?.as_float() else return false) == 999.0 { return true }
+  }
+
+  false
+}
+
+test "JSON Lines shrink to their bad line" {
+  set_time_limit(120s)
+  text =
+    List.filled_by(11_999, i => "\{\"id\":{i},\"n\":1}\n").join("") + "\{\"id\":0,\"n\":1e999}\n"
+  example = shrink_within(1000, each(none, some(Format.braces)), text, has_bad_record)
+  expect example.lines().size == 1 and example.size <= 16
+}
+
+test "JSON whose lines can't go by themselves still shrinks in few offers" {
+  records = List.filled_by(2000, i => {
+    "\{\n\"id\":{i},\n\"n\":{if i == 1234 { "1e999" } else { "1" }}\n}"
+  })
+
+  text = "[\n{records.join(",\n")}\n]"
+  format = each(none, some(Format.braces))
+  expect shrink_within(200, format, text, offer => fails_lenient_parser(offer)).size <= 10
+}
