@@ -618,3 +618,25 @@ test "JSON whose lines can't go by themselves still shrinks in few offers" {
   format = each(none, some(Format.braces))
   expect shrink_within(200, format, text, offer => fails_lenient_parser(offer)).size <= 10
 }
+
+// Whatever a line is made of, the reporter accepts no text in which one is damaged. So each try
+// that isn't on whole lines is a verdict wasted.
+test "when any line can go but one, they don't use up my verdicts, whatever is in them" (
+  format: Format?,
+  source: [source_model.Piece; 4],
+  markup: [markup_model.Piece; 3],
+  levels: [Level; 2],
+  bad: Place,
+) {
+  before = source_model.text_of(source) + levels.map(level => level.before).join("")
+  after = levels.reversed().map(level => level.after).join("") + markup_model.text_of(markup)
+  lines = List.filled_by(2000, i => "{before}{i}{after}".replace("\n", " ") + "\n")
+  whole_lines = Set.of(lines)
+  example = shrink_within(300, format, lines.join(""), text => {
+    text.contains(lines[bad])
+      and text.ends_with("\n")
+      and text[..text.size - 1].split('\n').all(line => whole_lines.has("{line}\n"))
+  })
+
+  expect example == lines[bad]
+}
