@@ -21,6 +21,7 @@
    element and leaves the other.
 10. A suggestion becomes my example only when I've answered `SAME` to it.
 11. A suggestion that's refused, or doesn't show the failure, never costs me the example that I had.
+12. When my failure needs just one line, and any others can go, they don't use up my verdicts.
 
 All but rule 9 hold whatever format I name, even the wrong one.
 
@@ -29,6 +30,9 @@ All but rule 9 hold whatever format I name, even the wrong one.
   ends with no example.
 - The stages are repeated, in order, until a whole round removes nothing. With a format, each round
   begins with `structure`. The other three stages ignore the format.
+- Groups have the first turn, but `structure` and `brackets` needn't finish before lines have one.
+  After every 48 of their tries, lines get up to 16, and each then goes on from where it was. A try
+  whose text has been judged is skipped, but counts. The round's own `lines` stage still follows.
 - "Never offered again" covers one session. An offer that has no verdict yet isn't judged, so
   resuming shows it again.
 - `DIFFERENT` and `WORKS` are both recorded, and both mean that the removal is undone.

@@ -3,9 +3,10 @@
 A TCP server that turns an enormous sample file into a small one that shows the same bug. You submit
 the text. The server offers smaller versions, you try each on your own machine, and you say what
 happened. It removes balanced bracket groups or just their brackets, then lines, then words and the
-characters of long words, and returns the smallest text that you confirmed. If you name the sample's
-format, it first goes by that format's structure. If you can see a smaller example at the end, you
-can suggest it. Sessions are saved, so you can stop and resume.
+characters of long words, and returns the smallest text that you confirmed. Where groups take many
+offers, lines get turns in between. If you name the sample's format, it first goes by that format's
+structure. If you can see a smaller example at the end, you can suggest it. Sessions are saved, so
+you can stop and resume.
 
     stet build
     tmp/main --listen 127.0.0.1:7000 --data data
@@ -250,6 +251,7 @@ changes a session's format.
 - That the search uses the session's format, and how each format is read. That the `structure` stage
   makes each of its tries, that none works on a complete example, and that malformed text is read
   quickly.
+- Rule 12: that groups and lines take turns, so that one bad line among many is found in few offers.
 - That the search never divides a short run of letters and digits.
 - That a deep nest or a wide group is cut down in few offers, and a refused verdict is cheap.
 - That the choice of the next offer ignores other sessions, and that tokens differ and are never

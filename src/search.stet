@@ -12,6 +12,9 @@
 //
 // With a format, a round begins with the *structure* stage. That makes the passes on groups as the
 // format reads them, along with some passes of its own. One that the format lacks has no units.
+//
+// The stages before `lines` can take several offers for each line, so they take *turns* with a
+// pass on lines that keeps its own place. A round still makes its whole pass on lines after them.
 import ./blocks
 import ./brackets
 import ./cuts { Span }
@@ -29,6 +32,10 @@ const max_groups_per_offer = 1 << 16
 // an offer for each level, and a scan of the whole text for each offer, before anything was
 // removed.
 const look_ahead_depth = 16
+
+// The tries in one turn. A text whose lines can't go only takes a third more of them for this.
+const group_turn_size = 48
+const line_turn_size = 16
 
 // The first three are made at each depth, from the outside in. Those that unwrap come after all of
 // that, so that they spend no offers on groups that can simply be removed. They go from the inside
@@ -69,9 +76,15 @@ pub data Position {
   has_unwrapped: Bool = false,
 
   is_in_structure: Bool = false,
+
+  // The tries since the groups' latest turn began, and where the turns on lines have got to.
+  group_tries: Size = 0,
+  line_tries: Size = 0,
+  line_window: Window? = none,
 }
 
 pub fn Position.stage(self) -> Str {
+  if @line_tries > 0 { return Pass.lines.stage }
   if @is_in_structure { "structure" } else { @pass.stage }
 }
 
@@ -91,7 +104,7 @@ pub fn propose(text: [u8], from: Position, format: Format? = none) -> Proposal? 
 
   // In the structure stage, a try on groups takes all of a string or comment, or none of it.
   claim if result is some(proposal)
-      and proposal.position.is_in_structure
+      and proposal.position.stage() == "structure"
       and proposal.position.pass.stage == "brackets"
       and format is some(language)
       and language is not :tags {
@@ -101,6 +114,22 @@ pub fn propose(text: [u8], from: Position, format: Format? = none) -> Proposal? 
   }
 
   var position = from
+  if position.group_tries >= group_turn_size {
+    if position.line_tries < line_turn_size {
+      if next_try(text, :lines, prose.lines(text), position.line_window) is some((found, rest)) {
+        return Proposal {
+          cuts: Frozen.of(found),
+          position: Position { ..position, line_window: rest, line_tries: position.line_tries + 1 },
+        }
+      }
+
+      position.line_window = none
+    }
+
+    position.group_tries = 0
+  }
+
+  position.line_tries = 0
   loop {
     reading = if position.is_in_structure { format } else { none }
     units = match reading {
@@ -109,27 +138,34 @@ pub fn propose(text: [u8], from: Position, format: Format? = none) -> Proposal? 
       some(language) => source_units(text, language, position.pass, position.depth)
     }
 
-    var next = if position.window is some(saved) {
-      settled(position.pass, saved, units.size)
-    } else {
-      first_window(position.pass, units.size)
-    }
-
-    while next is some(window) {
-      first = max(window.end - window.width, 0)
-      rest = Window { ..window, end: first }
-      if position.pass.unwraps or not repeats_previous(text, units, first, window.end) {
-        return Proposal {
-          cuts: Frozen.of(cuts_for(text, position.pass, units[first..window.end])),
-          position: Position { ..position, window: rest },
-        }
-      }
-
-      next = settled(position.pass, rest, units.size)
+    if next_try(text, position.pass, units, position.window) is some((found, rest)) {
+      if position.pass.stage is "structure" | "brackets" { position.group_tries += 1 }
+      return Proposal { cuts: Frozen.of(found), position: Position { ..position, window: rest } }
     }
 
     position = try next_pass(text, format, position, has_units: not units.is_empty())
   }
+}
+
+// Returns the cuts of a pass's next try, and the window that it goes on from.
+fn next_try(text: [u8], pass: Pass, units: [Span], from: Window?) -> (List<Span>, Window)? {
+  var next = if from is some(saved) {
+    settled(pass, saved, units.size)
+  } else {
+    first_window(pass, units.size)
+  }
+
+  while next is some(window) {
+    first = max(window.end - window.width, 0)
+    rest = Window { ..window, end: first }
+    if pass.unwraps or not repeats_previous(text, units, first, window.end) {
+      return (cuts_for(text, pass, units[first..window.end]), rest)
+    }
+
+    next = settled(pass, rest, units.size)
+  }
+
+  none
 }
 
 fn cuts_for(text: [u8], pass: Pass, units: [Span]) -> List<Span> {

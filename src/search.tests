@@ -305,9 +305,10 @@ test "a round that an earlier build began doesn't end with brackets that can go"
 
 // ## The structure stage
 
-// Returns the stage's offers when none is confirmed, after checking that they all come first.
+// Returns the stage's offers when none is confirmed, after checking that they all come first, apart
+// from the turns that lines have.
 fn structure_offers(format: Format, text: Str) -> List<Text> {
-  offers = shrink_as(format, text, _ => false).offers
+  offers = shrink_as(format, text, _ => false).offers.filter(((stage, _)) => stage != "lines")
   count = offers.count(((stage, _)) => stage == "structure")
   expect offers[..count].all(((stage, _)) => stage == "structure")
   offers[..count].map(((_, offer)) => offer)
@@ -639,4 +640,30 @@ test "when any line can go but one, they don't use up my verdicts, whatever is i
   })
 
   expect example == lines[bad]
+}
+
+// Returns the stage and the cuts of each try, when none is confirmed.
+fn first_tries(count: Size, text: Str, from: Position) -> List<(Text, List<Span>)> {
+  var position = from, tries = List<(Text, List<Span>)>()
+  while tries.size < count and propose(text.bytes, position) is some(proposal) {
+    position = proposal.position
+    tries.push((position.stage(), proposal.cuts.value))
+  }
+
+  tries
+}
+
+test "groups have the first turn, and then they and lines each go on from where they were" {
+  text = List.filled_by(100, i => "({i})\n").join("")
+  tries = first_tries(128, text, start(text.bytes))
+  lines = first_tries(32, text, Position { ..start(text.bytes), pass: :lines })
+  expect tries[48..64] + tries[112..] == lines
+  expect (tries[..48] + tries[64..112]).all(((stage, _)) => stage == "brackets")
+  expect tries[47].1 == brackets.groups(text.bytes, 0)[16..20]
+  expect tries[64].1 == brackets.groups(text.bytes, 0)[12..16]
+}
+
+// Lines have had turns by then, and those mustn't stand in for the round's own pass.
+test "taking turns leaves no unit untried" {
+  expect_every_unit_tried(List.filled_by(each(8, 20, 40), i => "f({i}) [a]\n").join(""))
 }
