@@ -66,6 +66,32 @@ class Run:
             return connection.makefile("rb").read().removesuffix(b"FORGOTTEN\n")
 
 
+def statuses(replies):
+    """Returns each status in a whole run's replies, and where it ends."""
+    found, start = [], replies.index(b"\n") + 1
+    while (words := replies[start:].split(b"\n")[0].split()) != [b"FORGOTTEN"]:
+        end = replies.index(b"\n", start) + 1 + (int(words[-1]) + 1 if len(words) > 1 else 0)
+        found.append((replies[start:end], end))
+        start = end
+
+    return found
+
+
+def check_every_cut(sample):
+    """Wherever the replies stop, the script fails, and has acted on just those that were whole."""
+    whole = Run(sample)
+    submission = b"SUBMIT %d\n%s\n" % (len(sample), sample)
+    answers = whole.requests.removeprefix(submission).splitlines(keepends=True)
+    for limit in range(len(whole.replies)):
+        cut = Run(sample, limit)
+        unread = [status for status, end in statuses(whole.replies) if end > limit]
+        where = f"after {cut.replies[:limit]}"
+        assert not cut.succeeded, where
+        assert cut.saved == (None if unread else whole.saved), where
+        assert cut.requests == submission + b"".join(answers[: len(answers) - len(unread)]), where
+        assert cut.resume() == (unread[0] if unread else b"ERR unknown\n"), where
+
+
 def main():
     sample = b"f(1) the BUG"
     whole = Run(sample)
@@ -74,6 +100,10 @@ def main():
     cut = Run(sample, limit=whole.replies.index(b"DONE") + len(b"DONE complete 3\nBU"))
     assert not cut.succeeded and cut.saved is None, f"it saved {cut.saved}"
     assert cut.resume() == b"DONE complete 3\nBUG\n"
+
+    # A part of the second's offers can end in LF, as a whole one does. The third is UNCONFIRMED.
+    for sample in sample, b"\n\nBUG\n", b"fine":
+        check_every_cut(sample)
 
 
 command = [os.environ["PROGRAM"], "--listen", "%s:%d" % SERVER]
