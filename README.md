@@ -43,7 +43,8 @@ Lines with `>` are yours. This failure occurs whenever the text contains `BUG`.
 
 One bad line in 16 MiB takes about 50 offers. A format that breaks easily takes more: a few hundred
 for 8 MB of JSON, and a few thousand for 100 KB of Python, unless you name it (see Formats). So let a
-script answer. This one shrinks sample.txt, and `judge` is where you'd run the parser:
+script answer. This one shrinks sample.txt, and `judge` is where you'd run the parser. If a reply
+is incomplete, it stops with an error, and saves and sends nothing more, so that you can `RESUME`:
 
 ```python
 import socket
@@ -51,23 +52,27 @@ import socket
 def judge(text):
     return b"SAME" if b"BUG" in text else b"WORKS"  # or b"DIFFERENT"
 
+def receive(size=None):  # a line, or else that many bytes and the LF after them
+    got = replies.readline() if size is None else replies.read(size + 1)
+    if not got.endswith(b"\n") or (size is not None and len(got) <= size):
+        raise SystemExit("the connection was lost before a whole reply had arrived")
+    return got[:-1]
+
 connection = socket.create_connection(("127.0.0.1", 7000))
 replies = connection.makefile("rb")
 sample = open("sample.txt", "rb").read()
 connection.sendall(b"SUBMIT %d\n%s\n" % (len(sample), sample))
-print(replies.readline().decode(), end="")  # the token, for RESUME
-while (words := replies.readline().split()) and words[0] in (b"TRY", b"DONE"):
-    text = replies.read(int(words[-1]) + 1)[:-1]
-    if words[0] == b"DONE":
-        open("smallest.txt", "wb").write(text)
-        connection.sendall(b"FORGET\n")  # or it counts toward your quota for 30 days
-        replies.readline()
-        break
-    connection.sendall(b"%s %s\n" % (judge(text), words[1]))
-else:
-    if words == [b"UNCONFIRMED"]:
-        connection.sendall(b"FORGET\n")  # or it counts toward your quota for a day
-        replies.readline()
+print(receive().decode(), flush=True)  # the token, for RESUME
+while (words := receive().split())[0] == b"TRY":
+    connection.sendall(b"%s %s\n" % (judge(receive(int(words[-1]))), words[1]))
+if words[0] == b"DONE":
+    example = receive(int(words[-1]))
+    with open("smallest.txt", "wb") as file:
+        file.write(example)
+if words[0] in (b"DONE", b"UNCONFIRMED"):
+    connection.sendall(b"FORGET\n")  # or it counts toward your quota until it expires
+    receive()
+if words[0] != b"DONE":
     raise SystemExit(f"no example: {words}")
 ```
 
@@ -257,6 +262,7 @@ changes a session's format.
 - That the choice of the next offer ignores other sessions, and that tokens differ and are never
   saved or logged.
 - Reading requests and texts, quotas, time limits, and several connections acting at once.
+- That the script above acts only on whole replies, wherever the connection drops.
 - That an answered verdict or suggestion survives a crash, a power failure or a failing disk.
 
 ## The code

@@ -26,7 +26,8 @@ class Run:
             tunnel = threading.Thread(target=self.relay, args=(entrance, limit), daemon=True)
             tunnel.start()
             script = SCRIPT.replace("7000", str(entrance.getsockname()[1]))
-            ended = subprocess.run([sys.executable, "-c", script], capture_output=True, timeout=60)
+            command = [sys.executable, "-S", "-c", script]
+            ended = subprocess.run(command, capture_output=True, timeout=60)
             tunnel.join()
 
         self.succeeded = ended.returncode == 0
