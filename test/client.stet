@@ -7,11 +7,16 @@ import server/listener
 
 pub fn server_port() -> net.Port { settings.port("PORT") else panic("PORT isn't set") }
 
-pub fn start_server(port: net.Port) -> exec.Child {
+// `memory` is the server's limit, such as "1G".
+pub fn start_server(port: net.Port, memory: Literal? = none) -> exec.Child {
   program = Env.get("PROGRAM") else panic("PROGRAM isn't set")
   command = exec.any_program(program, ["--listen", "127.0.0.1:{port}"])
-  :started(server) = exec.start(command, exec.Start { output: :pipe, error: :inherit })
-    else panic("the server didn't start")
+  var start = exec.Start { output: :pipe, error: :inherit }
+  if memory is some(limit) {
+    start.settings.push(exec.EnvVar { name: "STET_MEMORY", value: "{limit}" })
+  }
+
+  :started(server) = exec.start(command, start) else panic("the server didn't start")
   if Exec.stream(server, :output)?.next() is none { panic("the server didn't start") }
   server
 }
