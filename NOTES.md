@@ -16,7 +16,7 @@
 5. Once the server has answered my verdict, no lost connection, restart or power failure loses it.
 6. Nobody can see or change my session without its token.
 7. A session in which I've confirmed a text lasts 30 days from my latest verdict, unless I forget it.
-8. Another reporter's slow search doesn't make me wait.
+8. Another reporter's slow search doesn't make me wait, while memory can hold both.
 9. An offer of the `structure` stage never removes one end of a string, comment, tag, group or
    element and leaves the other.
 10. A suggestion becomes my example only when I've answered `SAME` to it.

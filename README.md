@@ -167,8 +167,7 @@ A text may have 16 MiB, and a session 100,000 verdicts. One address may have 100
 256 MiB of text among them, where each text is rounded up to a whole MiB, and counts for at least
 one. An `UNCONFIRMED` session's text is dropped, so it counts for just one. A session is deleted
 30 days after its latest verdict, once you've answered `SAME 1`. Without that, it's deleted 24 hours
-after its submission or its verdict, whichever is later. Shrinking the largest text can take 512 MiB
-of memory.
+after its submission or its verdict, whichever is later.
 
 There are three more limits:
 - A session that was cut short can't go on. A new session on its example starts over.
@@ -179,6 +178,25 @@ There are three more limits:
 
 Anyone who can connect may submit, and anyone who has a token may use its session. There's no
 encryption, so use a tunnel for a confidential sample.
+
+## Memory
+The server's limit is `STET_MEMORY`, such as `1G`, or else the container's or the machine's memory.
+The *room* for searching is three quarters of that, less what the saved sessions take.
+
+A search goes a step at a time, one for each text that it offers or skips. A step sets aside the
+most that it could need, which is 32 bytes for each byte of the example, up to three quarters of the
+room. Steps run at once while those amounts fit in the room together. Otherwise they take turns, so
+a search waits for others' steps, and never for a whole search.
+
+| Limit | Room, with nothing saved | With just two sessions, the largest example that never waits for one of 16 MiB |
+|-|-|-|
+| 512 MiB | 384 MiB | 2 MiB |
+| 1 GiB | 768 MiB | 7 MiB |
+| 2 GiB | 1,536 MiB | 16 MiB |
+
+A search only gets `ERR busy` if a step really takes more than three quarters of the room, or if
+other requests have filled the memory meanwhile. For 16 MiB of ordinary lines, a step takes about
+20 MiB while it's removing lines. For one word of 16 MiB it takes about 300 MiB.
 
 ## What's proved
 The numbers are those of the rules in NOTES.md. The proofs know a judged text by its SHA-256 hash,

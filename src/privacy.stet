@@ -35,7 +35,7 @@ pub fn reads_ignore_other_sessions(
 
   statuses = (outcome(() => one.status(id)), outcome(() => other.status(id)))
   bests = (outcome(() => one.best(id)), outcome(() => other.best(id)))
-  sizes = (outcome(() => one.text_size(id)), outcome(() => other.text_size(id)))
+  sizes = (outcome(() => one.offer_size(id)), outcome(() => other.offer_size(id)))
   proof_only(
     identical(statuses.0, statuses.1)
       and identical(bests.0, bests.1)

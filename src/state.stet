@@ -167,9 +167,11 @@ pub State is saved_state.Stored {
   }
 }
 
+fn Session.has_open_offer(self) -> Bool { @step is :confirming | :offering(_) | :suggested(_) }
+
 // The open offer's number is one more than the count of verdicts.
 fn Session.may_become(self, next: Session) -> Bool {
-  is_open = @step is :confirming | :offering(_) | :suggested(_)
+  is_open = @has_open_offer()
   if next.verdict_count == @verdict_count { return not is_open or next.step == @step }
   is_open and next.verdict_count - 1 == @verdict_count
 }
@@ -318,9 +320,9 @@ pub fn State.best(self, id: SessionId) -> Frozen<List<u8>> {
   }
 }
 
-// No offer of the session is larger than this.
-pub fn State.text_size(self, id: SessionId) -> Size {
-  (@samples.get(id) else fail Rejection.unknown).text.size
+// The open offer is no larger than this, which is 0 if there's none.
+pub fn State.offer_size(self, id: SessionId) -> Size {
+  if @session(id).has_open_offer() { @sample(id).text.size } else { 0 }
 }
 
 pub fn State.expired(self, now: Moment) -> List<SessionId> {

@@ -117,7 +117,7 @@ test "an unconfirmed session counts as one session and 1 MiB" {
 // Someone who shares Ann's address can submit texts of any size, and see which are refused.
 test "the quota doesn't give away the size of a small text, or the verdicts on it" {
   var state = confirmed(each("", "abc", "x".repeat(1 << 20)))
-  if state.text_size(ann) > 0 and each(false, true) {
+  if state.best(ann).size > 0 and each(false, true) {
     state.advance(ann, 2, removing(0, 1))
     state.judge(ann, 2, :same, now)
   }
@@ -358,7 +358,7 @@ test "a text is only built to open, send or judge an offer" {
     if not (step is :searching(_) and number == 2) { state.advance(ann, number, removing(0, 1)) }
     if not is_open { _ = state.status(ann) }
     _ = state.best(ann) catch _ {}
-    expect state.text_size(ann) == 16 << 20
+    expect state.offer_size(ann) == if is_open { 16 << 20 } else { 0 }
     state.expire(ann, now)
     state.forget(ann)
   })

@@ -12,14 +12,18 @@ import ./cuts
 import ./formats { Format }
 import ./protocol { TextSize }
 import ./rejection { Rejection }
+import ./room
 import ./search { Position, Proposal }
 import ./state { AlreadyJudged, database, digest_of, session_id, SessionId, Source, State, Status }
 
 // How long a connection that has a session may be silent. The session itself outlasts it.
 const time_to_judge = 1h
 
-// At worst every byte is a unit of 16 bytes, in a list that has just doubled.
-const search_memory_per_byte = 32
+// `send` copies what it's given, so an example goes in pieces, which fit however full the memory
+// is. An offer holds memory until it's read. It goes whole, since the listener only hurries a
+// client that has stopped reading if the write is large.
+const example_piece_size = 64 << 10
+const offer_piece_size = protocol.max_text_size
 
 pub const options: listener.Options = listener.Options {
   request_read_timeout: 10m,
@@ -164,7 +168,7 @@ fn send_status(edit connection: listener.Connection, id: SessionId) {
   claim before slots.run_when_free(key, _, _, _, _) { key == id }
 
   // A text goes out just as `status` gave it, and an offer under its own number.
-  claim before send_text(_, heading, text) {
+  claim before send_text(_, heading, text, _) {
     last State.status returned status and match status {
       :offer(number, stage, offered) => heading == "TRY {number} {stage}" and text == offered
       :done(ending, example) => heading == "DONE {ending.name}" and text == example.value
@@ -177,8 +181,10 @@ fn send_status(edit connection: listener.Connection, id: SessionId) {
     else fail listener.EndReason.aborted
 
   match status {
-    :offer(number, stage, text) => send_text(edit connection, "TRY {number} {stage}", text)
-    :done(ending, example) => send_text(edit connection, "DONE {ending.name}", example)
+    :offer(number, stage, text) =>
+      send_text(edit connection, "TRY {number} {stage}", text, offer_piece_size)
+    :done(ending, example) =>
+      send_text(edit connection, "DONE {ending.name}", example, example_piece_size)
     :unconfirmed => connection.send("UNCONFIRMED\n")
     :searching(_, _, _, _) => panic("the status has settled")
   }
@@ -192,11 +198,10 @@ fn settled_status(edit connection: listener.Connection, id: SessionId) -> Status
   }
 
   loop {
-    reserve_for_reply(edit connection, id)
+    reserve_for_offer(edit connection, id)
     status = database.state().status(id)
     :searching(number, text, position, format) = status else return status
 
-    connection.reserve_memory(search_memory_per_byte * text.size)
     proposal = next_unjudged(id, text, position, format)
     database.change(
       rules.no_caller(),
@@ -208,14 +213,15 @@ fn settled_status(edit connection: listener.Connection, id: SessionId) -> Status
 }
 
 fn send_best(edit connection: listener.Connection, id: SessionId) {
-  claim before send_text(_, _, text) { last State.best returned best and text == best.value }
+  claim before send_text(_, _, text, _) { last State.best returned best and text == best.value }
 
-  reserve_for_reply(edit connection, id)
   best = database.state().best(id)
-  send_text(edit connection, "BEST", best)
+  send_text(edit connection, "BEST", best, example_piece_size)
 }
 
 // Dividing a large text takes a while, so it's done on another thread, and outside any change.
+// There can be minutes of judged texts to skip, so each try is a step that has room for itself
+// alone.
 fn next_unjudged(
   id: SessionId,
   text: Frozen<List<u8>>,
@@ -224,10 +230,13 @@ fn next_unjudged(
 ) -> Proposal? {
   var position = from
   loop {
-    found = cores.compute(() => {
-      proposal = try search.propose(text, position, format)
-      some((proposal, digest_of(cuts.without(text, proposal.cuts))))
-    }) else fail listener.EndReason.aborted
+    step_from = position
+    found = room.for_step(text.size, () => {
+      cores.compute(() => {
+        proposal = try search.propose(text, step_from, format)
+        some((proposal, digest_of(cuts.without(text, proposal.cuts))))
+      }) else fail listener.EndReason.aborted
+    }) else fail listener.EndReason.full
 
     (proposal, digest) = try found
     if not database.state().has_judged(id, digest) { return proposal }
@@ -235,16 +244,16 @@ fn next_unjudged(
   }
 }
 
-// One short line can ask for a large text, so many clients have to take turns at the memory. The
-// text is built once, and copied once as it's sent.
-fn reserve_for_reply(edit connection: listener.Connection, id: SessionId) {
-  size = database.state().text_size(id)
+// One short line can ask for a large offer to be built, so many clients have to take turns at the
+// memory. It's built once, and copied once as it's sent.
+fn reserve_for_offer(edit connection: listener.Connection, id: SessionId) {
+  size = database.state().offer_size(id)
   connection.reserve_memory(2 * size)
 }
 
-fn send_text(edit connection: listener.Connection, heading: Str, text: [u8]) {
+fn send_text(edit connection: listener.Connection, heading: Str, text: [u8], piece_size: Int) {
   connection.send("{heading} {text.size}\n")
-  connection.send(text)
+  for piece in text.chunks(piece_size) { connection.send(piece) }
   connection.send("\n")
 }
 

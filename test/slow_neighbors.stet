@@ -8,11 +8,11 @@ import ./callers { confirm, mine, numbers, theirs }
 pub fn expect_no_wait(port: net.Port, session_count: Size, size: Size, line_count: Size) {
   text = numbers(line_count, size)
   var neighbors = List.filled_by(session_count, _ => confirm(port, theirs, text))
-  for edit neighbor in neighbors {
+  tasks.each(edit neighbors, (_, neighbor) => {
     for number in 2..2 * line_count {
       neighbor.expect_reply("WORKS {number}", "TRY {number + 1} lines")
     }
-  }
+  })
 
   lines = List.filled_by(100_000, i => "line {i}\n").join("")
   var sessions = [3000, 1 << 20].map(my_size => confirm(port, mine, lines.bytes[..my_size]))
