@@ -22,6 +22,7 @@
 10. A suggestion becomes my example only when I've answered `SAME` to it.
 11. A suggestion that's refused, or doesn't show the failure, never costs me the example that I had.
 12. When my failure needs just one line, and any others can go, they don't use up my verdicts.
+13. Having no room to search never keeps me from fetching my example or forgetting my session.
 
 All but rule 9 hold whatever format I name, even the wrong one.
 
@@ -69,8 +70,10 @@ All but rule 9 hold whatever format I name, even the wrong one.
   request may take ten minutes to arrive.
 - A reply can take minutes, when there are many judged texts to skip. The search goes on if the
   connection is lost, and resuming waits for its result.
-- A server whose memory limit is too low to search a text still accepts it, and then answers
-  `ERR busy` in place of the second offer.
+- A server that has no room to search a text still accepts it, and answers `ERR busy` at the first
+  step that doesn't fit. It doesn't try again until I resume.
+- A verdict that there's no memory to save gets `ERR down`, and never `ERR busy`. An offer may wait
+  up to a minute for the memory to send it, and then gets `ERR busy`.
 - `RESUME` waits for any verdict that's still being saved, and gets `ERR down` while the disk can't
   say whether it was. `BEST` works even then, and only counts the verdicts that are surely saved.
 - Resuming doesn't extend a session's time, and expired sessions are removed once an hour. A

@@ -157,11 +157,12 @@ All but `SUBMIT` and `RESUME` are about the session that the connection last sub
 | `unconfirmed` | Nothing has been confirmed, so there's no `BEST` | no |
 | `not_complete` | You can only suggest a text when the status is `DONE complete` | no |
 | `unsuitable` | The suggestion is no smaller than your example, isn't that example with bytes left out, or has been judged already. Or the session has no verdicts left | no |
-| `down` | A save failed, and the request may or may not have counted. `RESUME` shows whether a verdict or a suggestion did, once the disk works again | no |
+| `down` | A save failed, because of the disk or because memory is full, and the request may or may not have counted. `RESUME` shows whether a verdict or a suggestion did, once saving works again | no |
+| `busy`, in place of a status | There's no room to search, or to build the offer (see Memory). Your request has counted, `BEST` and `FORGET` work, and `RESUME` goes on once there's room | no |
 | `unknown` | No session has that token | yes |
 | `syntax` | That isn't a request or a format, or a text didn't end where its size said | yes |
 | `too_large`, `quota` | See the limits below | yes |
-| `busy` | The server has no room at the moment | yes |
+| `busy`, as you connect or send a text | The server has no room for that at the moment, and nothing has changed | yes |
 
 A text may have 16 MiB, and a session 100,000 verdicts. One address may have 100 sessions, with
 256 MiB of text among them, where each text is rounded up to a whole MiB, and counts for at least

@@ -1,5 +1,7 @@
 // These tests run the real main on a simulated network, disk and clock.
 import json
+import runtime
+import sim
 import tasks
 import server/scenarios {
   checkpoint, close, count_files_containing, count_writes_containing, day, move_clock, power_loss,
@@ -930,6 +932,37 @@ test "the rules hold for any suggestions, and any verdicts on them and on the se
       expect offered == "TRY {judged.size} suggested {idea.size}\n{idea}\n"
       next = send("ann", "{answer.name.upper_ascii()} {judged.size}\n")
       if answer is :same { (best, reply) = (idea, next) } else { expect next == reply }
+    }
+  })
+}
+
+// ## Having no room
+
+// The memory fills up while `SAME 1` is being saved, so the verdict counts, but the search that
+// follows doesn't fit. Returns the token.
+fn run_out_of_room(connection: Str, text: Str) -> Text {
+  sim.allow_panics(2)  // This search and a resumed one are stopped for their memory.
+  token = submit(connection, text)
+  set_disk_fault(:slow(700ms))
+  expect write_bytes(connection, "SAME 1\n", 200ms).bytes().is_empty()
+  runtime.simulate_memory_shortage(true)
+  expect send(connection, "") == "ERR busy\n"
+  set_disk_fault(:ok)
+  token
+}
+
+test "with no room to search, my verdict stands, and I can fetch my example and go on later" {
+  with_server(() => {
+    text = "\n".repeat(500_000)
+    token = run_out_of_room("ann", text)
+    expect_dialogue("ann", [("BEST", "BEST 500000\n{text}"), ("SAME 1", "ERR stale")])
+    expect_dialogue("again", [("RESUME {token}", "ERR busy"), ("BEST", "BEST 500000\n{text}")])
+
+    if each(true, false) {
+      expect_dialogue("again", [("FORGET", "FORGOTTEN")])
+    } else {
+      runtime.simulate_memory_shortage(false)
+      expect_dialogue("again", [("RESUME {token}", "TRY 2 lines 0\n")])
     }
   })
 }

@@ -12,4 +12,8 @@ pub table Rejection | closes_connection: Bool {
   stale             | false  // The verdict isn't about the offer that's open.
   not_complete      | false  // Only a complete session takes a suggestion.
   unsuitable        | false  // The suggested text can't be the session's next offer.
+
+  // The memory is too full for the status, or for a verdict. BEST and FORGET need none.
+  busy              | false
+  down              | false
 }

@@ -11,7 +11,7 @@ const search_memory_per_byte = 32
 const min_size = 1 << 20
 
 // The runtime begins to stop large tasks once three quarters of the memory limit is in use.
-pub fn size() -> Size {
+fn size() -> Size {
   limit = runtime.read(:memory_limit) else return Size.max_items()
   max(limit / 4 * 3 - (runtime.read(:memory_long_lived) else 0), min_size)
 }

@@ -4,6 +4,8 @@ import codec
 import cores
 import error
 import net
+import tasks
+import server/config
 import server/listener
 import server/rules
 import server/saved_state
@@ -19,11 +21,8 @@ import ./state { AlreadyJudged, database, digest_of, session_id, SessionId, Sour
 // How long a connection that has a session may be silent. The session itself outlasts it.
 const time_to_judge = 1h
 
-// `send` copies what it's given, so an example goes in pieces, which fit however full the memory
-// is. An offer holds memory until it's read. It goes whole, since the listener only hurries a
-// client that has stopped reading if the write is large.
-const example_piece_size = 64 << 10
-const offer_piece_size = protocol.max_text_size
+// The listener copies what it sends, and has room for this much however full the memory is.
+const small_write_size = 64 << 10
 
 pub const options: listener.Options = listener.Options {
   request_read_timeout: 10m,
@@ -120,7 +119,10 @@ fn respond(edit connection: listener.Connection, edit session: SessionId?, line:
     }
     :judge(number, verdict) => {
       id = session else fail Rejection.no_session
-      database.change(rules.no_caller(), (state, tx) => state.judge(id, number, verdict, tx.now))
+      room.if_it_fits(() => {
+        database.change(rules.no_caller(), (state, tx) => state.judge(id, number, verdict, tx.now))
+      }) else fail Rejection.down
+
       send_status(edit connection, id)
     }
     :suggest(size) => {
@@ -181,10 +183,8 @@ fn send_status(edit connection: listener.Connection, id: SessionId) {
     else fail listener.EndReason.aborted
 
   match status {
-    :offer(number, stage, text) =>
-      send_text(edit connection, "TRY {number} {stage}", text, offer_piece_size)
-    :done(ending, example) =>
-      send_text(edit connection, "DONE {ending.name}", example, example_piece_size)
+    :offer(number, stage, text) => send_text(edit connection, "TRY {number} {stage}", text, :whole)
+    :done(ending, example) => send_text(edit connection, "DONE {ending.name}", example, :in_pieces)
     :unconfirmed => connection.send("UNCONFIRMED\n")
     :searching(_, _, _, _) => panic("the status has settled")
   }
@@ -203,20 +203,24 @@ fn settled_status(edit connection: listener.Connection, id: SessionId) -> Status
     :searching(number, text, position, format) = status else return status
 
     proposal = next_unjudged(id, text, position, format)
-    database.change(
-      rules.no_caller(),
-      (state, _) => state.advance(id, number, proposal),
-    ) catch AlreadyJudged {} {
-      panic("verdicts don't change during a search")
-    }
+    room.if_it_fits(() => {
+      database.change(
+        rules.no_caller(),
+        (state, _) => state.advance(id, number, proposal),
+      ) catch AlreadyJudged {} {
+        panic("verdicts don't change during a search")
+      }
+    }) else fail Rejection.busy
   }
 }
 
 fn send_best(edit connection: listener.Connection, id: SessionId) {
+  // However full the memory is, the example doesn't wait for any.
+  claim listener.Connection.reserve_memory never called
   claim before send_text(_, _, text, _) { last State.best returned best and text == best.value }
 
   best = database.state().best(id)
-  send_text(edit connection, "BEST", best, example_piece_size)
+  send_text(edit connection, "BEST", best, :in_pieces)
 }
 
 // Dividing a large text takes a while, so it's done on another thread, and outside any change.
@@ -236,7 +240,7 @@ fn next_unjudged(
         proposal = try search.propose(text, step_from, format)
         some((proposal, digest_of(cuts.without(text, proposal.cuts))))
       }) else fail listener.EndReason.aborted
-    }) else fail listener.EndReason.full
+    }) else fail Rejection.busy
 
     (proposal, digest) = try found
     if not database.state().has_judged(id, digest) { return proposal }
@@ -247,13 +251,27 @@ fn next_unjudged(
 // One short line can ask for a large offer to be built, so many clients have to take turns at the
 // memory. It's built once, and copied once as it's sent.
 fn reserve_for_offer(edit connection: listener.Connection, id: SessionId) {
-  size = database.state().offer_size(id)
-  connection.reserve_memory(2 * size)
+  bytes = 2 * database.state().offer_size(id)
+
+  // If it's the sessions that fill the memory, waiting for other replies is unlikely to help.
+  patience = if config.has_memory_for_growth(bytes) { forever } else { 1s }
+  tasks.limit_waits(patience, () => connection.reserve_memory(bytes)) catch reason {
+    if reason is :full | :idle { fail Rejection.busy }  // It's :idle if the time ran out.
+    fail reason
+  }
 }
 
-fn send_text(edit connection: listener.Connection, heading: Str, text: [u8], piece_size: Int) {
+// An example is in memory already, so in pieces it needs no more. An offer holds its own until it's
+// read. It goes whole, since the listener only hurries a client that leaves a large write unread.
+type Sending = whole | in_pieces
+
+fn send_text(edit connection: listener.Connection, heading: Str, text: [u8], sending: Sending) {
   connection.send("{heading} {text.size}\n")
-  for piece in text.chunks(piece_size) { connection.send(piece) }
+  match sending {
+    :whole => connection.send(text)
+    :in_pieces => for piece in text.chunks(small_write_size) { connection.send(piece) }
+  }
+
   connection.send("\n")
 }
 

@@ -12,7 +12,8 @@ fn main() {
   // One long word takes the most memory to search, and lines take little.
   for text in ["x".repeat(size).into_bytes(), numbers(1 << 10, size)] {
     for number in 1..=3 {
-      for stranger_count in [70, 100] {
+      // With more than this, the server has no room to read their texts.
+      for stranger_count in [60, 74] {
         with_memory(port, "128M", () => play(port, text, number, stranger_count))
       }
     }
@@ -56,15 +57,12 @@ fn reach(port: net.Port, text: [u8], number: Int) -> Caller {
   caller
 }
 
-// Each submits 1 MiB, until there are this many or one is refused.
+// Each submits 1 MiB.
 fn crowd(port: net.Port, count: Int) -> List<Caller> {
-  var strangers = List<Caller>()
-  for _ in 0..count {
+  List.filled_by(count, _ => {
     var stranger = Caller(port, theirs)
-    reply = stranger.submit(numbers(1, 1 << 20)) catch _ { "reset" }
-    if not stranger.token.is_empty() { strangers.push(stranger) }
-    if not is_offer(reply, 1) { break }
-  }
-
-  strangers
+    reply = stranger.submit(numbers(1, 1 << 20))
+    if stranger.token.is_empty() { panic("a stranger got {reply}") }
+    stranger
+  })
 }
