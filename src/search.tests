@@ -667,3 +667,27 @@ test "groups have the first turn, and then they and lines each go on from where 
 test "taking turns leaves no unit untried" {
   expect_every_unit_tried(List.filled_by(each(8, 20, 40), i => "f({i}) [a]\n").join(""))
 }
+
+// ## Deep nests
+
+// Whether the text has BUG, and each bracket and each tag of `<a>` is paired. Unlike the model's
+// `is_balanced`, this is quick for a deep nest.
+fn is_paired_with_bug(text: Str) -> Bool {
+  code = text.replace("<a>", "^").replace("</a>", "$")
+  var due = List<Size>()
+  for byte in code.bytes {
+    if "([\{^".find(byte) is some(kind) { due.push(kind) }
+    if ")]}$".find(byte) is some(kind) and due.pop() != kind { return false }
+    if byte is '<' | '>' { return false }
+  }
+
+  due.is_empty() and text.contains("BUG")
+}
+
+test "a bad word comes out of 100,000 levels" {
+  set_time_limit(120s)
+  (format, opener, closer) =
+    each((none, "[", "]"), (some(Format.braces), "[", "]"), (some(:tags), "<a>", "</a>"))
+  text = opener.repeat(100_000) + "BUG" + closer.repeat(100_000)
+  expect shrink_within(1000, format, text, is_paired_with_bug) == "BUG"
+}
