@@ -691,3 +691,31 @@ test "a bad word comes out of 100,000 levels" {
   text = opener.repeat(100_000) + "BUG" + closer.repeat(100_000)
   expect shrink_within(1000, format, text, is_paired_with_bug) == "BUG"
 }
+
+type Depth = Int where 0 <= it <= 300
+
+// The word is under 600 levels or more. It may have others below it, and a deeper nest beside it.
+test "wherever a bad word is in a nest, levels that it doesn't need don't cost an offer each" (
+  format: Format?,
+  levels: [Level; 2],
+  depths: [Depth; 3],
+  has_elements: Bool,
+) {
+  (opener, closer) = if format == :tags and has_elements { ("<a>", "</a>") } else { ("", "") }
+  before = levels.map(level => level.before + opener).join("")
+  after = levels.reversed().map(level => closer + level.after).join("")
+  [above, below, beside] = depths
+  bottom = "(BUG){before.repeat(below)}{after.repeat(below)}"
+  fork =
+    "{before.repeat(50)}{bottom}{after.repeat(50)}{before.repeat(beside)}{after.repeat(beside)}"
+  text = "{before.repeat(250 + above)}{fork}{after.repeat(250 + above)}"
+  expect shrink_within(600, format, text, is_paired_with_bug) == "BUG"
+}
+
+// The positions are as a build that went a level at a time saved them.
+test "a search that an earlier build began doesn't go on a level at a time" {
+  (pass, depth) = each((Pass.contents, 1500), (:look_ahead, 64), (:inner_groups, 0))
+  text = "[".repeat(2000) + "BUG" + "]".repeat(2000)
+  saved = Position { size_before_round: text.size, pass, depth }
+  expect shrink_within(1000, none, text, is_paired_with_bug, saved) == "BUG"
+}
