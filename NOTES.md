@@ -44,14 +44,17 @@ All but rule 9 hold whatever format I name, even the wrong one.
   A label reaches back to the previous bracket, comma, semicolon or LF.
 - After 16 levels of a nest, the search tries emptying the groups that are inside 32 others, then 64,
   and so on. Then it goes on level by level.
+- After every 16 levels, it also tries replacing the largest group of that level with one far inside
+  it. The way down is through the largest group at each level, and the distances are the powers of
+  two, greatest first. So needless levels don't cost an offer each.
 - Each group that's left is then tried in two more ways, from the inside out: replaced by a group
   that's directly inside it, and without its two brackets. In a complete example, neither works for
-  any group. A bad word at the bottom of a nest takes a few offers for each level.
+  any group.
 - Brackets that touch letters or digits on the outside are first tried along with those, so that
   `call(x)` becomes `x` where it can, and not `callx`.
 - A session that an earlier build saved goes on from its open offer, and isn't complete until it has
-  had a whole round of today's search. One that had finished stays as it was, until I confirm a
-  suggestion.
+  had a whole round of today's search. That begins at once, unless it had come to lines or words.
+  One that had finished stays as it was, until I confirm a suggestion.
 - A word ends after white space, commas and semicolons. The words stage then tries smaller pieces:
   runs of letters and digits, of blanks and of line endings, and single symbols. An underscore or a
   character outside ASCII counts as a letter.
@@ -124,7 +127,7 @@ All but rule 9 hold whatever format I name, even the wrong one.
   still open between them stay unpaired. A tag ending in `/>` opens nothing. Every unpaired tag is an
   element by itself.
 - Each element is tried removed, emptied, replaced by one directly inside it, and without its two
-  tags. The search looks ahead in a nest of elements as in one of groups.
+  tags. The search looks ahead in a nest of elements, and lifts from it, as in one of groups.
 - Each attribute is tried removed, with its value and the white space before it. Only start tags have
   attributes, including those that end in `/>`. White space outside quotes divides them, unless it's
   beside an attribute's `=`.

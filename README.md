@@ -277,7 +277,8 @@ changes a session's format.
   quickly.
 - Rule 12: that groups and lines take turns, so that one bad line among many is found in few offers.
 - That the search never divides a short run of letters and digits.
-- That a deep nest or a wide group is cut down in few offers, and a refused verdict is cheap.
+- That a deep nest or a wide group is cut down in few offers, that a bad word comes out of a deep
+  nest in few, and that a refused verdict is cheap.
 - That the choice of the next offer ignores other sessions, and that tokens differ and are never
   saved or logged.
 - Reading requests and texts, quotas, time limits, and several connections acting at once.

@@ -59,7 +59,8 @@ pub fn contents(text: [u8], depth: Size) -> List<Span> {
 // ## Unwrapping
 //
 // Each function returns two spans for each way to unwrap something: what goes before the part that
-// stays, and what goes after it. They cover every depth, and a group comes before those inside it.
+// stays, and what goes after it. All but `lifts` cover every depth, and a group comes before those
+// inside it.
 
 // Returns what surrounds each group in the one that it's directly inside. Of equal groups in a row,
 // only one is listed, since they'd all leave the same text. So `text` can't be an outline, in which
@@ -97,6 +98,41 @@ pub fn around_inner_groups(text: [u8], nested: [Span]) -> List<Span> {
 
   found
 }
+
+// Returns what surrounds, in the largest of `tops`, a group that's 1 level below it, then 2, 4 and
+// so on. Trying them from the last, and taking each that works, adds up to any number of levels.
+pub fn lifts(tops: [Span], nested: [Span]) -> List<Span> {
+  top = tops.max_by(size_of) else return []
+  path = largest_path(top, nested)
+  var found = List<Span>(), levels = 1
+  while path.get(levels - 1) is some(inner) {
+    found.push(Span { start: top.start, end: inner.start })
+    found.push(Span { start: inner.end, end: top.end })
+    levels *= 2
+  }
+
+  found
+}
+
+// Returns the largest group that's directly in `top`, the largest in that, and so on. A step into
+// any other group at least halves the size, so the way to a bad word can't have many of those.
+fn largest_path(top: Span, nested: [Span]) -> List<Span> {
+  var path = List<Span>()
+  for group in nested {
+    if not (top.start < group.start < top.end) { continue }
+
+    // A group that's deeper than this, off the path, is inside one that was too small itself.
+    level = path.partition_point(outer => outer.start < group.start)
+    if level == path.size or size_of(group) > size_of(path[level]) {
+      path.truncate(level)
+      path.push(group)
+    }
+  }
+
+  path
+}
+
+fn size_of(group: Span) -> Int { group.end - group.start }
 
 // Returns the brackets of each group that isn't empty.
 pub fn pairs(text: [u8]) -> List<Span> {

@@ -26,6 +26,17 @@ fn replaced(text: Str) -> List<Text> {
 expect replaced("x(a[b(c)],[d])") == ["x[d]", "x[b(c)]", "x(a(c),[d])"]
 expect replaced("([] [],[][a]) ([])") == ["([] [],[][a]) []", "[a] ([])", "[] ([])"]
 
+fn lifted(text: Str, depth: Size) -> List<Text> {
+  unwrapped(text, bytes => lifts(groups(bytes, depth), all_groups(bytes)))
+}
+
+test lifted {
+  "(1(2(3(4(5(6))))))", 0      => ["(2(3(4(5(6)))))", "(3(4(5(6))))", "(5(6))"]
+  "([] [(a) (b [c]) ()] x)", 1 => ["([] (b [c]) x)", "([] [c] x)"]
+  "(a b c d) ([])", 0          => []
+  "()", 1                      => []
+}
+
 test "stray brackets are in no group, and don't hide the groups near them" {
   expect parts("((a) [b]", 0, groups) == ["(a)", "[b]"]
   expect parts("(a)) [b]", 0, groups) == ["(a)", "[b]"]

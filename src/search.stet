@@ -15,6 +15,7 @@
 //
 // The stages before `lines` can take several offers for each line, so they take *turns* with a
 // pass on lines that keeps its own place. A round still makes its whole pass on lines after them.
+import server/store
 import ./blocks
 import ./brackets
 import ./cuts { Span }
@@ -33,13 +34,20 @@ const max_groups_per_offer = 1 << 16
 // removed.
 const look_ahead_depth = 16
 
+// After each run of this many levels, it tries lifting a deep group into the place of one that it
+// has reached. What's at the bottom of a nest would otherwise take offers for each level too.
+const levels_between_lifts = 16
+
+// Raise this when a round gains a pass.
+const edition = 1
+
 // The tries in one turn. A text whose lines can't go only takes a third more of them for this.
 const group_turn_size = 48
 const line_turn_size = 16
 
-// The first three are made at each depth, from the outside in. Those that unwrap come after all of
-// that, so that they spend no offers on groups that can simply be removed. They go from the inside
-// out, so that one sweep can lift a value through any number of levels.
+// The first three are made at each depth, from the outside in. Apart from `lifts`, those that
+// unwrap come after all of that, so that they spend no offers on groups that can simply be removed.
+// They go from the inside out, so that one sweep can raise a value through any number of levels.
 pub table Pass | stage: Str  | unwraps: Bool {
   entries      | "brackets"  | false
   groups       | "brackets"  | false
@@ -57,6 +65,7 @@ pub table Pass | stage: Str  | unwraps: Bool {
   attributes   | "structure" | false
   blocks       | "structure" | false
   outer_blocks | "structure" | true
+  lifts        | "brackets"  | true
 }
 
 type Width = Int where it >= 1
@@ -71,9 +80,8 @@ pub data Position {
   depth: Size = 0,
   window: Window? = none,  // none until the pass has begun
 
-  // Whether this round has come to the passes that unwrap. One that an earlier build began may have
-  // gone past without them, and then it can't be the last.
-  has_unwrapped: Bool = false,
+  // Of the build that began this round. An earlier one's may lack passes, so it can't be the last.
+  edition: Size = 0,
 
   is_in_structure: Bool = false,
 
@@ -82,6 +90,10 @@ pub data Position {
   line_tries: Size = 0,
   line_window: Window? = none,
 }
+
+Position is store.Row { removed = ["has_unwrapped"] }
+
+fn Pass.is_before_lines(self) -> Bool { @stage is "structure" | "brackets" }
 
 pub fn Position.stage(self) -> Str {
   if @line_tries > 0 { return Pass.lines.stage }
@@ -93,7 +105,7 @@ pub fn Position.stage(self) -> Str {
 pub data Proposal { cuts: Frozen<List<Span>>, position: Position }
 
 pub fn start(text: [u8], format: Format? = none) -> Position {
-  plain = Position { size_before_round: text.size }
+  plain = Position { size_before_round: text.size, edition }
   if format is none { plain } else { Position { ..plain, pass: :blocks, is_in_structure: true } }
 }
 
@@ -113,7 +125,9 @@ pub fn propose(text: [u8], from: Position, format: Format? = none) -> Proposal? 
     }
   }
 
-  var position = from
+  // An earlier build may have gone thousands of levels down a nest, past where it's lifted.
+  is_outdated = from.edition < edition and from.pass.is_before_lines()
+  var position = if is_outdated { start(text, format) } else { from }
   if position.group_tries >= group_turn_size {
     if position.line_tries < line_turn_size {
       if next_try(text, :lines, prose.lines(text), position.line_window) is some((found, rest)) {
@@ -139,7 +153,7 @@ pub fn propose(text: [u8], from: Position, format: Format? = none) -> Proposal? 
     }
 
     if next_try(text, position.pass, units, position.window) is some((found, rest)) {
-      if position.pass.stage is "structure" | "brackets" { position.group_tries += 1 }
+      if position.pass.is_before_lines() { position.group_tries += 1 }
       return Proposal { cuts: Frozen.of(found), position: Position { ..position, window: rest } }
     }
 
@@ -182,6 +196,7 @@ fn plain_units(text: [u8], pass: Pass, depth: Size) -> List<Span> {
     :groups => brackets.groups(text, depth)
     :contents | :look_ahead => brackets.contents(text, depth)
     :inner_groups => brackets.around_inner_groups(text, brackets.all_groups(text))
+    :lifts => brackets.lifts(brackets.groups(text, depth), brackets.all_groups(text))
     :named_pairs => brackets.named_pairs(text)
     :pairs => brackets.pairs(text)
     :lines => prose.lines(text)
@@ -207,6 +222,10 @@ fn source_units(text: [u8], format: Format, pass: Pass, depth: Size) -> List<Spa
     :inner_groups => {
       brackets.around_inner_groups(text, brackets.all_groups(literals.outline(text, format)))
     }
+    :lifts => {
+      outline = literals.outline(text, format)
+      brackets.lifts(brackets.groups(outline, depth), brackets.all_groups(outline))
+    }
     :named_pairs => brackets.named_pairs(literals.outline(text, format))
     :pairs => brackets.pairs(literals.outline(text, format))
     :comments => literals.comments(text, format)
@@ -224,6 +243,7 @@ fn markup_units(text: [u8], pass: Pass, depth: Size) -> List<Span> {
     :entries => tags.elements(text, depth)
     :contents | :look_ahead => tags.contents(text, depth)
     :inner_groups => brackets.around_inner_groups(text, tags.all_elements(text))
+    :lifts => brackets.lifts(tags.elements(text, depth), tags.all_elements(text))
     :pairs => tags.pairs(text)
     :attributes => tags.attributes(text)
     :blocks | :outer_blocks | :groups | :named_pairs | :comments | :strings => []
@@ -237,12 +257,7 @@ fn next_pass(text: [u8], format: Format?, done: Position, has_units: Bool) -> Po
     :blocks if has_units => Position { ..fresh, depth: done.depth + 1 }
     :blocks => Position { ..fresh, pass: :outer_blocks, depth: 0 }
     :outer_blocks => Position { ..fresh, pass: :entries }
-    :entries if not has_units => Position {
-      ..fresh,
-      pass: :inner_groups,
-      depth: 0,
-      has_unwrapped: true,
-    }
+    :entries if not has_units => Position { ..fresh, pass: :inner_groups, depth: 0 }
     :entries => Position { ..fresh, pass: :groups }
     :groups => Position { ..fresh, pass: :contents }
     :contents if done.depth + 1 == look_ahead_depth => Position {
@@ -250,9 +265,10 @@ fn next_pass(text: [u8], format: Format?, done: Position, has_units: Bool) -> Po
       pass: :look_ahead,
       depth: 2 * look_ahead_depth,
     }
-    :contents => Position { ..fresh, pass: :entries, depth: done.depth + 1 }
+    :contents if (done.depth + 1) % levels_between_lifts == 0 => Position { ..fresh, pass: :lifts }
+    :contents | :lifts => Position { ..fresh, pass: :entries, depth: done.depth + 1 }
     :look_ahead if has_units => Position { ..fresh, depth: 2 * done.depth }
-    :look_ahead => Position { ..fresh, pass: :entries, depth: look_ahead_depth }
+    :look_ahead => Position { ..fresh, pass: :lifts, depth: look_ahead_depth - 1 }
     :inner_groups => Position { ..fresh, pass: :named_pairs }
     :named_pairs => Position { ..fresh, pass: :pairs }
     :pairs if done.is_in_structure => Position { ..fresh, pass: :comments }
@@ -263,7 +279,7 @@ fn next_pass(text: [u8], format: Format?, done: Position, has_units: Bool) -> Po
     :lines => Position { ..fresh, pass: :words }
     :words => Position { ..fresh, pass: :tokens }
     :tokens => Position { ..fresh, pass: :characters }
-    :characters if text.size < done.size_before_round or not done.has_unwrapped =>
+    :characters if text.size < done.size_before_round or done.edition < edition =>
       start(text, format)
     :characters => none
   }
@@ -275,7 +291,7 @@ fn first_window(pass: Pass, unit_count: Size) -> Window? {
     :entries | :groups | :contents | :look_ahead => min(unit_count, max_groups_per_offer)
     :blocks | :comments | :strings | :attributes => min(unit_count, max_groups_per_offer)
     :outer_blocks => 1
-    :inner_groups | :named_pairs | :pairs => 2
+    :lifts | :inner_groups | :named_pairs | :pairs => 2
     :lines | :words | :tokens | :characters => unit_count
   }
 
