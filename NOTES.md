@@ -1,10 +1,7 @@
 # Notes
 
 ## Open questions about the spec
-- Should I be able to suggest a text that I've already judged, or one that isn't my example with
-  bytes left out? The ticket for `SUGGEST` doesn't list those among its refusals, but offering them
-  would break rules 2 and 3, which SPEC.md gives too. So both get `ERR unsuitable`. That includes a
-  text that brings back bytes which the search had removed, since only the current example is kept.
+None.
 
 ## Rules that must always hold
 1. The example that I end up with is one that I said shows the original failure, and I confirmed
@@ -67,6 +64,8 @@ All but rule 9 hold whatever format I name, even the wrong one.
 - In a complete session, I can suggest a smaller text, which becomes the next offer. `SAME` starts a
   new round from it, and any other verdict makes the session complete again at once, even if that
   verdict was its last. Only the verdict counts toward the session's limit and extends its time.
+- A suggestion that I've judged, or that isn't my current example with bytes left out, gets
+  `ERR unsuitable`. That includes one that brings back bytes which the search had removed.
 - A session whose next offer is still being chosen isn't complete, so a suggestion doesn't wait for
   that search, and gets `ERR not_complete`.
 - A connection is closed after an hour's silence, or a minute's if it has never had a session. One
