@@ -102,6 +102,15 @@ pub fn around_inner_groups(text: [u8], nested: [Span]) -> List<Span> {
 // Returns what surrounds, in the largest of `tops`, a group that's 1 level below it, then 2, 4 and
 // so on. Trying them from the last, and taking each that works, adds up to any number of levels.
 pub fn lifts(tops: [Span], nested: [Span]) -> List<Span> {
+  claim every span in result {
+    any top in tops {
+      any inner in nested {
+        (span.start == top.start and span.end == inner.start)
+          or (span.start == inner.end and span.end == top.end)
+      }
+    }
+  }
+
   top = tops.max_by(size_of) else return []
   path = largest_path(top, nested)
   var found = List<Span>(), levels = 1
@@ -117,6 +126,8 @@ pub fn lifts(tops: [Span], nested: [Span]) -> List<Span> {
 // Returns the largest group that's directly in `top`, the largest in that, and so on. A step into
 // any other group at least halves the size, so the way to a bad word can't have many of those.
 fn largest_path(top: Span, nested: [Span]) -> List<Span> {
+  claim every group in result { nested.has(group) }
+
   var path = List<Span>()
   for group in nested {
     if not (top.start < group.start < top.end) { continue }

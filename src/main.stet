@@ -10,6 +10,7 @@ import server/listener
 import server/saved_state
 import server/slots
 import ./expiry
+import ./room
 import ./search
 import ./state { database, State }
 import ./talk
@@ -21,6 +22,9 @@ claim never uses search.propose except [talk.next_unjudged]
 claim before talk.next_unjudged(id, _, _, _) inside slots.run_when_free {
   last State.status(_, id) returned :searching(_, _, _, _)
 }
+
+// A try can take much memory, so it's only made in a step that has been given room.
+claim before search.propose(_, _, _) inside room.for_step { true }
 
 // A session only goes when its reporter asks, or when its time is up.
 claim never uses State.forget except [talk.respond, State.expire]

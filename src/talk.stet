@@ -236,6 +236,9 @@ fn next_unjudged(
   loop {
     step_from = position
     found = room.for_step(text.size, () => {
+      // Others may be waiting for this room.
+      claim search.propose.calls.size <= 1
+
       cores.compute(() => {
         proposal = try search.propose(text, step_from, format)
         some((proposal, digest_of(cuts.without(text, proposal.cuts))))
