@@ -117,6 +117,7 @@ pub fn can_leave(text: [u8], part: [u8]) -> Bool {
 
   var end = text.size
   for at, byte in reverse part {
+    // The answer is the same for the bytes that are still to be placed, in the text that is left.
     invariant is_subsequence(part, text) == is_subsequence(part[..at], text[..end])
 
     proof matching_last(part[..at + 1], text[..end])
