@@ -75,7 +75,8 @@ All but rule 9 hold whatever format I name, even the wrong one.
 - A server that has no room to search a text still accepts it, and answers `ERR busy` at the first
   step that doesn't fit. It doesn't try again until I resume.
 - A verdict that there's no memory to save gets `ERR down`, and never `ERR busy`. An offer may wait
-  up to a minute for the memory to send it, and then gets `ERR busy`.
+  up to a minute for the memory to send it, or a second if saved sessions fill that, and then gets
+  `ERR busy`.
 - `RESUME` waits for any verdict that's still being saved, and gets `ERR down` while the disk can't
   say whether it was. `BEST` works even then, and only counts the verdicts that are surely saved.
 - Resuming doesn't extend a session's time, and expired sessions are removed once an hour. A

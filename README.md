@@ -41,10 +41,11 @@ Lines with `>` are yours. This failure occurs whenever the text contains `BUG`.
     DONE complete 3
     BUG
 
-One bad line in 16 MiB takes about 50 offers. A format that breaks easily takes more: a few hundred
-for 8 MB of JSON, and a few thousand for 100 KB of Python, unless you name it (see Formats). So let a
-script answer. This one shrinks sample.txt, and `judge` is where you'd run the parser. If a reply
-is incomplete, it stops with an error, and saves and sends nothing more, so that you can `RESUME`:
+One bad line in 16 MiB takes about 50 offers, and so does a bad word in 100,000 pairs of brackets. A
+format that breaks easily takes more: a few hundred for a strict log or 8 MB of JSON, and about a
+thousand for 100 KB of Python, unless you name it (see Formats). So let a script answer. This one
+shrinks sample.txt, and `judge` is where you'd run the parser. If a reply is incomplete, it stops
+with an error, and saves and sends nothing more, so that you can `RESUME`:
 
 ```python
 import socket
@@ -79,8 +80,8 @@ if words[0] != b"DONE":
 ## Formats
 Name a format after the size, as in `SUBMIT 105782 braces`, and each round begins with a `structure`
 stage. With a `":)"` in each record, 106 KB of JSON then takes 66 offers and not 8,693. One needed
-line in 100 KB of Python took 66 and not 2,625. The other stages follow as usual, so the wrong format
-costs offers, but the example is still complete. NOTES.md says exactly how each one is read.
+line in 100 KB of Python takes about 50 and not 1,000. The other stages follow as usual, so the
+wrong format costs offers, but the example is still complete. NOTES.md says just how each is read.
 
 | Format | Suits | The stage tries |
 |-|-|-|
@@ -196,8 +197,11 @@ a search waits for others' steps, and never for a whole search.
 | 2 GiB | 1,536 MiB | 16 MiB |
 
 A search only gets `ERR busy` if a step really takes more than three quarters of the room, or if
-other requests have filled the memory meanwhile. For 16 MiB of ordinary lines, a step takes about
-20 MiB while it's removing lines. For one word of 16 MiB it takes about 300 MiB.
+other requests have filled the memory meanwhile. Removing lines from 16 MiB of short ones takes
+under 60 MiB, and removing characters from one word of 16 MiB takes about 300 MiB.
+
+Sending an offer sets aside twice the example's size, and can get `ERR busy` once that and the saved
+sessions come to about 70% of the limit. Sending an example sets aside nothing.
 
 ## What's proved
 The numbers are those of the rules in NOTES.md. The proofs know a judged text by its SHA-256 hash,
@@ -246,12 +250,14 @@ lasts, and it only gives way to a text whose verdict was `SAME`.
   all of it for `tags`, are only tested.
 - Part of rule 8: a connection waits its turn before it searches, and only shares those turns with
   its own session's connections. It then only searches if none of them has chosen the offer. That
-  they get one turn at a time is only tested.
+  they get one turn at a time is only tested. Memory for searching is asked for by the step, and a
+  step makes one try at most.
+- Part of rule 13: `BEST` never asks to have memory set aside for it.
 
 **Where the proofs stop:**
-- Rule 8, that another reporter's slow search doesn't make you wait, is otherwise only tested, and
-  **doesn't hold when memory is short.** With a limit of 1 GiB, one slow search of a 16 MiB text can
-  hold up any session whose example is over 2 KiB, or give it `ERR busy`. See REVIEWS.md.
+- Rule 8, that another reporter's slow search doesn't make you wait, is otherwise only tested. So is
+  the rest of rule 13, that having no room leaves you your connection, your example and `FORGET`.
+  The amounts under Memory were measured by hand.
 - The proofs say what a request does once it reaches the saved sessions. They'd also hold if the
   server refused it before that. So it's only tested that requests get through, that `SUBMIT` is
   accepted within the quotas, and when you get `ERR no_session`.
@@ -286,7 +292,8 @@ changes a session's format.
 - That an answered verdict or suggestion survives a crash, a power failure or a failing disk.
 
 ## The code
-- **talk.stet** handles a connection, and **protocol.stet** parses its lines.
+- **talk.stet** handles a connection, and **protocol.stet** parses its lines. **room.stet** shares
+  out the memory for searching.
 - **state.stet** has the saved sessions and their rules, and **expiry.stet** removes old ones.
   Its parts **history.stet** and **privacy.stet** hold only proofs.
 - **search.stet** proposes what to remove, from the units in **brackets.stet** and **prose.stet**. The
