@@ -633,7 +633,8 @@ test "when any line can go but one, they don't use up my verdicts, whatever is i
   after = levels.reversed().map(level => level.after).join("") + markup_model.text_of(markup)
   lines = List.filled_by(2000, i => "{before}{i}{after}".replace("\n", " ") + "\n")
   whole_lines = Set.of(lines)
-  example = shrink_within(300, format, lines.join(""), text => {
+  alone = shrink_as(format, lines[bad], _ => false).offers.size
+  example = shrink_within(alone + 150, format, lines.join(""), text => {
     text.contains(lines[bad])
       and text.ends_with("\n")
       and text[..text.size - 1].split('\n').all(line => whole_lines.has("{line}\n"))
