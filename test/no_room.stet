@@ -12,9 +12,9 @@ fn main() {
   // One long word takes the most memory to search, and lines take little.
   for text in ["x".repeat(size).into_bytes(), numbers(1 << 10, size)] {
     for number in 1..=3 {
-      // With more than this, the server has no room to read their texts.
-      for stranger_count in [60, 74] {
-        with_memory(port, "128M", () => play(port, text, number, stranger_count))
+      // With a few more than this, the server has no room to read their texts.
+      for stranger_count in [77, 92] {
+        with_memory(port, "160M", () => play(port, text, number, stranger_count))
       }
     }
   }
