@@ -1,11 +1,9 @@
 # Notes
 
-## Open questions about the spec
-None.
-
 ## Rules that must always hold
-1. The example that I end up with is one that I said shows the original failure, and I confirmed
-   none that's smaller.
+1. My example is always a text that I said shows the original failure, and I confirmed none that's
+   smaller. Once I have one, no suggestion or verdict takes it away, except for a smaller one that I
+   confirm.
 2. I'm never asked about a text that I've already judged.
 3. Whatever I'm offered is my own text with parts left out. The other bytes are intact and in order.
 4. My verdict counts only for the offer that it names, and only once, even if I send it twice or
@@ -16,18 +14,16 @@ None.
 8. Another reporter's slow search doesn't make me wait, while memory can hold both.
 9. An offer of the `structure` stage never removes one end of a string, comment, tag, group or
    element and leaves the other.
-10. A suggestion becomes my example only when I've answered `SAME` to it.
-11. A suggestion that's refused, or doesn't show the failure, never costs me the example that I had.
-12. When my failure needs just one line, and any others can go, they don't use up my verdicts.
-13. Having no room to search never keeps me from fetching my example or forgetting my session.
+10. When my failure needs just one line, and any others can go, they don't use up my verdicts.
+11. Having no room to search never keeps me from fetching my example or forgetting my session.
 
 All but rule 9 hold whatever format I name, even the wrong one.
 
 ## Other rules
-- Submitting a text doesn't confirm it. It's offer 1, and if it doesn't show the failure, the session
-  ends with no example.
-- The stages are repeated, in order, until a whole round removes nothing. With a format, each round
-  begins with `structure`. The other three stages ignore the format.
+These are the ones that neither SPEC.md nor README.md gives.
+
+### The search
+- The stages are repeated, in order, until a whole round removes nothing.
 - Groups have the first turn, but `structure` and `brackets` needn't finish before lines have one.
   After every 48 of their tries, lines get up to 16, and each then goes on from where it was. A try
   whose text has been judged is skipped, but counts. The round's own `lines` stage still follows.
@@ -49,49 +45,40 @@ All but rule 9 hold whatever format I name, even the wrong one.
   any group.
 - Brackets that touch letters or digits on the outside are first tried along with those, so that
   `call(x)` becomes `x` where it can, and not `callx`.
-- A session that an earlier build saved goes on from its open offer, and isn't complete until it has
-  had a whole round of today's search. That begins at once, unless it had come to lines or words.
-  One that had finished stays as it was, until I confirm a suggestion.
 - A word ends after white space, commas and semicolons. The words stage then tries smaller pieces:
   runs of letters and digits, of blanks and of line endings, and single symbols. An underscore or a
   character outside ASCII counts as a letter.
 - A run of letters and digits is long if it has more than 32 bytes. Last of all, the words stage
   tries removing characters from long runs, many at a time and then one at a time. No single
   character can go from a long run of a complete example. The search never divides a shorter run.
-- No offer but a suggestion divides a UTF-8 character or a CR LF. A byte that's in no valid UTF-8
-  character counts as a letter, and as a character by itself.
+- A byte that's in no valid UTF-8 character counts as a letter, and as a character by itself.
 - The empty text may be submitted, may be offered, and may be the final example.
-- In a complete session, I can suggest a smaller text, which becomes the next offer. `SAME` starts a
-  new round from it, and any other verdict makes the session complete again at once, even if that
-  verdict was its last. Only the verdict counts toward the session's limit and extends its time.
-- A suggestion that I've judged, or that isn't my current example with bytes left out, gets
-  `ERR unsuitable`. That includes one that brings back bytes which the search had removed.
+- An unfinished session whose round began in a build with fewer kinds of try goes on from its open
+  offer, and isn't complete until it has had a whole round of today's search. That begins at once,
+  unless it had come to lines or words.
+
+### Sessions
+- Only the verdict on a suggestion counts toward the session's limit and extends its time. Any but
+  `SAME` makes the session complete again at once, even if that verdict was its last.
 - A session whose next offer is still being chosen isn't complete, so a suggestion doesn't wait for
   that search, and gets `ERR not_complete`.
 - A connection is closed after an hour's silence, or a minute's if it has never had a session. One
   request may take ten minutes to arrive.
 - A reply can take minutes, when there are many judged texts to skip. The search goes on if the
   connection is lost, and resuming waits for its result.
-- A server that has no room to search a text still accepts it, and answers `ERR busy` at the first
-  step that doesn't fit. It doesn't try again until I resume.
-- A verdict that there's no memory to save gets `ERR down`, and never `ERR busy`. An offer may wait
-  up to a minute for the memory to send it, or a second if saved sessions fill that, and then gets
-  `ERR busy`.
+- A server accepts a text even if it has no room to search it. An offer may wait up to a minute for
+  the memory to send it, or a second if saved sessions fill that, and then gets `ERR busy`.
 - `RESUME` waits for any verdict that's still being saved, and gets `ERR down` while the disk can't
   say whether it was. `BEST` works even then, and only counts the verdicts that are surely saved.
-- Resuming doesn't extend a session's time, and expired sessions are removed once an hour. A
-  finished session counts toward the quotas until it's forgotten or expires.
-- A session that an earlier build left `UNCONFIRMED` keeps its size until it goes. The 24 hours apply
-  to that build's sessions too.
+- Resuming doesn't extend a session's time, and expired sessions are removed once an hour.
 - For the quotas, an address is one IPv4 address or one IPv6 /48. It's saved with the session, so
   the quotas outlast a restart.
 - Reporters who share an address may learn its count of sessions and its total in MiB, by seeing
   what's refused. Behind a tunnel or a proxy, everyone shares an address.
-- A text that's deleted or dropped can stay in the server's files for up to a day.
 
 ### The `structure` stage
-- A session keeps its format for life. Each offer is chosen by reading the current example from its
-  start. In a complete example, none of the stage's tries works.
+- Each offer is chosen by reading the current example from its start. In a complete example, none of
+  the stage's tries works.
 - Removals go from the outside in, many at a time before one at a time. The order is blocks, groups,
   comments and strings, or for `tags`, elements and attributes.
 - Unwrapping a block or an element is tried one at a time and from the inside out, as for a group.

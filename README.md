@@ -216,8 +216,8 @@ and take the store's word for how its tables behave and when a change is on disk
 4. An offer's number stands for one text. The offer stays open until it has a verdict, that verdict
    stands, and the number is never used again.
 
-Those hold in any format and for suggestions too, and a session's format never changes. Rules 10 and
-11 are proved in the same way: once you have an example, you have one for as long as the session
+Those hold in any format and for suggestions too, and a session's format never changes. The rest of
+rule 1 is proved in the same way: once you have an example, you have one for as long as the session
 lasts, and it only gives way to a text whose verdict was `SAME`.
 
 **Of the requests that there are today:**
@@ -252,11 +252,11 @@ lasts, and it only gives way to a text whose verdict was `SAME`.
   its own session's connections. It then only searches if none of them has chosen the offer. That
   they get one turn at a time is only tested. Memory for searching is asked for by the step, and a
   step makes one try at most.
-- Part of rule 13: `BEST` never asks to have memory set aside for it.
+- Part of rule 11: `BEST` never asks to have memory set aside for it.
 
 **Where the proofs stop:**
 - Rule 8, that another reporter's slow search doesn't make you wait, is otherwise only tested. So is
-  the rest of rule 13, that having no room leaves you your connection, your example and `FORGET`.
+  the rest of rule 11, that having no room leaves you your connection, your example and `FORGET`.
   The amounts under Memory were measured by hand.
 - The proofs say what a request does once it reaches the saved sessions. They'd also hold if the
   server refused it before that. So it's only tested that requests get through, that `SUBMIT` is
@@ -281,7 +281,7 @@ changes a session's format.
 - That the search uses the session's format, and how each format is read. That the `structure` stage
   makes each of its tries, that none works on a complete example, and that malformed text is read
   quickly.
-- Rule 12: that groups and lines take turns, so that one bad line among many is found in few offers.
+- Rule 10: that groups and lines take turns, so that one bad line among many is found in few offers.
 - That the search never divides a short run of letters and digits.
 - That a deep nest or a wide group is cut down in few offers, that a bad word comes out of a deep
   nest in few, and that a refused verdict is cheap.

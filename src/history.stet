@@ -1,7 +1,7 @@
 // What holds of a session over its whole life, and not just across one change. Nothing here runs.
 //
 // `State.rules` has every change prove `leads_to`, and that chains, so it holds between any two
-// moments of one session. The lemmas below start from there.
+// moments of one session. The lemmas below start from there, and their rules are those of NOTES.md.
 part of state
 
 spec fn State.leads_to(self, later: State, id: SessionId) -> Bool {
@@ -96,8 +96,8 @@ pub proof fn a_used_number_never_opens(early: State, late: State, id: SessionId,
   claim late.open_offer(id) != some(number)
 }
 
-// Rules 10 and 11: whatever I suggest or answer, I still have an example. It's the one that I had,
-// or else one with bytes left out of that, to which I answered `SAME`.
+// Rule 1: whatever I suggest or answer, I still have an example. It's the one that I had, or else
+// one with bytes left out of that, to which I answered `SAME`.
 pub proof fn my_example_is_never_lost(early: State, late: State, id: SessionId) {
   require early.leads_to(late, id), early.is_sound(), late.is_sound()
 
