@@ -2,8 +2,8 @@
 import exec
 import net
 import server/listener
-import ./client { read_text, read_words, server_port, start_server }
-import ./reporting { max_text_size, submit }
+import ./support/client { read_text, read_words, server_port, start_server }
+import ./support/reporting { max_text_size, submit }
 
 fn main() {
   port = server_port()

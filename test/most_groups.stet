@@ -1,7 +1,7 @@
 // Shrinks the text that has the most groups, which takes too long to share a script.
 import exec
-import ./client { server_port, start_server }
-import ./reporting { around, expect_shrinks }
+import ./support/client { server_port, start_server }
+import ./support/reporting { around, expect_shrinks }
 
 fn main() {
   port = server_port()

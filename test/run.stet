@@ -4,8 +4,8 @@ import net
 import tasks
 import unix
 import server/listener
-import ./client { read_words, server_port, start_server }
-import ./reporting { around, expect_finishes, expect_shrinks, judge, submit }
+import ./support/client { read_words, server_port, start_server }
+import ./support/reporting { around, expect_finishes, expect_shrinks, judge, submit }
 
 fn main() {
   port = server_port()

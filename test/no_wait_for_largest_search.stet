@@ -1,8 +1,8 @@
 // Checks that slow searches don't make me wait, where memory can hold mine too.
-import ./callers { with_memory }
-import ./client { server_port }
-import ./reporting { max_text_size }
-import ./slow_neighbors { expect_no_wait }
+import ./support/callers { with_memory }
+import ./support/client { server_port }
+import ./support/reporting { max_text_size }
+import ./support/slow_neighbors { expect_no_wait }
 
 fn main() {
   port = server_port()

@@ -3,8 +3,8 @@ import exec
 import net
 import tasks
 import server/listener
-import ./client { read_text, read_words, server_port, start_server }
-import ./slow_search
+import ./support/client { read_text, read_words, server_port, start_server }
+import ./support/slow_search
 
 shared port Finishes = Times { add, count_during }
 

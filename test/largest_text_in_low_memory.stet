@@ -1,8 +1,8 @@
 // Shrinks the largest text where others' texts, or a low limit, leave little memory to search it.
 import net
-import ./callers { Caller, confirm, mine, numbers, theirs, with_memory }
-import ./client { server_port }
-import ./reporting { max_text_size }
+import ./support/callers { Caller, confirm, mine, numbers, theirs, with_memory }
+import ./support/client { server_port }
+import ./support/reporting { max_text_size }
 
 fn main() {
   port = server_port()

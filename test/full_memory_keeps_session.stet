@@ -1,8 +1,8 @@
 // However full strangers make the memory, and wherever my session has got to, I keep my connection
 // and can fetch my example, forget my session, or go on once they've left.
 import net
-import ./callers { Caller, mine, numbers, theirs, with_memory }
-import ./client { server_port }
+import ./support/callers { Caller, mine, numbers, theirs, with_memory }
+import ./support/client { server_port }
 
 const size = 4 << 20
 

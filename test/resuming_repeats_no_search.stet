@@ -4,8 +4,8 @@ import exec
 import net
 import tasks
 import server/listener
-import ./client { server_port, start_server }
-import ./slow_search { ask, reject_offers }
+import ./support/client { server_port, start_server }
+import ./support/slow_search { ask, reject_offers }
 
 const retry_count = 100
 

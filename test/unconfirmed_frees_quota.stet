@@ -2,7 +2,7 @@
 import exec
 import net
 import server/listener
-import ./client { read_text, read_words, server_port, start_server }
+import ./support/client { read_text, read_words, server_port, start_server }
 
 fn main() {
   port = server_port()

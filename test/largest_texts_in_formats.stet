@@ -2,8 +2,8 @@
 import exec
 import net
 import server/listener
-import ./client { read_text, read_words, server_port, start_server }
-import ./reporting { around, expect_shrinks, max_text_size }
+import ./support/client { read_text, read_words, server_port, start_server }
+import ./support/reporting { around, expect_shrinks, max_text_size }
 
 fn main() {
   port = server_port()

@@ -1,8 +1,8 @@
 // Checks that no number of slow searches makes me wait for one, however much memory they could
 // take.
-import ./callers { with_memory }
-import ./client { server_port }
-import ./slow_neighbors { expect_no_wait }
+import ./support/callers { with_memory }
+import ./support/client { server_port }
+import ./support/slow_neighbors { expect_no_wait }
 
 fn main() {
   port = server_port()
