@@ -1,8 +1,8 @@
 // Shrinks the deepest nest that the server accepts, for a parser whose stack overflows on it.
-import exec
 import net
 import server/listener
-import ./support/client { read_text, read_words, server_port, start_server }
+import ./support/built_server { kill, server_port, start_server }
+import ./support/client { read_text, read_words }
 
 const fatal_depth = 1000
 
@@ -14,7 +14,7 @@ fn overflows(text: [u8]) -> Bool {
 
 fn main() {
   port = server_port()
-  server = start_server(port)
+  server = start_server()
   socket = net.connect("127.0.0.1", port)
   var connection = listener.wrap_outgoing(socket.id(), 1m), best = nest(8 << 20).into_bytes()
   connection.send(concat(["SUBMIT {best.size}\n", best, "\n"]))
@@ -40,5 +40,5 @@ fn main() {
     }
   }
 
-  _ = exec.stop(server, :kill, 10s)
+  kill(server)
 }

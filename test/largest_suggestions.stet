@@ -1,19 +1,20 @@
 // Suggests texts for the largest example that the built server accepts.
-import exec
 import net
 import server/listener
-import ./support/client { read_text, read_words, server_port, start_server }
-import ./support/reporting { max_text_size, submit }
+import ./support/built_server { kill, server_port, start_server }
+import ./support/client { read_text, read_words }
+import ./support/reporting { submit }
+import ./support/texts { max_text_size }
 
 fn main() {
   port = server_port()
-  server = start_server(port)
+  server = start_server()
   example = "a".repeat(max_text_size)
   token = submit(port, example).token
   complete_and_suggest(port, token, example)
-  _ = exec.stop(server, :kill, 10s)
+  kill(server)
 
-  restarted = start_server(port)
+  restarted = start_server()
   socket = net.connect("127.0.0.1", port)
   var connection = listener.wrap_outgoing(socket.id(), 1m)
   expect_reply(edit connection, "RESUME {token}", "TRY 27 suggested", example[..10_000_000])
@@ -29,7 +30,7 @@ fn main() {
     if read_words(edit connection) != ["ERR", reason] { panic("it wasn't refused") }
   }
 
-  _ = exec.stop(restarted, :kill, 10s)
+  kill(restarted)
 }
 
 // Confirms only the submitted text, and leaves a suggestion open.

@@ -1,13 +1,14 @@
 // Plays reporters who name a format against the built server, with the largest texts.
-import exec
 import net
 import server/listener
-import ./support/client { read_text, read_words, server_port, start_server }
-import ./support/reporting { around, expect_shrinks, max_text_size }
+import ./support/built_server { kill, server_port, start_server }
+import ./support/client { read_text, read_words }
+import ./support/reporting { expect_shrinks }
+import ./support/texts { around, max_text_size }
 
 fn main() {
   port = server_port()
-  server = start_server(port)
+  server = start_server()
 
   for (format, filler) in [
     ("braces", "/* "),
@@ -23,7 +24,7 @@ fn main() {
   expect_shrinks(port, "strings", around(`{"a":[":)",2]},`, `{"b":"BUG"},`), "BUG", "braces")
   expect_shrinks(port, "blocks", around("if a:\n  b() # (\n", "BUG\n"), "BUG", "indented")
   expect_shrinks(port, "elements", around("<a k='>'><b>1</b></a>", "<b>BUG</b>"), "BUG", "tags")
-  _ = exec.stop(server, :kill, 10s)
+  kill(server)
 }
 
 // Confirms only the submitted text, and times the first five replies.

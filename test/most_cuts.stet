@@ -1,22 +1,23 @@
 // Unwraps the block that has the most statements, which is the largest offer that's ever saved.
-import exec
 import net
 import server/listener
-import ./support/client { read_text, read_words, server_port, start_server }
-import ./support/reporting { max_text_size, submit }
+import ./support/built_server { kill, server_port, start_server }
+import ./support/client { read_text, read_words }
+import ./support/reporting { submit }
+import ./support/texts { max_text_size }
 
 fn main() {
   port = server_port()
-  server = start_server(port)
+  server = start_server()
   count = (max_text_size - 2) / 3
   token = submit(port, "a\n" + " b\n".repeat(count), "indented").token
   unwrapped = "b\n".repeat(count)
   number = reject_until(port, token, unwrapped)
-  _ = exec.stop(server, :kill, 10s)
+  kill(server)
 
-  restarted = start_server(port)
+  restarted = start_server()
   if reject_until(port, token, unwrapped) != number { panic("the offer wasn't saved") }
-  _ = exec.stop(restarted, :kill, 10s)
+  kill(restarted)
 }
 
 // Confirms only the submitted text. Returns the number under which `wanted` is offered.

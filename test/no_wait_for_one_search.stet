@@ -1,10 +1,10 @@
 // Checks that a small session gets its replies while another session's slow search is running.
-import exec
 import net
 import tasks
 import server/listener
-import ./support/client { read_text, read_words, server_port, start_server }
-import ./support/slow_search
+import ./support/built_server { kill, server_port, start_server }
+import ./support/client { read_text, read_words, verdict }
+import ./support/slow_search { longest_wait, Wait }
 
 shared port Finishes = Times { add, count_during }
 
@@ -13,16 +13,16 @@ type Times { all: List<MonotonicTime> = [] }
 
 fn Times.add(edit self, time: MonotonicTime) { @all.push(time) }
 
-fn Times.count_during(self, wait: slow_search.Wait) -> Int {
+fn Times.count_during(self, wait: Wait) -> Int {
   @all.count(time => wait.began < time < wait.began + wait.time)
 }
 
 fn main() {
   port = server_port()
-  server = start_server(port)
+  server = start_server()
   with Finishes = Times {} {
     slowest = tasks.cancel_when(
-      () => slow_search.longest_wait(port),
+      () => longest_wait(port),
       () => {
         keep_playing(port) catch e {
           if not tasks.is_canceled() { panic("a small session failed: {e}") }
@@ -31,7 +31,7 @@ fn main() {
     )
 
     count = Finishes.count_during(slowest)
-    _ = exec.stop(server, :kill, 10s)
+    kill(server)
     Console.print("{count} small sessions ended during a search that took {slowest.time}")
 
     // One could end just before the search starts, and one just after it's over.

@@ -1,19 +1,18 @@
 // A reply can take a long while, when the search has many judged texts to skip. This checks that
 // resuming in the meantime, as a client that times out does, doesn't multiply the server's work.
-import exec
 import net
 import tasks
 import server/listener
-import ./support/client { server_port, start_server }
-import ./support/slow_search { ask, reject_offers }
+import ./support/built_server { kill, server_port, start_server }
+import ./support/slow_search { ask, begin_slow_session, longest_wait, reject_offers }
 
 const retry_count = 100
 
 fn main() {
   port = server_port()
-  server = start_server(port)
-  alone = slow_search.longest_wait(port)
-  token = slow_search.submit(port)
+  server = start_server()
+  alone = longest_wait(port)
+  token = begin_slow_session(port)
   _ = reject_offers(port, token, last: alone.number - 1)
   began = Clock.monotonic()
   _ = tasks.all(
@@ -22,7 +21,7 @@ fn main() {
   )
 
   crowded = Clock.monotonic() - began
-  _ = exec.stop(server, :kill, 10s)
+  kill(server)
   Console.print("one search took {alone.time}, and with {retry_count} retries {crowded}")
   if crowded > alone.time * 10 { panic("the retries repeated the search") }
 }

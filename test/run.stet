@@ -4,12 +4,14 @@ import net
 import tasks
 import unix
 import server/listener
-import ./support/client { read_words, server_port, start_server }
-import ./support/reporting { around, expect_finishes, expect_shrinks, judge, submit }
+import ./support/built_server { kill, server_port, start_server }
+import ./support/client { read_words }
+import ./support/reporting { expect_finishes, expect_shrinks, judge, submit }
+import ./support/texts { around }
 
 fn main() {
   port = server_port()
-  server = start_server(port)
+  server = start_server()
 
   expect_shrinks(port, "log lines", around("[info] all is well\n", "BUG\n"), "BUG")
   expect_shrinks(port, "records", around(`{"a":[1,2]},`, `{"b":BUG},`), "BUG")
@@ -28,8 +30,8 @@ fn main() {
   var reporter = submit(port, around("all is well\n", "BUG\n"))
   if judge(port, edit reporter, "BUG", max_verdicts: 1) { panic("it finished too soon") }
   fill_quota(port)
-  _ = exec.stop(server, :kill, 10s)
-  restarted = start_server(port)
+  kill(server)
+  restarted = start_server()
 
   // A scene can't show this, since the listener's keys for addresses only change in a real restart.
   if has_quota_left(port) { panic("the restart gave this address a new quota") }

@@ -1,17 +1,17 @@
 // Plays a reporter whose test script is broken, and so never confirms the largest sample.
-import exec
 import net
 import server/listener
-import ./support/client { read_text, read_words, server_port, start_server }
+import ./support/built_server { kill, server_port, start_server }
+import ./support/client { read_text, read_words }
 
 fn main() {
   port = server_port()
-  server = start_server(port)
+  server = start_server()
   sample = "x".repeat(16 << 20)
   tokens = List.filled_by(20, _ => submit_and_reject(port, sample))
-  _ = exec.stop(server, :kill, 10s)
+  kill(server)
 
-  restarted = start_server(port)
+  restarted = start_server()
   socket = net.connect("127.0.0.1", port)
   var connection = listener.wrap_outgoing(socket.id(), 1m)
   connection.send("RESUME {tokens[0]}\nBEST\n")
@@ -19,7 +19,7 @@ fn main() {
   if read_words(edit connection) is not ["ERR", "unconfirmed"] { panic("there's an example") }
 
   _ = submit_and_reject(port, sample)
-  _ = exec.stop(restarted, :kill, 10s)
+  kill(restarted)
 }
 
 // Returns the session's token.

@@ -4,18 +4,8 @@ import sha256
 import server/listener
 import ./client { read_text, read_words }
 
-pub const max_text_size = 16 << 20
-
 // What a reporter remembers, through any number of connections.
 pub type Reporter { pub token: Text, best: List<u8>, judged: Set<[u8; 32]> = Set() }
-
-// Returns a text of the largest size, with `culprit` about a third of the way through the filler.
-pub fn around(filler: Str, culprit: Str) -> List<u8> {
-  before = filler.repeat(max_text_size / filler.size / 3)
-  var text = concat([before, culprit, before, before, filler.repeat(3)])
-  text.truncate(max_text_size)
-  text
-}
 
 pub fn expect_shrinks(port: net.Port, name: Str, text: [u8], culprit: Str, format: Str? = none) {
   began = Clock.monotonic()

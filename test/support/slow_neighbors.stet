@@ -1,13 +1,13 @@
 // Times my replies while another address's searches are slow, on a server with limited memory.
-import net
 import tasks
-import ./callers { confirm, mine, numbers, theirs }
+import ./client { confirm, mine, theirs }
+import ./texts { numbers }
 
 // Each of their `session_count` texts has `size` bytes in `line_count` lines, a power of two. A
 // line is one word, so their words stage begins by skipping all that the lines stage offered.
-pub fn expect_no_wait(port: net.Port, session_count: Size, size: Size, line_count: Size) {
+pub fn expect_no_wait(session_count: Size, size: Size, line_count: Size) {
   text = numbers(line_count, size)
-  var neighbors = List.filled_by(session_count, _ => confirm(port, theirs, text))
+  var neighbors = List.filled_by(session_count, _ => confirm(theirs, text))
   tasks.each(edit neighbors, (_, neighbor) => {
     for number in 2..2 * line_count {
       neighbor.expect_reply("WORKS {number}", "TRY {number + 1} lines")
@@ -15,7 +15,7 @@ pub fn expect_no_wait(port: net.Port, session_count: Size, size: Size, line_coun
   })
 
   lines = List.filled_by(100_000, i => "line {i}\n").join("")
-  var sessions = [3000, 1 << 20].map(my_size => confirm(port, mine, lines.bytes[..my_size]))
+  var sessions = [3000, 1 << 20].map(my_size => confirm(mine, lines.bytes[..my_size]))
   tasks.cancel_when_with(
     edit neighbors,
     () => {

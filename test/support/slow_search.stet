@@ -8,11 +8,12 @@ pub data Wait { number: Int, began: MonotonicTime, time: Duration }
 
 // Plays a new session until it's past that reply.
 pub fn longest_wait(port: net.Port) -> Wait {
-  reject_offers(port, submit(port), last: 2500).max_by(wait => wait.time) else panic("no offers")
+  reject_offers(port, begin_slow_session(port), last: 2500).max_by(wait => wait.time)
+    else panic("no offers")
 }
 
 // Returns the session's token.
-pub fn submit(port: net.Port) -> Text {
+pub fn begin_slow_session(port: net.Port) -> Text {
   // Each line is one word, so the words stage begins by skipping all that the lines stage offered.
   text = List.filled_by(1000, i => "{i.zero_pad(200)}\n").join("")
 
