@@ -1,62 +1,48 @@
 // Suggests texts for the largest example that the built server accepts.
-import net
-import server/listener
-import ./support/built_server { kill, server_port, start_server }
-import ./support/client { read_text, read_words }
-import ./support/reporting { submit }
+import ./support/built_server { kill, start_server }
+import ./support/client { Client, only_original }
 import ./support/texts { max_text_size }
 
 fn main() {
-  port = server_port()
   server = start_server()
   example = "a".repeat(max_text_size)
-  token = submit(port, example).token
-  complete_and_suggest(port, token, example)
+  token = complete_and_suggest(example)
   kill(server)
 
   restarted = start_server()
-  socket = net.connect("127.0.0.1", port)
-  var connection = listener.wrap_outgoing(socket.id(), 1m)
-  expect_reply(edit connection, "RESUME {token}", "TRY 27 suggested", example[..10_000_000])
-  expect_reply(edit connection, "WORKS 27", "DONE complete", example)
+  var client = Client()
+  expect_promptly(edit client, "RESUME {token}", "TRY 27 suggested", example[..10_000_000])
+  expect_promptly(edit client, "WORKS 27", "DONE complete", example)
 
   // The search has offered the texts that are one and two bytes shorter.
   largest = example[..max_text_size - 3]
-  expect_reply(edit connection, suggesting(largest), "TRY 28 suggested", largest)
-  expect_reply(edit connection, "DIFFERENT 28", "DONE complete", example)
+  expect_promptly(edit client, suggesting(largest), "TRY 28 suggested", largest)
+  expect_promptly(edit client, "DIFFERENT 28", "DONE complete", example)
 
-  connection.send("{suggesting("b" + largest)}\n{suggesting(example)}\nSUGGEST 16777217\n")
+  client.send("{suggesting("b" + largest)}\n{suggesting(example)}\nSUGGEST 16777217")
   for reason in ["unsuitable", "unsuitable", "too_large"] {
-    if read_words(edit connection) != ["ERR", reason] { panic("it wasn't refused") }
+    if client.receive() != "ERR {reason}" { panic("it wasn't refused") }
   }
 
   kill(restarted)
 }
 
-// Confirms only the submitted text, and leaves a suggestion open.
-fn complete_and_suggest(port: net.Port, token: Str, example: Str) {
-  socket = net.connect("127.0.0.1", port)
-  var connection = listener.wrap_outgoing(socket.id(), 1m)
-  connection.send("RESUME {token}\n")
-  for number in 1..=26 {
-    ["TRY", _, _, size] = read_words(edit connection) else panic("no offer")
-    _ = read_text(edit connection, size)
-    if number < 26 {
-      connection.send("{if number == 1 { "SAME" } else { "WORKS" }} {number}\n")
-    }
-  }
+// Confirms only the submitted text, and leaves a suggestion open. Returns the token.
+fn complete_and_suggest(example: Str) -> Text {
+  var client = Client()
+  if client.submit(example) != "TRY 1 original" { panic("no first offer") }
+  for number in 1..26 { _ = client.expect_offer(only_original(number)) }
 
-  expect_reply(edit connection, "WORKS 26", "DONE complete", example)
+  expect_promptly(edit client, "WORKS 26", "DONE complete", example)
   idea = example[..10_000_000]
-  expect_reply(edit connection, suggesting(idea), "TRY 27 suggested", idea)
+  expect_promptly(edit client, suggesting(idea), "TRY 27 suggested", idea)
+  client.token
 }
 
 fn suggesting(text: Str) -> Text { "SUGGEST {text.size}\n{text}" }
 
-fn expect_reply(edit connection: listener.Connection, request: Str, heading: Str, text: Str) {
+fn expect_promptly(edit client: Client, request: Str, status: Str, text: Str) {
   began = Clock.monotonic()
-  connection.send("{request}\n")
-  if read_words(edit connection).join(" ") != "{heading} {text.size}" { panic("the wrong status") }
-  if read_text(edit connection, "{text.size}") != text.bytes { panic("the wrong text") }
+  client.expect_reply(request, status, text.bytes)
   if Clock.monotonic() - began > 10s { panic("a reply was slow") }
 }

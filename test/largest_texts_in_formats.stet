@@ -21,9 +21,9 @@ fn main() {
     expect_prompt_replies(port, format, filler)
   }
 
-  expect_shrinks(port, "strings", around(`{"a":[":)",2]},`, `{"b":"BUG"},`), "BUG", "braces")
-  expect_shrinks(port, "blocks", around("if a:\n  b() # (\n", "BUG\n"), "BUG", "indented")
-  expect_shrinks(port, "elements", around("<a k='>'><b>1</b></a>", "<b>BUG</b>"), "BUG", "tags")
+  expect_shrinks("strings", around(`{"a":[":)",2]},`, `{"b":"BUG"},`), "BUG", "braces")
+  expect_shrinks("blocks", around("if a:\n  b() # (\n", "BUG\n"), "BUG", "indented")
+  expect_shrinks("elements", around("<a k='>'><b>1</b></a>", "<b>BUG</b>"), "BUG", "tags")
   kill(server)
 }
 

@@ -22,7 +22,7 @@ fn main() {
   server = start_server()
   with Finishes = Times {} {
     slowest = tasks.cancel_when(
-      () => longest_wait(port),
+      () => longest_wait(),
       () => {
         keep_playing(port) catch e {
           if not tasks.is_canceled() { panic("a small session failed: {e}") }

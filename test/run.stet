@@ -6,36 +6,36 @@ import unix
 import server/listener
 import ./support/built_server { kill, server_port, start_server }
 import ./support/client { read_words }
-import ./support/reporting { expect_finishes, expect_shrinks, judge, submit }
+import ./support/reporting { expect_shrinks, Reporter }
 import ./support/texts { around }
 
 fn main() {
   port = server_port()
   server = start_server()
 
-  expect_shrinks(port, "log lines", around("[info] all is well\n", "BUG\n"), "BUG")
-  expect_shrinks(port, "records", around(`{"a":[1,2]},`, `{"b":BUG},`), "BUG")
-  expect_shrinks(port, "the most lines", around("\n", "BUG"), "BUG")
-  expect_shrinks(port, "the most tokens", around("(", "BUG"), "BUG")
+  expect_shrinks("log lines", around("[info] all is well\n", "BUG\n"), "BUG")
+  expect_shrinks("records", around(`{"a":[1,2]},`, `{"b":BUG},`), "BUG")
+  expect_shrinks("the most lines", around("\n", "BUG"), "BUG")
+  expect_shrinks("the most tokens", around("(", "BUG"), "BUG")
 
   long_culprit = "BUG".repeat(11)  // A shorter one could keep some of the letters around it.
-  expect_shrinks(port, "the longest word", around("x", long_culprit), long_culprit)
+  expect_shrinks("the longest word", around("x", long_culprit), long_culprit)
 
   _ = tasks.map_index(20, i => {
     filler = "f({i}, [x]) y\n".repeat(500)
-    expect_shrinks(port, "reporter {i}", concat([filler, "g(BUG{i}_)\n", filler]), "BUG{i}_")
+    expect_shrinks("reporter {i}", concat([filler, "g(BUG{i}_)\n", filler]), "BUG{i}_")
   })
 
   // The server is killed in the middle of a large session.
-  var reporter = submit(port, around("all is well\n", "BUG\n"))
-  if judge(port, edit reporter, "BUG", max_verdicts: 1) { panic("it finished too soon") }
+  var reporter = Reporter(around("all is well\n", "BUG\n"))
+  if reporter.judge("BUG", max_verdicts: 1) { panic("it finished too soon") }
   fill_quota(port)
   kill(server)
   restarted = start_server()
 
   // A scene can't show this, since the listener's keys for addresses only change in a real restart.
   if has_quota_left(port) { panic("the restart gave this address a new quota") }
-  expect_finishes(port, edit reporter, "BUG")
+  reporter.expect_finishes("BUG")
 
   // On Windows, :term is a kill.
   stopped = exec.stop(restarted, :term, 10s)

@@ -70,6 +70,12 @@ pub fn Client.expect_reply(edit self, request: Str, wanted: Str, text: [u8]? = n
   if text is some(bytes) and @text != bytes { panic("{wanted} came with the wrong text") }
 }
 
+// Returns the number of the offer that comes back.
+pub fn Client.expect_offer(edit self, request: Str) -> Int {
+  reply = @ask(request)
+  offer_number(reply) else panic("{request} got {reply}, and not an offer")
+}
+
 pub fn Client.expect_best(edit self, example: [u8]) { @expect_reply("BEST", "BEST", example) }
 
 // Returns a patient client who has confirmed `text`, and has offer 2 open.
