@@ -1,8 +1,6 @@
 // Shrinks the deepest nest that the server accepts, for a parser whose stack overflows on it.
-import net
-import server/listener
-import ./support/built_server { kill, server_port, start_server }
-import ./support/client { read_text, read_words }
+import ./support/built_server { kill, start_server }
+import ./support/client { Client, offer_number, verdict }
 
 const fatal_depth = 1000
 
@@ -13,32 +11,16 @@ fn overflows(text: [u8]) -> Bool {
 }
 
 fn main() {
-  port = server_port()
   server = start_server()
-  socket = net.connect("127.0.0.1", port)
-  var connection = listener.wrap_outgoing(socket.id(), 1m), best = nest(8 << 20).into_bytes()
-  connection.send(concat(["SUBMIT {best.size}\n", best, "\n"]))
-  if read_words(edit connection) is not ["SESSION", _] { panic("no session") }
-
-  loop {
-    match read_words(edit connection) {
-      ["TRY", number, _, size] => {
-        if number == "50" and best.size > 4 * fatal_depth { panic("it's still large") }
-        text = read_text(edit connection, size)
-        is_same = overflows(text)
-        if is_same { best = text }
-        connection.send("{if is_same { "SAME" } else { "WORKS" }} {number}\n")
-      }
-      ["DONE", "complete", size] => {
-        if read_text(edit connection, size) != nest(fatal_depth).bytes {
-          panic("the wrong example")
-        }
-
-        break
-      }
-      else => panic("an unexpected reply")
-    }
+  var client = Client(), best = nest(8 << 20).into_bytes(), status = client.submit(best)
+  while offer_number(status) is some(number) {
+    if number == 50 and best.size > 4 * fatal_depth { panic("it's still large") }
+    is_same = overflows(client.text)
+    if is_same { best = client.text }
+    status = client.ask(verdict(number, is_same))
   }
 
+  if status != "DONE complete" { panic("got {status}") }
+  if client.text != nest(fatal_depth).bytes { panic("the wrong example") }
   kill(server)
 }

@@ -1,13 +1,10 @@
 // Plays reporters who name a format against the built server, with the largest texts.
-import net
-import server/listener
-import ./support/built_server { kill, server_port, start_server }
-import ./support/client { read_text, read_words }
+import ./support/built_server { kill, start_server }
+import ./support/client { Client, offer_number, only_original }
 import ./support/reporting { expect_shrinks }
 import ./support/texts { around, max_text_size }
 
 fn main() {
-  port = server_port()
   server = start_server()
 
   for (format, filler) in [
@@ -18,7 +15,7 @@ fn main() {
     ("tags", `<a "`),
     ("tags", "<a></b>"),
   ] {
-    expect_prompt_replies(port, format, filler)
+    expect_prompt_replies(format, filler)
   }
 
   expect_shrinks("strings", around(`{"a":[":)",2]},`, `{"b":"BUG"},`), "BUG", "braces")
@@ -28,21 +25,18 @@ fn main() {
 }
 
 // Confirms only the submitted text, and times the first five replies.
-fn expect_prompt_replies(port: net.Port, format: Str, filler: Str) {
-  socket = net.connect("127.0.0.1", port)
-  var connection = listener.wrap_outgoing(socket.id(), 1m)
+fn expect_prompt_replies(format: Str, filler: Str) {
   text = filler.repeat(max_text_size.ceil_div(filler.size))[..max_text_size]
-  var began = Clock.monotonic()
-  connection.send("SUBMIT {text.size} {format}\n{text}\n")
-  if read_words(edit connection) is not ["SESSION", _] { panic("no session") }
-
-  for count in 1..=5 {
-    ["TRY", number, _, size] = read_words(edit connection) else panic("no offer")
-    _ = read_text(edit connection, size)
-    if Clock.monotonic() - began > 10s { panic("a reply was slow") }
+  var client = Client()
+  for judged in 0..5 {
     began = Clock.monotonic()
-    if count < 5 {
-      connection.send("{if count == 1 { "SAME" } else { "WORKS" }} {number}\n")
+    status = if judged == 0 {
+      client.submit(text, format)
+    } else {
+      client.ask(only_original(judged))
     }
+
+    if offer_number(status) is none { panic("no offer") }
+    if Clock.monotonic() - began > 10s { panic("a reply was slow") }
   }
 }

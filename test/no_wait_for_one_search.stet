@@ -1,10 +1,8 @@
 // Checks that a small session gets its replies while another session's slow search is running.
-import net
 import tasks
-import server/listener
-import ./support/built_server { kill, server_port, start_server }
-import ./support/client { read_text, read_words, verdict }
-import ./support/slow_search { longest_wait, Wait }
+import ./support/built_server { kill, start_server }
+import ./support/client { Client }
+import ./support/slow_search { longest_wait, search_patience, Wait }
 
 shared port Finishes = Times { add, count_during }
 
@@ -18,13 +16,12 @@ fn Times.count_during(self, wait: Wait) -> Int {
 }
 
 fn main() {
-  port = server_port()
   server = start_server()
   with Finishes = Times {} {
     slowest = tasks.cancel_when(
       () => longest_wait(),
       () => {
-        keep_playing(port) catch e {
+        keep_playing() catch e {
           if not tasks.is_canceled() { panic("a small session failed: {e}") }
         }
       },
@@ -39,26 +36,17 @@ fn main() {
   }
 }
 
-fn keep_playing(port: net.Port) {
-  socket = net.connect("127.0.0.1", port)
-  var connection = listener.wrap_outgoing(socket.id(), 5m)
+fn keep_playing() {
+  var client = Client(patience: search_patience)
   while tasks.sleep(20ms) is :woke {
-    play_small_session(edit connection)
+    play_small_session(edit client)
     Finishes.add(Clock.monotonic())
   }
 }
 
-fn play_small_session(edit connection: listener.Connection) {
-  connection.send("SUBMIT 3\na b\n")
-  if read_words(edit connection) is not ["SESSION", _] { panic("no session") }
-  for verdict in ["SAME 1", "SAME 2"] {
-    ["TRY", _, _, size] = read_words(edit connection) else panic("no offer")
-    _ = read_text(edit connection, size)
-    connection.send("{verdict}\n")
-  }
-
-  if read_words(edit connection) is not ["DONE", "complete", "0"] { panic("it didn't finish") }
-  _ = read_text(edit connection, "0")
-  connection.send("FORGET\n")
-  if read_words(edit connection) is not ["FORGOTTEN"] { panic("it wasn't forgotten") }
+fn play_small_session(edit client: Client) {
+  if client.submit("a b") != "TRY 1 original" { panic("no first offer") }
+  client.expect_reply("SAME 1", "TRY 2 lines")
+  client.expect_reply("SAME 2", "DONE complete", "".bytes)
+  client.expect_reply("FORGET", "FORGOTTEN")
 }

@@ -1,16 +1,13 @@
 // Plays reporters against the built server, with the largest texts that it accepts.
 import exec
-import net
 import tasks
 import unix
-import server/listener
-import ./support/built_server { kill, server_port, start_server }
-import ./support/client { read_words }
+import ./support/built_server { kill, start_server }
+import ./support/client { Client }
 import ./support/reporting { expect_shrinks, Reporter }
 import ./support/texts { around }
 
 fn main() {
-  port = server_port()
   server = start_server()
 
   expect_shrinks("log lines", around("[info] all is well\n", "BUG\n"), "BUG")
@@ -29,12 +26,12 @@ fn main() {
   // The server is killed in the middle of a large session.
   var reporter = Reporter(around("all is well\n", "BUG\n"))
   if reporter.judge("BUG", max_verdicts: 1) { panic("it finished too soon") }
-  fill_quota(port)
+  fill_quota()
   kill(server)
   restarted = start_server()
 
   // A scene can't show this, since the listener's keys for addresses only change in a real restart.
-  if has_quota_left(port) { panic("the restart gave this address a new quota") }
+  if has_quota_left() { panic("the restart gave this address a new quota") }
   reporter.expect_finishes("BUG")
 
   // On Windows, :term is a kill.
@@ -44,20 +41,18 @@ fn main() {
   }
 }
 
-fn fill_quota(port: net.Port) {
+fn fill_quota() {
   for _ in 0..=100 {
-    if not has_quota_left(port) { return }
+    if not has_quota_left() { return }
   }
 
   panic("there's no quota")
 }
 
 // Finds out by submitting a text.
-fn has_quota_left(port: net.Port) -> Bool {
-  socket = net.connect("127.0.0.1", port)
-  var connection = listener.wrap_outgoing(socket.id(), 1m)
-  connection.send("SUBMIT 1\na\n")
-  match read_words(edit connection) {
+fn has_quota_left() -> Bool {
+  var client = Client()
+  match client.ask("SUBMIT 1\na").words().list() {
     ["SESSION", _] => true
     ["ERR", "quota"] => false
     else => panic("an unexpected reply")

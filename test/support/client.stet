@@ -37,9 +37,10 @@ pub fn Client.send(edit self, request: [u8]) { @connection.send(concat([request,
 
 // Returns the next reply's first line, without the size of any text, as in "TRY 2 lines".
 pub fn Client.receive(edit self) -> Text {
-  var words = read_words(edit @connection)
+  var words = @connection.read_line(100).utf8_lossy().words().map(word => copy word)
   if words is ["TRY" | "DONE" | "BEST", ..] {
-    @text = read_text(edit @connection, words.pop() else panic("no size"))
+    @text = @connection.read_exact(words.pop()?.to_int() else panic("no size"))
+    if not @connection.read_line(2).is_empty() { panic("the size was wrong") }
   }
 
   words.join(" ")
@@ -98,13 +99,3 @@ pub fn verdict(number: Int, is_same: Bool) -> Text {
 
 // The verdict of a reporter who confirms only the submitted text.
 pub fn only_original(number: Int) -> Text { verdict(number, is_same: number == 1) }
-
-pub fn read_words(edit connection: listener.Connection) -> List<Text> {
-  connection.read_line(100).utf8_lossy().words().map(word => copy word)
-}
-
-pub fn read_text(edit connection: listener.Connection, size: Str) -> List<u8> {
-  text = connection.read_exact(size.to_int() else panic("no size"))
-  if not connection.read_line(2).is_empty() { panic("the size was wrong") }
-  text
-}
