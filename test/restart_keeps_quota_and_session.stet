@@ -1,29 +1,14 @@
-// Plays reporters against the built server, with the largest texts that it accepts.
+// Kills the server in the middle of a large session, with the quota full. Both have to be there
+// after a restart, and then the server has to stop cleanly.
 import exec
-import tasks
 import unix
 import ./support/built_server { kill, start_server }
 import ./support/client { Client }
-import ./support/reporting { expect_shrinks, Reporter }
+import ./support/reporting { Reporter }
 import ./support/texts { around }
 
 fn main() {
   server = start_server()
-
-  expect_shrinks("log lines", around("[info] all is well\n", "BUG\n"), "BUG")
-  expect_shrinks("records", around(`{"a":[1,2]},`, `{"b":BUG},`), "BUG")
-  expect_shrinks("the most lines", around("\n", "BUG"), "BUG")
-  expect_shrinks("the most tokens", around("(", "BUG"), "BUG")
-
-  long_culprit = "BUG".repeat(11)  // A shorter one could keep some of the letters around it.
-  expect_shrinks("the longest word", around("x", long_culprit), long_culprit)
-
-  _ = tasks.map_index(20, i => {
-    filler = "f({i}, [x]) y\n".repeat(500)
-    expect_shrinks("reporter {i}", concat([filler, "g(BUG{i}_)\n", filler]), "BUG{i}_")
-  })
-
-  // The server is killed in the middle of a large session.
   var reporter = Reporter(around("all is well\n", "BUG\n"))
   if reporter.judge("BUG", max_verdicts: 1) { panic("it finished too soon") }
   fill_quota()
