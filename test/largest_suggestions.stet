@@ -20,9 +20,7 @@ fn main() {
   expect_promptly(edit client, "DIFFERENT 28", "DONE complete", example)
 
   client.send("{suggesting("b" + largest)}\n{suggesting(example)}\nSUGGEST 16777217")
-  for reason in ["unsuitable", "unsuitable", "too_large"] {
-    if client.receive() != "ERR {reason}" { panic("it wasn't refused") }
-  }
+  for reason in ["unsuitable", "unsuitable", "too_large"] { client.expect_next("ERR {reason}") }
 
   kill(restarted)
 }

@@ -12,8 +12,8 @@ fn main() {
   restarted = start_server()
   var client = Client()
   client.send("RESUME {tokens[0]}\nBEST")
-  if client.receive() != "UNCONFIRMED" { panic("the status changed") }
-  if client.receive() != "ERR unconfirmed" { panic("there's an example") }
+  client.expect_next("UNCONFIRMED")
+  client.expect_next("ERR unconfirmed")
 
   _ = submit_and_reject(sample)
   kill(restarted)

@@ -7,10 +7,11 @@ import settings
 
 pub fn server_port() -> net.Port { settings.port("PORT") else panic("PORT isn't set") }
 
-// `memory` is the server's limit, such as "1G". It has whatever sessions the last one left.
+pub fn program() -> Text { copy Str(Env.get("PROGRAM") else panic("PROGRAM isn't set")) }
+
+// `memory` is the server's limit, such as "1G". The sessions that an earlier one saved are kept.
 pub fn start_server(memory: Literal? = none) -> exec.Child {
-  program = Env.get("PROGRAM") else panic("PROGRAM isn't set")
-  command = exec.any_program(program, ["--listen", "127.0.0.1:{server_port()}"])
+  command = exec.any_program(program(), ["--listen", "127.0.0.1:{server_port()}"])
   var start = exec.Start { output: :pipe, error: :inherit }
   if memory is some(limit) {
     start.settings.push(exec.EnvVar { name: "STET_MEMORY", value: "{limit}" })

@@ -35,6 +35,12 @@ pub fn Client.new(address: net.Host = mine, patience: Duration = 1m) -> Client {
 // Adds the last line ending. The request goes out once a reply is waited for.
 pub fn Client.send(edit self, request: [u8]) { @connection.send(concat([request, "\n"])) }
 
+// Sends what's waiting to go out, and closes the sending side. Replies can still be read.
+pub fn Client.stop_sending(edit self) {
+  @connection.flush()
+  Net.shutdown(@socket)
+}
+
 // Returns the next reply's first line, without the size of any text, as in "TRY 2 lines".
 pub fn Client.receive(edit self) -> Text {
   var words = @connection.read_line(100).utf8_lossy().words().map(word => copy word)
@@ -65,10 +71,15 @@ pub fn Client.submit(edit self, text: [u8], format: Str? = none) -> Text {
 }
 
 // If `text` is given, it has to come with the reply.
-pub fn Client.expect_reply(edit self, request: Str, wanted: Str, text: [u8]? = none) {
-  reply = @ask(request)
-  if reply != wanted { panic("{request.cut('\n').0} got {reply}, and not {wanted}") }
+pub fn Client.expect_next(edit self, wanted: Str, text: [u8]? = none) {
+  reply = @receive()
+  if reply != wanted { panic("got {reply}, and not {wanted}") }
   if text is some(bytes) and @text != bytes { panic("{wanted} came with the wrong text") }
+}
+
+pub fn Client.expect_reply(edit self, request: Str, wanted: Str, text: [u8]? = none) {
+  @send(request)
+  @expect_next(wanted, text)
 }
 
 // Returns the number of the offer that comes back.
