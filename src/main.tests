@@ -1,5 +1,4 @@
 // These tests run the real main on a simulated network, disk and clock.
-import json
 import runtime
 import sim
 import tasks
@@ -9,6 +8,7 @@ import server/scenarios {
 }
 import ./formats { Format }
 import ./model
+import ./parsers { has_bad_section, is_bad_array }
 
 with scenarios
 
@@ -620,41 +620,6 @@ test "the rules hold in any format, for any verdicts and interruptions" (
   with_server(() => expect_rules_hold("<a k='é'>(#\r\n [a]//)\n</a>", turns, format.name))
 }
 
-// Whether the text is well-formed XML that contains the CDATA section.
-fn has_bad_section(text: Str) -> Bool {
-  section = "<![CDATA[x]]>"
-  text.contains(section)
-    and is_one_element(text.trim_prefix(`<?xml version="1.0"?>`).replace(section, "x"))
-}
-
-// This knows only start tags, end tags and attributes in double quotes.
-fn is_one_element(text: Str) -> Bool {
-  var open = List<Str>(), rest = text.trim()
-  loop {
-    (tag, after) = (rest.strip_prefix("<") else return false).cut('>')
-    rest = after else return false
-    if tag.strip_prefix("/") is some(name) {
-      if open.pop() != name.trim_end() { return false }
-      if open.is_empty() { return rest.is_empty() }
-    } else {
-      words = tag.words().list()
-      if not (tag.get(0) is some(first) and first.is_letter()) { return false }
-      if not (is_name(words[0]) and words[1..].all(is_attribute)) { return false }
-      open.push(words[0])
-    }
-
-    rest = rest[rest.find_or_end('<')..]
-  }
-}
-
-fn is_name(word: Str) -> Bool {
-  not word.is_empty() and word.bytes.all(byte => byte.is_letter())
-}
-
-fn is_attribute(word: Str) -> Bool {
-  word.split('"').list() is [key, _, ""] and key.strip_suffix("=") is some(name) and is_name(name)
-}
-
 // Returns each reply after the first verdict. If `restart_after` is an offer's number, the power
 // fails while that offer is open.
 fn shrink_xml(text: Str, restart_after: Int?) -> List<Text> {
@@ -716,11 +681,6 @@ fn complete_session(connection: Str) -> Text {
   ])
 
   token
-}
-
-fn is_bad_array(text: Str) -> Bool {
-  _ = json.parse(text.replace("1e999", "1")) catch _ { return false }
-  text.trim().starts_with("[") and text.contains("1e999")
 }
 
 test "a suggestion takes the last step that the search couldn't" {

@@ -1,7 +1,9 @@
-import json
 import sha256
 import ./markup_model
 import ./model { Piece }
+import ./parsers {
+  has_bad_number, has_bad_record, has_balanced_bug, has_no_size, is_python_with_bug, is_unlucky,
+}
 import ./source_model
 
 data Run { smallest: Text, offers: List<(Str, Text)>, repeats: Int }
@@ -90,12 +92,6 @@ test "JSON that has to stay valid shrinks in few offers, with or without line br
   expect run.offers.size <= 200
 }
 
-// Whether the text is valid JSON that contains 1e999.
-fn has_bad_number(text: Str) -> Bool {
-  _ = json.parse(text.replace("1e999", "1")) catch _ { return false }
-  text.contains("1e999")
-}
-
 test "a failure that needs many equal lines is narrowed without going through each line" {
   run = shrink("\n".repeat(5_000), text => text.size >= 3_001)
   expect run.smallest.size == 3_001
@@ -151,7 +147,6 @@ test "a window of bracket groups is never wider than the limit" {
   expect propose(text.bytes, position)?.cuts.size == max_groups_per_offer
 }
 
-// The reporter's verdicts follow no pattern, but are the same for the same text.
 test "no single unit can be removed from the result" (pieces: List<Piece>, seed: u8) {
   original = model.text_of(pieces.first_items(24))
   smallest = shrink(original, text => is_unlucky(text.bytes, seed)).smallest
@@ -186,8 +181,6 @@ test "no offer divides a character or a CR LF" (pieces: [Piece; 16], seed: u8) {
     if is_unlucky(offer.bytes, seed) { best = offer }
   }
 }
-
-fn is_unlucky(text: [u8], seed: u8) -> Bool { sha256.hmac_bytes([seed], text)[0] < 24 }
 
 // ## Long runs of letters and digits
 
@@ -249,8 +242,6 @@ test "only long runs are divided, until no character can go from one" (runs: Run
 }
 
 // ## Brackets that the failure doesn't need
-
-fn has_balanced_bug(text: Str) -> Bool { text.contains("BUG") and model.is_balanced(text.bytes) }
 
 expect shrink("((((BUG))))", has_balanced_bug).smallest == "BUG"
 
@@ -343,15 +334,8 @@ fn json_with_smiles() -> Text {
   "[{records.join(",")}]"
 }
 
-// Unlike `has_bad_number`, this lets an object repeat a name, as most parsers do.
-fn fails_lenient_parser(text: [u8]) -> Bool {
-  if not text.contains("1e999") { return false }
-  _ = json.parse_with(text, json.Options { allow_duplicates: true }) catch _ { return false }
-  true
-}
-
 test "as braces, JSON with brackets in its strings shrinks in few offers" {
-  run = shrink_as(:braces, json_with_smiles(), text => fails_lenient_parser(text))
+  run = shrink_as(:braces, json_with_smiles(), text => has_bad_number(text, allow_duplicates: true))
   expect run.smallest.size <= 10 and run.offers.size < 300
 }
 
@@ -363,7 +347,10 @@ test "with no format, that JSON takes as many offers as it did before there were
   while propose(best, position) is some(proposal) {
     position = proposal.position
     offer = cuts.without(best, proposal.cuts)
-    if judged.add(sha256.sha256(offer)) and fails_lenient_parser(offer) { best = offer }
+    if judged.add(sha256.sha256(offer))
+        and has_bad_number(offer.utf8_lossy(), allow_duplicates: true) {
+      best = offer
+    }
   }
 
   expect judged.size == 8693
@@ -384,21 +371,6 @@ test "as indented, blocks are removed and unwrapped, and their further lines go 
 test "blocks are tried from the outside in, and before groups, comments and strings" {
   expect structure_offers(:indented, "a #b\n ()'c'\n")
     == ["", "a #b\n", "()'c'\n", "a #b\n'c'\n", "a #b\n 'c'\n", "a \n ()'c'\n", "a #b\n ()''\n"]
-}
-
-// Whether the text has BUG, and only the sample's lines, indented as Python requires.
-fn is_python_with_bug(text: Str) -> Bool {
-  lines = text.lines()
-  indents = lines.map(line => line.size - line.trim_start().size) + [0]
-  for at, line in lines {
-    code = line.trim_start()
-    number = code.strip_prefix("class C")?.strip_suffix(":")?.to_int()
-    is_submitted = code is "def f():" | "if a:" | "x" | "y" | "BUG"
-      or (number is some(n) and 0 <= n < 500 and code == "class C{n}:")
-    if not is_submitted or code.ends_with(":") != (indents[at + 1] > indents[at]) { return false }
-  }
-
-  text.contains("BUG") and indents[0] == 0
 }
 
 test "as indented, Python that has to stay valid shrinks to its bad line" {
@@ -547,32 +519,6 @@ fn shrink_within(
   best
 }
 
-// Returns the last field of a line that matches `(\S+) \S+ \S+ \[([^]]+)\] "([^"]*)" (\d+) (\S+)`.
-fn logged_size(line: Str) -> Str? {
-  var rest = line
-  for _ in 0..3 {
-    (field, after) = rest.cut(' ')
-    if field.is_empty() { return none }
-    rest = try after
-  }
-
-  (time, after_time) = (try rest.strip_prefix("[")).cut(']')
-  after_request = try (try after_time?.strip_prefix(` "`)).cut('"').1
-  ["", status, size] = after_request.split(' ').list() else return none
-  if time.is_empty() or status.parse_digits(10) is none or size.is_empty() { return none }
-  size
-}
-
-// The parser stops at its first error.
-fn has_no_size(log: Str) -> Bool {
-  for line in log.lines() {
-    size = logged_size(line) else return false
-    if size.parse_digits(10) is none { return size == "-" }
-  }
-
-  false
-}
-
 fn access_log(bad: Int) -> Text {
   List
     .filled_by(20_000, i => {
@@ -592,16 +538,6 @@ test "a log of 20,000 lines shrinks to its bad line" {
   expect example.lines().size == 1 and example.size < 30
 }
 
-// This parser stops at its first error too.
-fn has_bad_record(text: Str) -> Bool {
-  for line in text.lines() {
-    record = json.parse(line.replace("1e999", "999")).tree() catch _ { return false }
-    if (record.get("n")?.as_float() else return false) == 999.0 { return true }
-  }
-
-  false
-}
-
 test "JSON Lines shrink to their bad line" {
   set_time_limit(120s)
   text =
@@ -617,7 +553,12 @@ test "JSON whose lines can't go by themselves still shrinks in few offers" {
 
   text = "[\n{records.join(",\n")}\n]"
   format = each(none, some(Format.braces))
-  expect shrink_within(200, format, text, offer => fails_lenient_parser(offer)).size <= 10
+  expect shrink_within(
+    200,
+    format,
+    text,
+    offer => has_bad_number(offer, allow_duplicates: true),
+  ).size <= 10
 }
 
 // Whatever a line is made of, the reporter accepts no text in which one is damaged. So each try
@@ -671,26 +612,12 @@ test "taking turns leaves no unit untried" {
 
 // ## Deep nests
 
-// Whether the text has BUG, and each bracket and each tag of `<a>` is paired. Unlike the model's
-// `is_balanced`, this is quick for a deep nest.
-fn is_paired_with_bug(text: Str) -> Bool {
-  code = text.replace("<a>", "^").replace("</a>", "$")
-  var due = List<Size>()
-  for byte in code.bytes {
-    if "([\{^".find(byte) is some(kind) { due.push(kind) }
-    if ")]}$".find(byte) is some(kind) and due.pop() != kind { return false }
-    if byte is '<' | '>' { return false }
-  }
-
-  due.is_empty() and text.contains("BUG")
-}
-
 test "a bad word comes out of 100,000 levels" {
   set_time_limit(120s)
   (format, opener, closer) =
     each((none, "[", "]"), (some(Format.braces), "[", "]"), (some(:tags), "<a>", "</a>"))
   text = opener.repeat(100_000) + "BUG" + closer.repeat(100_000)
-  expect shrink_within(1000, format, text, is_paired_with_bug) == "BUG"
+  expect shrink_within(1000, format, text, has_balanced_bug) == "BUG"
 }
 
 type Depth = Int where 0 <= it <= 300
@@ -710,7 +637,7 @@ test "wherever a bad word is in a nest, levels that it doesn't need don't cost a
   fork =
     "{before.repeat(50)}{bottom}{after.repeat(50)}{before.repeat(beside)}{after.repeat(beside)}"
   text = "{before.repeat(250 + above)}{fork}{after.repeat(250 + above)}"
-  expect shrink_within(600, format, text, is_paired_with_bug) == "BUG"
+  expect shrink_within(600, format, text, has_balanced_bug) == "BUG"
 }
 
 // The positions are as a build that went a level at a time saved them.
@@ -718,5 +645,5 @@ test "a search that an earlier build began doesn't go on a level at a time" {
   (pass, depth) = each((Pass.contents, 1500), (:look_ahead, 64), (:inner_groups, 0))
   text = "[".repeat(2000) + "BUG" + "]".repeat(2000)
   saved = Position { size_before_round: text.size, pass, depth }
-  expect shrink_within(1000, none, text, is_paired_with_bug, saved) == "BUG"
+  expect shrink_within(1000, none, text, has_balanced_bug, saved) == "BUG"
 }
