@@ -6,45 +6,63 @@ import ./parsers {
 }
 import ./source_model
 
-data Run { smallest: Text, offers: List<(Str, Text)>, repeats: Int }
+// One proposal, and the example that it was made for. It isn't offered if its text has been judged.
+data Try { stage: Str, example: Frozen<Text>, cuts: Frozen<List<Span>>, is_offered: Bool }
 
-// Searches to the end, as a session does, for a reporter who judges by `shows_failure`.
-fn shrink(original: Str, shows_failure: fn(Str) -> Bool) -> Run {
-  shrink_as(none, original, shows_failure)
+// A run's texts would take too much memory to keep, so each is built when it's needed.
+fn Try.text(self) -> Text {
+  cuts.without(@example.bytes, @cuts).into_text() else panic("a character was divided")
 }
 
-fn shrink_as(format: Format?, original: Str, shows_failure: fn(Str) -> Bool) -> Run {
-  shrink_from(start(original.bytes, format), format, original, shows_failure)
+// The submitted text isn't among the tries, and doesn't count as an offer.
+data Run { smallest: Text, tries: List<Try>, offer_count: Size }
+
+// Returns the stage and the text of each offer.
+fn Run.offers(self) -> List<(Str, Text)> {
+  @tries.filter(it => it.is_offered).map(it => (it.stage, it.text()))
 }
 
-fn shrink_from(
-  from: Position,
-  format: Format?,
+// Searches as a session does, for a reporter who judges by `shows_failure`. It stops when there's
+// nothing left to try, or after `max_offers`.
+fn shrink(
   original: Str,
   shows_failure: fn(Str) -> Bool,
+  format: Format? = none,
+  from: Position? = none,
+  max_offers: Int = Int.max_value(),
 ) -> Run {
-  var run = Run { smallest: original, offers: [], repeats: 0 }
-  var position = from, judged = Set<Text>()
-  while propose(run.smallest.bytes, position, format) is some(proposal) {
+  var example = Frozen.of(copy original), position = from else start(original.bytes, format)
+  var tries = List<Try>(), judged = Set<[u8; 32]>()
+  while judged.size < max_offers and propose(example.bytes, position, format) is some(proposal) {
     position = proposal.position
-    candidate = cuts.without(run.smallest.bytes, proposal.cuts).into_text()
-      else panic("a character was divided")
-    expect candidate.size < run.smallest.size
-    if not judged.add(candidate) {
-      run.repeats += 1
-      continue
-    }
-
-    run.offers.push((position.stage(), candidate))
-    if shows_failure(candidate) { run.smallest = candidate }
+    var next = Try { stage: position.stage(), example, cuts: proposal.cuts, is_offered: false }
+    text = next.text()
+    expect text.size < example.size
+    next.is_offered = judged.add(sha256.sha256(text))
+    if next.is_offered and shows_failure(text) { example = Frozen.of(text) }
+    tries.push(next)
   }
 
-  run
+  Run { smallest: example.value, tries, offer_count: judged.size }
+}
+
+// Returns the example. Fails unless the search is complete within this many offers, counting the
+// submitted text's.
+fn shrink_within(
+  max_offers: Int,
+  original: Str,
+  shows_failure: fn(Str) -> Bool,
+  format: Format? = none,
+  from: Position? = none,
+) -> Text {
+  run = shrink(original, shows_failure, format, from, max_offers)
+  expect run.offer_count < max_offers
+  run.smallest
 }
 
 test "groups are tried first, then lines, then words" {
   run = shrink("f(x) y\nz", _ => false)
-  expect run.offers[..9] == [
+  expect run.offers()[..9] == [
     ("brackets", " y\nz"),
     ("brackets", "f y\nz"),
     ("brackets", "f() y\nz"),
@@ -55,11 +73,11 @@ test "groups are tried first, then lines, then words" {
     ("lines", "z"),
     ("words", "f(x) "),
   ]
-  expect run.offers[9..].all(((stage, _)) => stage == "words")
+  expect run.offers()[9..].all(((stage, _)) => stage == "words")
   expect run.smallest == "f(x) y\nz"
 }
 
-expect shrink("", _ => true).offers == []
+expect shrink("", _ => true).offers() == []
 expect shrink("a (b)\nc", _ => true).smallest == ""
 expect shrink("one\ntwo f(3, [BUG]) four\n", text => text.contains("BUG")).smallest == "BUG"
 
@@ -77,7 +95,7 @@ test "one bad line in 10,000 is found in a few dozen offers" {
   lines = List.filled_by(10_000, i => "line {i}\n")
   run = shrink(lines.join(""), text => text.contains("line 4321\n"))
   expect run.smallest == "line 4321\n"
-  expect run.offers.size <= 40
+  expect run.offer_count <= 40
 }
 
 test "JSON that has to stay valid shrinks in few offers, with or without line breaks" {
@@ -89,28 +107,25 @@ test "JSON that has to stay valid shrinks in few offers, with or without line br
 
   run = shrink("\{{records.join(",")}}", has_bad_number)
   expect run.smallest.size <= 40
-  expect run.offers.size <= 200
+  expect run.offer_count <= 200
 }
 
 test "a failure that needs many equal lines is narrowed without going through each line" {
   run = shrink("\n".repeat(5_000), text => text.size >= 3_001)
   expect run.smallest.size == 3_001
-  expect run.offers.size <= 40 and run.repeats <= 40
+  expect run.offer_count <= 40 and run.tries.count(it => not it.is_offered) <= 40
 }
 
 // Returns the size of the example after this many offers, for a parser whose stack overflows on
 // well-formed text that has `fatal_depth` levels of square brackets.
 fn nest_size_after(offer_count: Int, original: Str, fatal_depth: Int) -> Size {
-  var smallest = copy original.bytes, position = start(smallest), judged = Set<List<u8>>()
-  while judged.size < offer_count and propose(smallest, position) is some(proposal) {
-    position = proposal.position
-    candidate = cuts.without(smallest, proposal.cuts)
-    opened = candidate.count(byte => byte == '[')
-    overflows = opened >= fatal_depth and opened == candidate.count(byte => byte == ']')
-    if judged.add(candidate) and overflows { smallest = candidate }
-  }
+  run = shrink(
+    original,
+    text => text.count("[") >= fatal_depth and text.count("[") == text.count("]"),
+    max_offers: offer_count,
+  )
 
-  smallest.size
+  run.smallest.size
 }
 
 test "a nest that overflows a parser's stack is cut down without an offer for each level" {
@@ -170,15 +185,13 @@ test "looking ahead in a nest skips no level" {
 }
 
 fn expect_every_unit_tried(text: Str) {
-  offered = shrink(text, _ => false).offers.map(((_, offer)) => offer)
+  offered = shrink(text, _ => false).offers().map(((_, offer)) => offer)
   for smaller in model.single_removals(text) { expect offered.has(smaller) }
 }
 
 test "no offer divides a character or a CR LF" (pieces: [Piece; 16], seed: u8) {
-  var best = model.text_of(pieces)
-  for (_, offer) in shrink(best, text => is_unlucky(text.bytes, seed)).offers {
-    expect model.leaves_out_whole_characters(offer.bytes, best)
-    if is_unlucky(offer.bytes, seed) { best = offer }
+  for attempt in shrink(model.text_of(pieces), text => is_unlucky(text.bytes, seed)).tries {
+    expect model.leaves_out_whole_characters(attempt.text().bytes, attempt.example)
   }
 }
 
@@ -188,21 +201,21 @@ test "no offer divides a character or a CR LF" (pieces: [Piece; 16], seed: u8) {
 test "Chinese that fails on one character is cut down to a few" {
   text = "汉字测试，没有空格。".repeat(500) + "𠮷" + "更多的文字。".repeat(500)
   run = shrink(text, offer => offer.contains("𠮷"))
-  expect text.size == 24_004 and run.smallest.size <= 32 and run.offers.size < 100
+  expect text.size == 24_004 and run.smallest.size <= 32 and run.offer_count < 100
 }
 
 test "a number that has too many digits keeps just enough of them" {
   run = shrink("7".repeat(1_000_000), text => text.size > 4300)
-  expect run.smallest.size == 4301 and run.offers.size < 200
+  expect run.smallest.size == 4301 and run.offer_count < 200
 }
 
 test "a run of 32 bytes is never divided, and one of 33 is" {
   name = "x".repeat(16) + "B" + "x".repeat(15)
   run = shrink(name, text => text.contains("B"))
-  expect run.offers == [("lines", "")] and run.smallest == name
+  expect run.offers() == [("lines", "")] and run.smallest == name
 
   longer = shrink("{name}x", text => text.contains("B"))
-  expect longer.smallest.size < 33 and longer.offers[1..].all(((stage, _)) => stage == "words")
+  expect longer.smallest.size < 33 and longer.offers()[1..].all(((stage, _)) => stage == "words")
 }
 
 table Letter  | text: Str {
@@ -232,13 +245,12 @@ test "if nothing can be removed, each character of a long run has been tried" (r
 }
 
 test "only long runs are divided, until no character can go from one" (runs: Runs, seed: u8) {
-  var best = text_of_runs(runs)
-  for (_, offer) in shrink(best, text => is_unlucky(text.bytes, seed)).offers {
-    expect model.keeps_short_runs_whole(offer.bytes, best)
-    if is_unlucky(offer.bytes, seed) { best = offer }
+  run = shrink(text_of_runs(runs), text => is_unlucky(text.bytes, seed))
+  for attempt in run.tries {
+    expect model.keeps_short_runs_whole(attempt.text().bytes, attempt.example)
   }
 
-  for smaller in model.single_removals(best) { expect not is_unlucky(smaller.bytes, seed) }
+  for smaller in model.single_removals(run.smallest) { expect not is_unlucky(smaller.bytes, seed) }
 }
 
 // ## Brackets that the failure doesn't need
@@ -247,7 +259,7 @@ expect shrink("((((BUG))))", has_balanced_bug).smallest == "BUG"
 
 test "a bad number comes out of 200 levels of JSON" {
   run = shrink(`{"a":[`.repeat(100) + "1e999" + "]}".repeat(100), has_bad_number)
-  expect run.smallest.size <= 10 and run.offers.size < 1000
+  expect run.smallest.size <= 10 and run.offer_count < 1000
 }
 
 // The size and the count of offers are those of a search that only removes groups whole.
@@ -259,7 +271,7 @@ test "unwrapping one record of 2,000 at most doubles the offers" {
   })
 
   run = shrink("[{records.join(",")}]", has_bad_number)
-  expect run.smallest.size <= size and run.offers.size < 2 * offer_count
+  expect run.smallest.size <= size and run.offer_count < 2 * offer_count
 }
 
 test "any nest is taken from around a bad word, in a few offers for each level" (
@@ -269,7 +281,7 @@ test "any nest is taken from around a bad word, in a few offers for each level" 
   before = levels.map(level => level.before).join("").repeat(count)
   after = levels.reversed().map(level => level.after).join("").repeat(count)
   run = shrink("{before}call(BUG){after}", has_balanced_bug)
-  expect run.smallest == "BUG" and run.offers.size <= 30 + 10 * before.count("[")
+  expect run.smallest == "BUG" and run.offer_count <= 30 + 10 * before.count("[")
 }
 
 type Place = Int where 0 <= it < 2000
@@ -284,14 +296,14 @@ test "a group with 2,000 groups in it doesn't cost an offer for each" (level: Le
     text.contains("needed") and has_balanced_bug(text)
   })
 
-  expect run.smallest.size <= 10 and run.offers.size <= 150
+  expect run.smallest.size <= 10 and run.offer_count <= 150
 }
 
 // The position is as a build that couldn't unwrap groups saved it.
 test "a round that an earlier build began doesn't end with brackets that can go" {
   pass = each(Pass.entries, :groups, :contents, :look_ahead, :lines, :words, :tokens)
   saved = Position { size_before_round: 7, pass, depth: if pass is :look_ahead { 32 } else { 0 } }
-  expect shrink_from(saved, none, "((BUG))", has_balanced_bug).smallest == "BUG"
+  expect shrink("((BUG))", has_balanced_bug, from: saved).smallest == "BUG"
 }
 
 // ## The structure stage
@@ -299,7 +311,7 @@ test "a round that an earlier build began doesn't end with brackets that can go"
 // Returns the stage's offers when none is confirmed, after checking that they all come first, apart
 // from the turns that lines have.
 fn structure_offers(format: Format, text: Str) -> List<Text> {
-  offers = shrink_as(format, text, _ => false).offers.filter(((stage, _)) => stage != "lines")
+  offers = shrink(text, _ => false, format).offers().filter(((stage, _)) => stage != "lines")
   count = offers.count(((stage, _)) => stage == "structure")
   expect offers[..count].all(((stage, _)) => stage == "structure")
   offers[..count].map(((_, offer)) => offer)
@@ -335,25 +347,14 @@ fn json_with_smiles() -> Text {
 }
 
 test "as braces, JSON with brackets in its strings shrinks in few offers" {
-  run = shrink_as(:braces, json_with_smiles(), text => has_bad_number(text, allow_duplicates: true))
-  expect run.smallest.size <= 10 and run.offers.size < 300
+  run = shrink(json_with_smiles(), text => has_bad_number(text, allow_duplicates: true), :braces)
+  expect run.smallest.size <= 10 and run.offer_count < 300
 }
 
-// The offers would take too much memory to keep, as `shrink` does.
 test "with no format, that JSON takes as many offers as it did before there were formats" {
   set_time_limit(120s)
-  var best = json_with_smiles().into_bytes(), position = start(best)
-  var judged = Set.of([sha256.sha256(best)])
-  while propose(best, position) is some(proposal) {
-    position = proposal.position
-    offer = cuts.without(best, proposal.cuts)
-    if judged.add(sha256.sha256(offer))
-        and has_bad_number(offer.utf8_lossy(), allow_duplicates: true) {
-      best = offer
-    }
-  }
-
-  expect judged.size == 8693
+  run = shrink(json_with_smiles(), text => has_bad_number(text, allow_duplicates: true))
+  expect 1 + run.offer_count == 8693
 }
 
 test "as indented, blocks are removed and unwrapped, and their further lines go with them" {
@@ -378,8 +379,8 @@ test "as indented, Python that has to stay valid shrinks to its bad line" {
     "class C{i}:\n  def f():\n    if a:\n      {if i == 321 { "BUG" } else { "x" }}\n    y\n"
   })
 
-  run = shrink_as(:indented, classes.join(""), is_python_with_bug)
-  expect run.smallest == "BUG" and run.offers.size < 200
+  run = shrink(classes.join(""), is_python_with_bug, :indented)
+  expect run.smallest == "BUG" and run.offer_count < 200
 }
 
 test "as tags, elements are removed, emptied and unwrapped, and attributes are removed" {
@@ -397,17 +398,17 @@ test "as tags, elements are removed, emptied and unwrapped, and attributes are r
 expect structure_offers(:tags, "f(x) [y]") == []
 
 test "a nest of elements that has to be deep is cut down without an offer for each level" {
-  run = shrink_as(:tags, "<a>".repeat(2000) + "</a>".repeat(2000), text => {
+  run = shrink("<a>".repeat(2000) + "</a>".repeat(2000), text => {
     depth = text.count("<a>")
     depth >= 100 and text == "<a>".repeat(depth) + "</a>".repeat(depth)
-  })
+  }, :tags)
 
-  expect run.offers[..50].any(((_, offer)) => offer == "<a>".repeat(129) + "</a>".repeat(129))
+  expect run.offers()[..50].any(((_, offer)) => offer == "<a>".repeat(129) + "</a>".repeat(129))
   expect run.smallest.count("<a>") == 100
 }
 
 test "a text that's malformed, or in another format, still shrinks all the way" {
-  run = shrink_as(each(Format.all), `it's ("a BUG") <b`, text => text.contains("BUG"))
+  run = shrink(`it's ("a BUG") <b`, text => text.contains("BUG"), each(Format.all))
   expect run.smallest == "BUG"
 }
 
@@ -424,13 +425,13 @@ test "thousands of needless parts don't cost an offer each" {
   )
   text =
     List.filled_by(3000, i => part.replace("N", if i == 1234 { "BUG" } else { "{i}" })).join("")
-  run = shrink_as(format, text, offer => offer.contains("BUG"))
-  expect run.smallest == "BUG" and run.offers.size <= 100
+  run = shrink(text, offer => offer.contains("BUG"), format)
+  expect run.smallest == "BUG" and run.offer_count <= 100
 }
 
 test "a later round empties a string that only a word kept full" {
-  run = shrink_as(:braces, "'a b' use", text => text is "'a b' " | "'a b'" | "''")
-  expect run.smallest == "''" and run.offers.has(("structure", "''"))
+  run = shrink("'a b' use", text => text is "'a b' " | "'a b'" | "''", :braces)
+  expect run.smallest == "''" and run.offers().has(("structure", "''"))
 }
 
 // A generated text, and the format to read it in.
@@ -468,7 +469,7 @@ test "a complete example is one by the rules of its format, and by those of none
   seed: u8,
 ) {
   (format, original) = sample.read()
-  smallest = shrink_as(format, original, text => is_unlucky(text.bytes, seed)).smallest
+  smallest = shrink(original, text => is_unlucky(text.bytes, seed), format).smallest
   for smaller in model_tries(format, smallest) + model.single_removals(smallest) {
     expect not is_unlucky(smaller.bytes, seed)
   }
@@ -479,45 +480,19 @@ test "the stage never removes one end of something and leaves the other" (
   seed: u8,
 ) {
   (format, original) = sample.read()
-  var best = copy original, position = start(best.bytes, format)
-  while propose(best.bytes, position, format) is some(proposal) {
-    position = proposal.position
-    if position.stage() == "structure" {
-      for places in model_ends(format, best.bytes) {
-        removed = places.count(at => proposal.cuts.any(cut => cut.start <= at < cut.end))
+  for attempt in shrink(original, text => is_unlucky(text.bytes, seed), format).tries {
+    if attempt.stage == "structure" {
+      for places in model_ends(format, attempt.example.bytes) {
+        removed = places.count(at => attempt.cuts.any(cut => cut.start <= at < cut.end))
         expect removed == 0 or removed == places.size
       }
     }
 
-    offer = cuts.without(best.bytes, proposal.cuts)
-    expect model.leaves_out_whole_characters(offer, best)
-    if is_unlucky(offer, seed) { best = offer.utf8_lossy() }
+    expect model.leaves_out_whole_characters(attempt.text().bytes, attempt.example)
   }
 }
 
 // ## One line among many
-
-// Fails unless the search is complete within this many offers, counting the submitted text's.
-// Returns the example. The offers would take too much memory to keep, as `shrink` does.
-fn shrink_within(
-  max_offers: Int,
-  format: Format?,
-  original: Str,
-  shows_failure: fn(Str) -> Bool,
-  from: Position? = none,
-) -> Text {
-  var best = copy original, position = from else start(original.bytes, format)
-  var judged = Set.of([sha256.sha256(original)])
-  while propose(best.bytes, position, format) is some(proposal) {
-    position = proposal.position
-    offer =
-      cuts.without(best.bytes, proposal.cuts).into_text() else panic("a character was divided")
-    if judged.add(sha256.sha256(offer)) and shows_failure(offer) { best = offer }
-    expect judged.size <= max_offers
-  }
-
-  best
-}
 
 fn access_log(bad: Int) -> Text {
   List
@@ -534,7 +509,7 @@ fn each_format() -> Format? {
 
 test "a log of 20,000 lines shrinks to its bad line" {
   set_time_limit(120s)
-  example = shrink_within(1000, each_format(), access_log(each(19_999, 0, 10_000)), has_no_size)
+  example = shrink_within(1000, access_log(each(19_999, 0, 10_000)), has_no_size, each_format())
   expect example.lines().size == 1 and example.size < 30
 }
 
@@ -542,7 +517,7 @@ test "JSON Lines shrink to their bad line" {
   set_time_limit(120s)
   text =
     List.filled_by(11_999, i => "\{\"id\":{i},\"n\":1}\n").join("") + "\{\"id\":0,\"n\":1e999}\n"
-  example = shrink_within(1000, each(none, some(Format.braces)), text, has_bad_record)
+  example = shrink_within(1000, text, has_bad_record, each(none, some(Format.braces)))
   expect example.lines().size == 1 and example.size <= 16
 }
 
@@ -555,9 +530,9 @@ test "JSON whose lines can't go by themselves still shrinks in few offers" {
   format = each(none, some(Format.braces))
   expect shrink_within(
     200,
-    format,
     text,
     offer => has_bad_number(offer, allow_duplicates: true),
+    format,
   ).size <= 10
 }
 
@@ -574,25 +549,19 @@ test "when any line can go but one, they don't use up my verdicts, whatever is i
   after = levels.reversed().map(level => level.after).join("") + markup_model.text_of(markup)
   lines = List.filled_by(2000, i => "{before}{i}{after}".replace("\n", " ") + "\n")
   whole_lines = Set.of(lines)
-  alone = shrink_as(format, lines[bad], _ => false).offers.size
-  example = shrink_within(alone + 150, format, lines.join(""), text => {
+  alone = shrink(lines[bad], _ => false, format).offer_count
+  example = shrink_within(alone + 150, lines.join(""), text => {
     text.contains(lines[bad])
       and text.ends_with("\n")
       and text[..text.size - 1].split('\n').all(line => whole_lines.has("{line}\n"))
-  })
+  }, format)
 
   expect example == lines[bad]
 }
 
-// Returns the stage and the cuts of each try, when none is confirmed.
-fn first_tries(count: Size, text: Str, from: Position) -> List<(Text, List<Span>)> {
-  var position = from, tries = List<(Text, List<Span>)>()
-  while tries.size < count and propose(text.bytes, position) is some(proposal) {
-    position = proposal.position
-    tries.push((position.stage(), proposal.cuts.value))
-  }
-
-  tries
+// Returns the stage and the cuts of each of the first tries, when none is confirmed.
+fn first_tries(count: Size, text: Str, from: Position) -> List<(Str, List<Span>)> {
+  shrink(text, _ => false, from: from).tries[..count].map(it => (it.stage, it.cuts.value))
 }
 
 test "groups have the first turn, and then they and lines each go on from where they were" {
@@ -617,7 +586,7 @@ test "a bad word comes out of 100,000 levels" {
   (format, opener, closer) =
     each((none, "[", "]"), (some(Format.braces), "[", "]"), (some(:tags), "<a>", "</a>"))
   text = opener.repeat(100_000) + "BUG" + closer.repeat(100_000)
-  expect shrink_within(1000, format, text, has_balanced_bug) == "BUG"
+  expect shrink_within(1000, text, has_balanced_bug, format) == "BUG"
 }
 
 type Depth = Int where 0 <= it <= 300
@@ -637,7 +606,7 @@ test "wherever a bad word is in a nest, levels that it doesn't need don't cost a
   fork =
     "{before.repeat(50)}{bottom}{after.repeat(50)}{before.repeat(beside)}{after.repeat(beside)}"
   text = "{before.repeat(250 + above)}{fork}{after.repeat(250 + above)}"
-  expect shrink_within(600, format, text, has_balanced_bug) == "BUG"
+  expect shrink_within(600, text, has_balanced_bug, format) == "BUG"
 }
 
 // The positions are as a build that went a level at a time saved them.
@@ -645,5 +614,5 @@ test "a search that an earlier build began doesn't go on a level at a time" {
   (pass, depth) = each((Pass.contents, 1500), (:look_ahead, 64), (:inner_groups, 0))
   text = "[".repeat(2000) + "BUG" + "]".repeat(2000)
   saved = Position { size_before_round: text.size, pass, depth }
-  expect shrink_within(1000, none, text, has_balanced_bug, saved) == "BUG"
+  expect shrink_within(1000, text, has_balanced_bug, from: saved) == "BUG"
 }
