@@ -60,6 +60,26 @@ fn shrink_within(
   run.smallest
 }
 
+fn expect_every_unit_tried(text: Str) {
+  offered = shrink(text, _ => false).offers().map(((_, offer)) => offer)
+  for smaller in model.single_removals(text) { expect offered.has(smaller) }
+}
+
+// Nests are generated from these. Each has one pair of square brackets.
+table Level  | before: Str | after: Str {
+  bare       | "["         | "]"
+  labeled    | "k: ["      | "],"
+  in_object  | `{"a":[`    | "]}"
+  with_calls | "f(x), ["   | "] g(y);"
+  own_lines  | "[1,\r\n"   | "\n]"
+}
+
+type Count = Int where 1 <= it <= 16
+
+type Place = Int where 0 <= it < 2000
+
+// ## What a round tries
+
 test "groups are tried first, then lines, then words" {
   run = shrink("f(x) y\nz", _ => false)
   expect run.offers()[..9] == [
@@ -91,11 +111,42 @@ test "a later round removes a group that only a word kept in place" {
   expect run.smallest == "BUG"
 }
 
+test "a window of bracket groups is never wider than the limit" {
+  text = "(a) ".repeat(max_groups_per_offer + 1)
+  position = Position { ..start(text.bytes), pass: :contents }
+  expect propose(text.bytes, position)?.cuts.size == max_groups_per_offer
+}
+
+test "no single unit can be removed from the result" (pieces: List<Piece>, seed: u8) {
+  original = model.text_of(pieces.first_items(24))
+  smallest = shrink(original, text => is_unlucky(text.bytes, seed)).smallest
+  for smaller in model.single_removals(smallest) { expect not is_unlucky(smaller.bytes, seed) }
+}
+
+// A result is usually tiny, and lacks most kinds of unit. Here it's the whole text.
+test "if nothing can be removed, every single unit has been tried" (pieces: [Piece; 24]) {
+  expect_every_unit_tried(model.text_of(pieces))
+}
+
+test "no offer divides a character or a CR LF" (pieces: [Piece; 16], seed: u8) {
+  for attempt in shrink(model.text_of(pieces), text => is_unlucky(text.bytes, seed)).tries {
+    expect model.leaves_out_whole_characters(attempt.text().bytes, attempt.example)
+  }
+}
+
+// ## Finding the bad part among many
+
 test "one bad line in 10,000 is found in a few dozen offers" {
   lines = List.filled_by(10_000, i => "line {i}\n")
   run = shrink(lines.join(""), text => text.contains("line 4321\n"))
   expect run.smallest == "line 4321\n"
   expect run.offer_count <= 40
+}
+
+test "a failure that needs many equal lines is narrowed without going through each line" {
+  run = shrink("\n".repeat(5_000), text => text.size >= 3_001)
+  expect run.smallest.size == 3_001
+  expect run.offer_count <= 40 and run.tries.count(it => not it.is_offered) <= 40
 }
 
 test "JSON that has to stay valid shrinks in few offers, with or without line breaks" {
@@ -110,10 +161,128 @@ test "JSON that has to stay valid shrinks in few offers, with or without line br
   expect run.offer_count <= 200
 }
 
-test "a failure that needs many equal lines is narrowed without going through each line" {
-  run = shrink("\n".repeat(5_000), text => text.size >= 3_001)
-  expect run.smallest.size == 3_001
-  expect run.offer_count <= 40 and run.tries.count(it => not it.is_offered) <= 40
+test "one bad record in 2,000 is found and unwrapped in few offers" {
+  (bad, size, too_many) = each((0, 27, 272), (1234, 30, 272), (1999, 27, 198))
+  records = List.filled_by(2000, i => {
+    width = if i == bad { "1e999" } else { "7" }
+    "\{\"id\":{i},\"tags\":[{i},{i + 1}],\"size\":\{\"width\":{width}}}"
+  })
+
+  run = shrink("[{records.join(",")}]", has_bad_number)
+  expect run.smallest.size <= size and run.offer_count < too_many
+}
+
+test "a group with 2,000 groups in it doesn't cost an offer for each" (level: Level, bad: Place) {
+  inner = List.filled_by(2000, i => {
+    "{level.before}{if i == bad { "BUG" } else { "{i}" }}{level.after}"
+  })
+
+  // Each inner group could stand in for the outer one, if it weren't for the word beside it.
+  run = shrink("(needed {inner.join(" ")})", text => {
+    text.contains("needed") and has_balanced_bug(text)
+  })
+
+  expect run.smallest.size <= 10 and run.offer_count <= 150
+}
+
+// ## Turns on lines
+
+// Returns the stage and the cuts of each of the first tries, when none is confirmed.
+fn first_tries(count: Size, text: Str, from: Position) -> List<(Str, List<Span>)> {
+  shrink(text, _ => false, from: from).tries[..count].map(it => (it.stage, it.cuts.value))
+}
+
+test "groups have the first turn, and then they and lines each go on from where they were" {
+  text = List.filled_by(100, i => "({i})\n").join("")
+  tries = first_tries(128, text, start(text.bytes))
+  lines = first_tries(32, text, Position { ..start(text.bytes), pass: :lines })
+  expect tries[48..64] + tries[112..] == lines
+  expect (tries[..48] + tries[64..112]).all(((stage, _)) => stage == "brackets")
+  expect tries[47].1 == brackets.groups(text.bytes, 0)[16..20]
+  expect tries[64].1 == brackets.groups(text.bytes, 0)[12..16]
+}
+
+// Lines have had turns by then, and those mustn't stand in for the round's own pass.
+test "taking turns leaves no unit untried" {
+  expect_every_unit_tried(List.filled_by(each(8, 20, 40), i => "f({i}) [a]\n").join(""))
+}
+
+fn access_log(bad: Int) -> Text {
+  List
+    .filled_by(20_000, i => {
+      size = if i == bad { "-" } else { "512" }
+      "10.0.0.1 - - [09/Jan/2027:03:00:00 +0000] \"GET /{i} HTTP/1.1\" 200 {size}\n"
+    })
+    .join("")
+}
+
+fn each_format() -> Format? {
+  each(none, some(Format.braces), some(:indented), some(:tags))
+}
+
+test "a log of 20,000 lines shrinks to its bad line" {
+  set_time_limit(120s)
+  example = shrink_within(1000, access_log(each(19_999, 0, 10_000)), has_no_size, each_format())
+  expect example.lines().size == 1 and example.size < 30
+}
+
+test "JSON Lines shrink to their bad line" {
+  set_time_limit(120s)
+  text =
+    List.filled_by(11_999, i => "\{\"id\":{i},\"n\":1}\n").join("") + "\{\"id\":0,\"n\":1e999}\n"
+  example = shrink_within(1000, text, has_bad_record, each(none, some(Format.braces)))
+  expect example.lines().size == 1 and example.size <= 16
+}
+
+test "JSON whose lines can't go by themselves still shrinks in few offers" {
+  records = List.filled_by(2000, i => {
+    "\{\n\"id\":{i},\n\"n\":{if i == 1234 { "1e999" } else { "1" }}\n}"
+  })
+
+  text = "[\n{records.join(",\n")}\n]"
+  format = each(none, some(Format.braces))
+  expect shrink_within(
+    200,
+    text,
+    offer => has_bad_number(offer, allow_duplicates: true),
+    format,
+  ).size <= 10
+}
+
+// Whatever a line is made of, the reporter accepts no text in which one is damaged. So each try
+// that isn't on whole lines is a verdict wasted.
+test "when any line can go but one, they don't use up my verdicts, whatever is in them" (
+  format: Format?,
+  source: [source_model.Piece; 4],
+  markup: [markup_model.Piece; 3],
+  levels: [Level; 2],
+  bad: Place,
+) {
+  before = source_model.text_of(source) + levels.map(level => level.before).join("")
+  after = levels.reversed().map(level => level.after).join("") + markup_model.text_of(markup)
+  lines = List.filled_by(2000, i => "{before}{i}{after}".replace("\n", " ") + "\n")
+  whole_lines = Set.of(lines)
+  alone = shrink(lines[bad], _ => false, format).offer_count
+  example = shrink_within(alone + 150, lines.join(""), text => {
+    text.contains(lines[bad])
+      and text.ends_with("\n")
+      and text[..text.size - 1].split('\n').all(line => whole_lines.has("{line}\n"))
+  }, format)
+
+  expect example == lines[bad]
+}
+
+// ## Nests
+
+test "every unit is tried in a deep nest, and among equal neighbors" {
+  expect_every_unit_tried(
+    each("{"k: [f(".repeat(10)}x{"), y];".repeat(10)}", "a a a b\r\na a a b\r\n()()(a)(a)(b)==-")
+  )
+}
+
+test "looking ahead in a nest skips no level" {
+  depth = each(15, 16, 17, 32, 33, 34, 70)
+  expect_every_unit_tried("{"(a".repeat(depth)}{"b)".repeat(depth)}")
 }
 
 // Returns the size of the example after this many offers, for a parser whose stack overflows on
@@ -133,15 +302,6 @@ test "a nest that overflows a parser's stack is cut down without an offer for ea
   expect nest_size_after(50, text, fatal_depth: 1000) < 4000
 }
 
-// Each has one pair of square brackets.
-table Level  | before: Str | after: Str {
-  bare       | "["         | "]"
-  labeled    | "k: ["      | "],"
-  in_object  | `{"a":[`    | "]}"
-  with_calls | "f(x), ["   | "] g(y);"
-  own_lines  | "[1,\r\n"   | "\n]"
-}
-
 type FatalDepth = Int where 300 <= it <= 1000
 
 test "however deep a nest has to be, few offers bring it within twice that" (
@@ -156,43 +316,59 @@ test "however deep a nest has to be, few offers bring it within twice that" (
   expect nest_size_after(200, text, fatal_depth) <= 2 * needed_size
 }
 
-test "a window of bracket groups is never wider than the limit" {
-  text = "(a) ".repeat(max_groups_per_offer + 1)
-  position = Position { ..start(text.bytes), pass: :contents }
-  expect propose(text.bytes, position)?.cuts.size == max_groups_per_offer
+test "a nest of elements that has to be deep is cut down without an offer for each level" {
+  run = shrink("<a>".repeat(2000) + "</a>".repeat(2000), text => {
+    depth = text.count("<a>")
+    depth >= 100 and text == "<a>".repeat(depth) + "</a>".repeat(depth)
+  }, :tags)
+
+  expect run.offers()[..50].any(((_, offer)) => offer == "<a>".repeat(129) + "</a>".repeat(129))
+  expect run.smallest.count("<a>") == 100
 }
 
-test "no single unit can be removed from the result" (pieces: List<Piece>, seed: u8) {
-  original = model.text_of(pieces.first_items(24))
-  smallest = shrink(original, text => is_unlucky(text.bytes, seed)).smallest
-  for smaller in model.single_removals(smallest) { expect not is_unlucky(smaller.bytes, seed) }
+expect shrink("((((BUG))))", has_balanced_bug).smallest == "BUG"
+
+test "a bad number comes out of 200 levels of JSON" {
+  run = shrink(`{"a":[`.repeat(100) + "1e999" + "]}".repeat(100), has_bad_number)
+  expect run.smallest.size <= 10 and run.offer_count < 1000
 }
 
-// A result is usually tiny, and lacks most kinds of unit. Here it's the whole text.
-test "if nothing can be removed, every single unit has been tried" (pieces: [Piece; 24]) {
-  expect_every_unit_tried(model.text_of(pieces))
+test "any nest is taken from around a bad word, in a few offers for each level" (
+  levels: [Level; 3],
+  count: Count,
+) {
+  before = levels.map(level => level.before).join("").repeat(count)
+  after = levels.reversed().map(level => level.after).join("").repeat(count)
+  run = shrink("{before}call(BUG){after}", has_balanced_bug)
+  expect run.smallest == "BUG" and run.offer_count <= 30 + 10 * before.count("[")
 }
 
-test "every unit is tried in a deep nest, and among equal neighbors" {
-  expect_every_unit_tried(
-    each("{"k: [f(".repeat(10)}x{"), y];".repeat(10)}", "a a a b\r\na a a b\r\n()()(a)(a)(b)==-")
-  )
+test "a bad word comes out of 100,000 levels" {
+  set_time_limit(120s)
+  (format, opener, closer) =
+    each((none, "[", "]"), (some(Format.braces), "[", "]"), (some(:tags), "<a>", "</a>"))
+  text = opener.repeat(100_000) + "BUG" + closer.repeat(100_000)
+  expect shrink_within(1000, text, has_balanced_bug, format) == "BUG"
 }
 
-test "looking ahead in a nest skips no level" {
-  depth = each(15, 16, 17, 32, 33, 34, 70)
-  expect_every_unit_tried("{"(a".repeat(depth)}{"b)".repeat(depth)}")
-}
+type Depth = Int where 0 <= it <= 300
 
-fn expect_every_unit_tried(text: Str) {
-  offered = shrink(text, _ => false).offers().map(((_, offer)) => offer)
-  for smaller in model.single_removals(text) { expect offered.has(smaller) }
-}
-
-test "no offer divides a character or a CR LF" (pieces: [Piece; 16], seed: u8) {
-  for attempt in shrink(model.text_of(pieces), text => is_unlucky(text.bytes, seed)).tries {
-    expect model.leaves_out_whole_characters(attempt.text().bytes, attempt.example)
-  }
+// The word is under 600 levels or more. It may have others below it, and a deeper nest beside it.
+test "wherever a bad word is in a nest, levels that it doesn't need don't cost an offer each" (
+  format: Format?,
+  levels: [Level; 2],
+  depths: [Depth; 3],
+  has_elements: Bool,
+) {
+  (opener, closer) = if format == :tags and has_elements { ("<a>", "</a>") } else { ("", "") }
+  before = levels.map(level => level.before + opener).join("")
+  after = levels.reversed().map(level => closer + level.after).join("")
+  [above, below, beside] = depths
+  bottom = "(BUG){before.repeat(below)}{after.repeat(below)}"
+  fork =
+    "{before.repeat(50)}{bottom}{after.repeat(50)}{before.repeat(beside)}{after.repeat(beside)}"
+  text = "{before.repeat(250 + above)}{fork}{after.repeat(250 + above)}"
+  expect shrink_within(600, text, has_balanced_bug, format) == "BUG"
 }
 
 // ## Long runs of letters and digits
@@ -227,8 +403,6 @@ table Letter  | text: Str {
   four_bytes  | "𠮷"
 }
 
-type Count = Int where 1 <= it <= 16
-
 // Two runs of up to 128 bytes each, with whatever comes after them.
 type Runs = [([(Letter, Count); 2], Piece); 2]
 
@@ -251,59 +425,6 @@ test "only long runs are divided, until no character can go from one" (runs: Run
   }
 
   for smaller in model.single_removals(run.smallest) { expect not is_unlucky(smaller.bytes, seed) }
-}
-
-// ## Brackets that the failure doesn't need
-
-expect shrink("((((BUG))))", has_balanced_bug).smallest == "BUG"
-
-test "a bad number comes out of 200 levels of JSON" {
-  run = shrink(`{"a":[`.repeat(100) + "1e999" + "]}".repeat(100), has_bad_number)
-  expect run.smallest.size <= 10 and run.offer_count < 1000
-}
-
-// The size and the count of offers are those of a search that only removes groups whole.
-test "unwrapping one record of 2,000 at most doubles the offers" {
-  (bad, size, offer_count) = each((0, 27, 136), (1234, 30, 136), (1999, 27, 99))
-  records = List.filled_by(2000, i => {
-    width = if i == bad { "1e999" } else { "7" }
-    "\{\"id\":{i},\"tags\":[{i},{i + 1}],\"size\":\{\"width\":{width}}}"
-  })
-
-  run = shrink("[{records.join(",")}]", has_bad_number)
-  expect run.smallest.size <= size and run.offer_count < 2 * offer_count
-}
-
-test "any nest is taken from around a bad word, in a few offers for each level" (
-  levels: [Level; 3],
-  count: Count,
-) {
-  before = levels.map(level => level.before).join("").repeat(count)
-  after = levels.reversed().map(level => level.after).join("").repeat(count)
-  run = shrink("{before}call(BUG){after}", has_balanced_bug)
-  expect run.smallest == "BUG" and run.offer_count <= 30 + 10 * before.count("[")
-}
-
-type Place = Int where 0 <= it < 2000
-
-test "a group with 2,000 groups in it doesn't cost an offer for each" (level: Level, bad: Place) {
-  inner = List.filled_by(2000, i => {
-    "{level.before}{if i == bad { "BUG" } else { "{i}" }}{level.after}"
-  })
-
-  // Each inner group could stand in for the outer one, if it weren't for the word beside it.
-  run = shrink("(needed {inner.join(" ")})", text => {
-    text.contains("needed") and has_balanced_bug(text)
-  })
-
-  expect run.smallest.size <= 10 and run.offer_count <= 150
-}
-
-// The position is as a build that couldn't unwrap groups saved it.
-test "a round that an earlier build began doesn't end with brackets that can go" {
-  pass = each(Pass.entries, :groups, :contents, :look_ahead, :lines, :words, :tokens)
-  saved = Position { size_before_round: 7, pass, depth: if pass is :look_ahead { 32 } else { 0 } }
-  expect shrink("((BUG))", has_balanced_bug, from: saved).smallest == "BUG"
 }
 
 // ## The structure stage
@@ -351,7 +472,7 @@ test "as braces, JSON with brackets in its strings shrinks in few offers" {
   expect run.smallest.size <= 10 and run.offer_count < 300
 }
 
-test "with no format, that JSON takes as many offers as it did before there were formats" {
+test "with no format, the brackets in those strings count, and that JSON takes 8,693 offers" {
   set_time_limit(120s)
   run = shrink(json_with_smiles(), text => has_bad_number(text, allow_duplicates: true))
   expect 1 + run.offer_count == 8693
@@ -396,16 +517,6 @@ test "as tags, elements are removed, emptied and unwrapped, and attributes are r
 }
 
 expect structure_offers(:tags, "f(x) [y]") == []
-
-test "a nest of elements that has to be deep is cut down without an offer for each level" {
-  run = shrink("<a>".repeat(2000) + "</a>".repeat(2000), text => {
-    depth = text.count("<a>")
-    depth >= 100 and text == "<a>".repeat(depth) + "</a>".repeat(depth)
-  }, :tags)
-
-  expect run.offers()[..50].any(((_, offer)) => offer == "<a>".repeat(129) + "</a>".repeat(129))
-  expect run.smallest.count("<a>") == 100
-}
 
 test "a text that's malformed, or in another format, still shrinks all the way" {
   run = shrink(`it's ("a BUG") <b`, text => text.contains("BUG"), each(Format.all))
@@ -492,125 +603,17 @@ test "the stage never removes one end of something and leaves the other" (
   }
 }
 
-// ## One line among many
+// ## Outdated rounds
+//
+// These positions are of edition 0, whose rounds may lack passes.
 
-fn access_log(bad: Int) -> Text {
-  List
-    .filled_by(20_000, i => {
-      size = if i == bad { "-" } else { "512" }
-      "10.0.0.1 - - [09/Jan/2027:03:00:00 +0000] \"GET /{i} HTTP/1.1\" 200 {size}\n"
-    })
-    .join("")
+test "an outdated round isn't the last, so it doesn't end with brackets that can go" {
+  pass = each(Pass.entries, :groups, :contents, :look_ahead, :lines, :words, :tokens)
+  saved = Position { size_before_round: 7, pass, depth: if pass is :look_ahead { 32 } else { 0 } }
+  expect shrink("((BUG))", has_balanced_bug, from: saved).smallest == "BUG"
 }
 
-fn each_format() -> Format? {
-  each(none, some(Format.braces), some(:indented), some(:tags))
-}
-
-test "a log of 20,000 lines shrinks to its bad line" {
-  set_time_limit(120s)
-  example = shrink_within(1000, access_log(each(19_999, 0, 10_000)), has_no_size, each_format())
-  expect example.lines().size == 1 and example.size < 30
-}
-
-test "JSON Lines shrink to their bad line" {
-  set_time_limit(120s)
-  text =
-    List.filled_by(11_999, i => "\{\"id\":{i},\"n\":1}\n").join("") + "\{\"id\":0,\"n\":1e999}\n"
-  example = shrink_within(1000, text, has_bad_record, each(none, some(Format.braces)))
-  expect example.lines().size == 1 and example.size <= 16
-}
-
-test "JSON whose lines can't go by themselves still shrinks in few offers" {
-  records = List.filled_by(2000, i => {
-    "\{\n\"id\":{i},\n\"n\":{if i == 1234 { "1e999" } else { "1" }}\n}"
-  })
-
-  text = "[\n{records.join(",\n")}\n]"
-  format = each(none, some(Format.braces))
-  expect shrink_within(
-    200,
-    text,
-    offer => has_bad_number(offer, allow_duplicates: true),
-    format,
-  ).size <= 10
-}
-
-// Whatever a line is made of, the reporter accepts no text in which one is damaged. So each try
-// that isn't on whole lines is a verdict wasted.
-test "when any line can go but one, they don't use up my verdicts, whatever is in them" (
-  format: Format?,
-  source: [source_model.Piece; 4],
-  markup: [markup_model.Piece; 3],
-  levels: [Level; 2],
-  bad: Place,
-) {
-  before = source_model.text_of(source) + levels.map(level => level.before).join("")
-  after = levels.reversed().map(level => level.after).join("") + markup_model.text_of(markup)
-  lines = List.filled_by(2000, i => "{before}{i}{after}".replace("\n", " ") + "\n")
-  whole_lines = Set.of(lines)
-  alone = shrink(lines[bad], _ => false, format).offer_count
-  example = shrink_within(alone + 150, lines.join(""), text => {
-    text.contains(lines[bad])
-      and text.ends_with("\n")
-      and text[..text.size - 1].split('\n').all(line => whole_lines.has("{line}\n"))
-  }, format)
-
-  expect example == lines[bad]
-}
-
-// Returns the stage and the cuts of each of the first tries, when none is confirmed.
-fn first_tries(count: Size, text: Str, from: Position) -> List<(Str, List<Span>)> {
-  shrink(text, _ => false, from: from).tries[..count].map(it => (it.stage, it.cuts.value))
-}
-
-test "groups have the first turn, and then they and lines each go on from where they were" {
-  text = List.filled_by(100, i => "({i})\n").join("")
-  tries = first_tries(128, text, start(text.bytes))
-  lines = first_tries(32, text, Position { ..start(text.bytes), pass: :lines })
-  expect tries[48..64] + tries[112..] == lines
-  expect (tries[..48] + tries[64..112]).all(((stage, _)) => stage == "brackets")
-  expect tries[47].1 == brackets.groups(text.bytes, 0)[16..20]
-  expect tries[64].1 == brackets.groups(text.bytes, 0)[12..16]
-}
-
-// Lines have had turns by then, and those mustn't stand in for the round's own pass.
-test "taking turns leaves no unit untried" {
-  expect_every_unit_tried(List.filled_by(each(8, 20, 40), i => "f({i}) [a]\n").join(""))
-}
-
-// ## Deep nests
-
-test "a bad word comes out of 100,000 levels" {
-  set_time_limit(120s)
-  (format, opener, closer) =
-    each((none, "[", "]"), (some(Format.braces), "[", "]"), (some(:tags), "<a>", "</a>"))
-  text = opener.repeat(100_000) + "BUG" + closer.repeat(100_000)
-  expect shrink_within(1000, text, has_balanced_bug, format) == "BUG"
-}
-
-type Depth = Int where 0 <= it <= 300
-
-// The word is under 600 levels or more. It may have others below it, and a deeper nest beside it.
-test "wherever a bad word is in a nest, levels that it doesn't need don't cost an offer each" (
-  format: Format?,
-  levels: [Level; 2],
-  depths: [Depth; 3],
-  has_elements: Bool,
-) {
-  (opener, closer) = if format == :tags and has_elements { ("<a>", "</a>") } else { ("", "") }
-  before = levels.map(level => level.before + opener).join("")
-  after = levels.reversed().map(level => closer + level.after).join("")
-  [above, below, beside] = depths
-  bottom = "(BUG){before.repeat(below)}{after.repeat(below)}"
-  fork =
-    "{before.repeat(50)}{bottom}{after.repeat(50)}{before.repeat(beside)}{after.repeat(beside)}"
-  text = "{before.repeat(250 + above)}{fork}{after.repeat(250 + above)}"
-  expect shrink_within(600, text, has_balanced_bug, format) == "BUG"
-}
-
-// The positions are as a build that went a level at a time saved them.
-test "a search that an earlier build began doesn't go on a level at a time" {
+test "an outdated round that's deep in a nest doesn't go on a level at a time" {
   (pass, depth) = each((Pass.contents, 1500), (:look_ahead, 64), (:inner_groups, 0))
   text = "[".repeat(2000) + "BUG" + "]".repeat(2000)
   saved = Position { size_before_round: text.size, pass, depth }
