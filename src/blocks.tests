@@ -1,4 +1,4 @@
-fn parts(text: Str, spans: [Span]) -> List<Str> { spans.map(span => text[span.start..span.end]) }
+import ./spans { parts }
 
 fn statements_in(text: Str) -> List<Str> { parts(text, statements(text.bytes)) }
 

@@ -1,15 +1,16 @@
 import ./model
+import ./spans { parts }
 
-fn parts(text: Str, depth: Size, find: fn([u8], Size) -> List<Span>) -> List<Str> {
-  find(text.bytes, depth).map(span => text[span.start..span.end])
-}
+fn groups_in(text: Str, depth: Size) -> List<Str> { parts(text, groups(text.bytes, depth)) }
+fn contents_in(text: Str, depth: Size) -> List<Str> { parts(text, contents(text.bytes, depth)) }
+fn entries_in(text: Str, depth: Size) -> List<Str> { parts(text, entries(text.bytes, depth)) }
 
-expect parts(`a(b[c]){}d`, 0, groups) == ["(b[c])", `{}`]
-expect parts(`a(b[c]){}d`, 1, groups) == ["[c]"]
-expect parts(`a(b[c]){}d`, 2, groups) == []
-expect parts(`a(b[c]){}d`, 0, contents) == ["b[c]"]
-expect parts(`{"a":1,"b":[2],"c":{}}`, 1, entries) == [`"b":[2],`, `"c":{}`]
-expect parts("x\n  f(1); g(2)(3)", 0, entries) == ["  f(1);", " g(2)", "(3)"]
+expect groups_in(`a(b[c]){}d`, 0) == ["(b[c])", `{}`]
+expect groups_in(`a(b[c]){}d`, 1) == ["[c]"]
+expect groups_in(`a(b[c]){}d`, 2) == []
+expect contents_in(`a(b[c]){}d`, 0) == ["b[c]"]
+expect entries_in(`{"a":1,"b":[2],"c":{}}`, 1) == [`"b":[2],`, `"c":{}`]
+expect entries_in("x\n  f(1); g(2)(3)", 0) == ["  f(1);", " g(2)", "(3)"]
 
 // Returns the text that's left by each way to unwrap something.
 fn unwrapped(text: Str, find: fn([u8]) -> List<Span>) -> List<Text> {
@@ -38,10 +39,10 @@ test lifted {
 }
 
 test "stray brackets are in no group, and don't hide the groups near them" {
-  expect parts("((a) [b]", 0, groups) == ["(a)", "[b]"]
-  expect parts("(a)) [b]", 0, groups) == ["(a)", "[b]"]
-  expect parts("([(a))] (b)", 0, groups) == ["(a)", "(b)"]
-  expect parts("(x(a)", 0, entries) == ["x(a)"]
+  expect groups_in("((a) [b]", 0) == ["(a)", "[b]"]
+  expect groups_in("(a)) [b]", 0) == ["(a)", "[b]"]
+  expect groups_in("([(a))] (b)", 0) == ["(a)", "(b)"]
+  expect entries_in("(x(a)", 0) == ["x(a)"]
 }
 
 fn expect_model_agrees(text: Str) {
@@ -52,8 +53,8 @@ fn expect_model_agrees(text: Str) {
     })
 
     expect groups(text.bytes, depth) == expected
-    expect parts(text, depth, entries).all(part => model.is_balanced(part.bytes))
-    expect parts(text, depth, contents).all(part => model.is_balanced(part.bytes))
+    expect entries_in(text, depth).all(part => model.is_balanced(part.bytes))
+    expect contents_in(text, depth).all(part => model.is_balanced(part.bytes))
 
     found = entries(text.bytes, depth)
     for at in 1..found.size { expect found[at - 1].end <= found[at].start }

@@ -1,4 +1,5 @@
 import ./source_model { Piece }
+import ./spans { parts }
 
 // Shows each byte of a literal as a tilde, apart from a quote.
 fn shown(format: Format, text: Str) -> Text {
@@ -20,12 +21,14 @@ test shown {
   :indented, "'''a' b"                  => "'''a' b"
 }
 
-fn parts(text: Str, format: Format, find: fn([u8], Format) -> List<Span>) -> List<Str> {
-  find(text.bytes, format).map(span => text[span.start..span.end])
+fn comments_in(format: Format, text: Str) -> List<Str> { parts(text, comments(text.bytes, format)) }
+
+fn strings_in(format: Format, text: Str) -> List<Str> {
+  parts(text, string_contents(text.bytes, format))
 }
 
-expect parts("/*a*/'b'//c\r\n#d", :braces, comments) == ["/*a*/", "//c"]
-expect parts(`"" 'a' """b""" '''''' #'c'`, :indented, string_contents) == ["a", "b"]
+expect comments_in(:braces, "/*a*/'b'//c\r\n#d") == ["/*a*/", "//c"]
+expect strings_in(:indented, `"" 'a' """b""" '''''' #'c'`) == ["a", "b"]
 
 fn expect_model_agrees(text: Str, format: Format) {
   found = all_literals(text.bytes, format).map(literal => source_model.Literal {

@@ -1,20 +1,23 @@
-fn parts(text: Str, divide_text: fn([u8]) -> List<Span>) -> List<Text> {
-  divide_text(text.bytes).map(span => text.bytes[span.start..span.end].utf8_lossy())
-}
+import ./spans { parts }
 
-expect parts("", lines) == []
-expect parts("a b\r\n\nc", lines) == ["a b\r\n", "\n", "c"]
-expect parts(" let x=1;\n  f(a,b)", words) == [" ", "let ", "x=1;\n  ", "f(a,", "b)"]
-expect parts("f((é_1))  \r\nx", tokens) == ["f", "(", "(", "é_1", ")", ")", "  ", "\r\n", "x"]
+fn lines_in(text: Str) -> List<Str> { parts(text, lines(text.bytes)) }
+fn words_in(text: Str) -> List<Str> { parts(text, words(text.bytes)) }
+fn tokens_in(text: Str) -> List<Str> { parts(text, tokens(text.bytes)) }
+fn characters_in(text: Str) -> List<Str> { parts(text, long_run_characters(text.bytes)) }
+
+expect lines_in("") == []
+expect lines_in("a b\r\n\nc") == ["a b\r\n", "\n", "c"]
+expect words_in(" let x=1;\n  f(a,b)") == [" ", "let ", "x=1;\n  ", "f(a,", "b)"]
+expect tokens_in("f((é_1))  \r\nx") == ["f", "(", "(", "é_1", ")", ")", "  ", "\r\n", "x"]
 
 test "the parts add up to the text, and no character is divided" (text: Text) {
-  expect parts(text, lines).join("") == text
-  expect parts(text, words).join("") == text
-  expect parts(text, tokens).join("") == text
+  expect lines_in(text).join("") == text
+  expect words_in(text).join("") == text
+  expect tokens_in(text).join("") == text
 }
 
-expect parts("{"a".repeat(32)} {"é".repeat(16)}", long_run_characters) == []
-expect parts("a {"𠮷".repeat(8)}_-b", long_run_characters) == List<Text>.filled(8, "𠮷") + ["_"]
+expect characters_in("{"a".repeat(32)} {"é".repeat(16)}") == []
+expect characters_in("a {"𠮷".repeat(8)}_-b") == List<Str>.filled(8, "𠮷") + ["_"]
 
 test "in a long run, a byte that's in no valid character is a character by itself" {
   // A stray continuation, a cut-off €, an overlong slash, a surrogate, and a byte that UTF-8 lacks

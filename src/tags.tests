@@ -1,6 +1,5 @@
 import ./markup_model { Piece }
-
-fn parts(text: Str, spans: [Span]) -> List<Str> { spans.map(span => text[span.start..span.end]) }
+import ./spans { parts }
 
 fn tags_in(text: Str) -> List<Str> { parts(text, all_tags(text.bytes)) }
 
