@@ -6,6 +6,9 @@ import server/scenarios {
   checkpoint, close, count_files_containing, count_writes_containing, day, move_clock, power_loss,
   send_sigterm, set_disk_fault, start, wait, write_bytes,
 }
+import ./dialogue {
+  Answer, begin_session, complete_session, expect_dialogue, Interruption, Reporter, send, submit,
+}
 import ./formats { Format }
 import ./model
 import ./parsers { has_bad_section, is_bad_array }
@@ -14,24 +17,6 @@ with scenarios
 
 fn with_server(scenario: fn()) {
   scenarios.run(main, settings: ["--listen", "127.0.0.1:8090"], scenario)
-}
-
-// Sends text on the named connection, which stays open. Returns the reply, which is empty if there
-// wasn't one.
-fn send(connection: Str, text: Str) -> Text {
-  write_bytes(connection, text, 10s).bytes().utf8_lossy()
-}
-
-// Starts a session, and returns its token.
-fn submit(connection: Str, text: Str, format: Str = "") -> Text {
-  line = "SUBMIT {text.size} {format}"
-  reply = send(connection, "{line.trim_end()}\n{text}\n")
-  reply.cut('\n').0.strip_prefix("SESSION ") else panic("no session: {reply}")
-}
-
-// Sends each request in turn, and expects the reply beside it.
-fn expect_dialogue(connection: Str, turns: [(Str, Str)]) {
-  for (request, reply) in turns { expect send(connection, "{request}\n") == "{reply}\n" }
 }
 
 test "a dialogue removes groups, then lines, then words, and returns what was confirmed last" {
@@ -125,13 +110,6 @@ test "a submission with anything but one known format starts no session" {
 
 // ## Resuming
 
-// Starts a session on "a b", and returns its token. Offer 3 is open, and is "a ".
-fn begin_session(connection: Str) -> Text {
-  token = submit(connection, "a b")
-  expect_dialogue(connection, [("SAME 1", "TRY 2 lines 0\n"), ("WORKS 2", "TRY 3 words 2\na ")])
-  token
-}
-
 test "a session's format outlasts a power failure, even one before the first verdict" {
   with_server(() => {
     token = submit("first", "f(')')", "braces")
@@ -176,38 +154,25 @@ test "an offer isn't shown again while its verdict is still being saved" {
   })
 }
 
-type Answer = same | different | works
-type Interruption = nothing | lost_reply | power_failure
-
 // Plays a whole session. The verdicts needn't make sense, as with a failure that comes and goes.
 // After the listed turns, every text works.
-fn expect_rules_hold(original: Str, turns: [(Answer, Interruption)], format: Str = "") {
-  var best = copy original
-  token = submit("ann", best, format)
-  var judged = Set.of([best]), reply = send("ann", "SAME 1\n")
-  while reply.starts_with("TRY {judged.size + 1} ") {
-    (heading, body) = reply.cut('\n')
-    text = body?.strip_suffix("\n") else panic("no text")
-    (answer, interruption) = turns.get(judged.size - 1) else (:works, :nothing)
-    expect heading.ends_with(" {text.size}")
-    expect judged.add(text)
-    expect text.size < best.size and model.leaves_out_whole_characters(text.bytes, best)
-    if answer is :same { best = text }
+fn expect_rules_hold(original: Str, turns: [(Answer, Interruption?)], format: Str = "") {
+  var ann = Reporter("ann", original, format), best = copy original, judged = Set.of([best])
+  ann.answer(:same)
+  while ann.offer() is some(offer) {
+    (answer, interruption) = turns.get(judged.size - 1) else (:works, none)
+    expect judged.add(offer.text) and offer.number == judged.size
+    expect offer.text.size < best.size and model.leaves_out_whole_characters(offer.text.bytes, best)
+    if answer is :same { best = offer.text }
 
-    reply = send("ann", "{answer.name.upper_ascii()} {judged.size}\n")
-    if interruption is not :nothing {
-      close("ann")
-      if interruption is :power_failure {
-        power_loss()
-        start([])
-      }
-
-      expect send("ann", "RESUME {token}\n") == reply
+    ann.answer(answer)
+    if interruption is some(kind) {
+      ann.resume_after(kind)
       expect send("ann", "BEST\n") == "BEST {best.size}\n{best}\n"
     }
   }
 
-  expect reply == "DONE complete {best.size}\n{best}\n"
+  expect ann.last_reply() == "DONE complete {best.size}\n{best}\n"
   for smaller in model.single_removals(best) { expect judged.has(smaller) }
 }
 
@@ -216,7 +181,7 @@ type Piece = open | close | letter | space | newline
 // With so few kinds of byte, many different cuts give the same text.
 test "the rules hold for any verdicts and interruptions" (
   pieces: [Piece; 8],
-  turns: List<(Answer, Interruption)>,
+  turns: List<(Answer, Interruption?)>,
 ) {
   var text = ""
   for piece in pieces { text.push("()a \n"[Int(piece)]) }
@@ -226,7 +191,7 @@ test "the rules hold for any verdicts and interruptions" (
 
 test "the rules hold for a text with a CR LF and characters of several bytes" (
   pieces: [model.Piece; 6],
-  turns: List<(Answer, Interruption)>,
+  turns: List<(Answer, Interruption?)>,
 ) {
   text =
     "{model.text_of(pieces[..2])}é{model.text_of(pieces[2..4])}\r\n{model.text_of(pieces[4..])}"
@@ -409,31 +374,18 @@ test "a forgotten session is gone for every connection, even one that is judging
 
 type Request = same | different | works | repeated | best | resume | forget
 
-// A connection and its session. `replies` has all that it was told, apart from its token.
-type Reporter { name: Text, token: Text, number: Int = 1, replies: List<Text> }
-
-fn Reporter.new(name: Str, text: Str) -> Reporter {
-  reply = send(name, "SUBMIT {text.size}\n{text}\n")
-  (heading, status) = reply.cut('\n')
-  token = heading.strip_prefix("SESSION ") else panic("no session: {reply}")
-  Reporter { name, token, replies: [status else ""] }
-}
-
-fn Reporter.ask(edit self, request: Request) {
-  reply = send(@name, match request {
-    :same | :different | :works => "{request.name.upper_ascii()} {@number}\n"
-    :repeated => "SAME {@number - 1}\n"
-    :best => "BEST\n"
-    :resume => "RESUME {@token}\n"
-    :forget => "FORGET\n"
-  })
-
-  if reply.words().list() is ["TRY", number, ..] {
-    @number = number.to_int() else panic("no number")
+fn make_request(edit reporter: Reporter, request: Request) {
+  match request {
+    :same => reporter.answer(:same)
+    :different => reporter.answer(:different)
+    :works => reporter.answer(:works)
+    :repeated => reporter.ask("SAME {reporter.number - 1}")
+    :best => reporter.ask("BEST")
+    :resume => reporter.ask("RESUME {reporter.token}")
+    :forget => reporter.ask("FORGET")
   }
 
-  if reply == "ERR unknown\n" { close(@name) }
-  @replies.push(reply)
+  if reporter.last_reply() == "ERR unknown\n" { close(reporter.name) }
 }
 
 // server/two_worlds only compares HTTP replies, so this plays both worlds itself. Bob often has
@@ -446,20 +398,20 @@ test "a reporter is told the same, whatever another submits and answers meanwhil
   with_server(() => {
     text = "a {model.text_of(pieces)} b"
     var alone = Reporter("alone", text)
-    alone.ask(:same)
-    for (request, _) in turns { alone.ask(request) }
-    alone.ask(:forget)
+    make_request(edit alone, :same)
+    for (request, _) in turns { make_request(edit alone, request) }
+    make_request(edit alone, :forget)
 
     var bob = Reporter("bob", "a {model.text_of(bob_pieces else pieces)} b")
-    bob.ask(:same)
+    make_request(edit bob, :same)
     var ann = Reporter("ann", text)
-    ann.ask(:same)
+    make_request(edit ann, :same)
     for (request, bob_request) in turns {
-      bob.ask(bob_request)
-      ann.ask(request)
+      make_request(edit bob, bob_request)
+      make_request(edit ann, request)
     }
 
-    ann.ask(:forget)
+    make_request(edit ann, :forget)
     expect ann.replies == alone.replies
   })
 }
@@ -559,7 +511,7 @@ test "whatever the verdicts and their times, a session lasts as long as it shoul
     for (hours, answer) in turns.filter_map(turn => turn) {
       if number > 1 and lifetime == day { break }
       move_clock(1h * hours)
-      expect not send("ann", "{answer.name.upper_ascii()} {number}\n").starts_with("ERR")
+      expect not send("ann", "{answer.on(number)}\n").starts_with("ERR")
       if answer is :same { lifetime = day * 30 }
       number += 1
     }
@@ -615,31 +567,9 @@ test "a shutdown doesn't wait for an idle client" {
 // Each format has several tries here, and misreads what's meant for the others.
 test "the rules hold in any format, for any verdicts and interruptions" (
   format: Format,
-  turns: List<(Answer, Interruption)>,
+  turns: List<(Answer, Interruption?)>,
 ) {
   with_server(() => expect_rules_hold("<a k='é'>(#\r\n [a]//)\n</a>", turns, format.name))
-}
-
-// Returns each reply after the first verdict. If `restart_after` is an offer's number, the power
-// fails while that offer is open.
-fn shrink_xml(text: Str, restart_after: Int?) -> List<Text> {
-  token = submit("ann", text, "tags")
-  var replies: List<Text> = [send("ann", "SAME 1\n")]
-  while replies[replies.size - 1].starts_with("TRY ") {
-    number = replies.size + 1
-    reply = copy replies[replies.size - 1]
-    if restart_after == number {
-      close("ann")
-      power_loss()
-      start([])
-      expect send("ann", "RESUME {token}\n") == reply
-    }
-
-    offer = reply.cut('\n').1?.strip_suffix("\n") else panic("no text")
-    replies.push(send("ann", "{if has_bad_section(offer) { "SAME" } else { "WORKS" }} {number}\n"))
-  }
-
-  replies
 }
 
 test "as tags, minified XML shrinks in few offers, and a restart changes none of them" {
@@ -650,48 +580,35 @@ test "as tags, minified XML shrinks in few offers, and a restart changes none of
 
   text = `<?xml version="1.0"?><shop><items>` + items.join("") + "</items></shop>"
   with_server(() => {
-    replies = shrink_xml(text, restart_after: none)
-    expect replies.size <= 300
-    expect replies.last() == "DONE complete 26\n<shop><![CDATA[x]]></shop>\n"
-    expect shrink_xml(text, restart_after: 5) == replies
+    var ann = Reporter("ann", text, "tags")
+    ann.answer(:same)
+    ann.judge_offers(has_bad_section)
+    expect ann.number <= 300
+    expect ann.last_reply() == "DONE complete 26\n<shop><![CDATA[x]]></shop>\n"
+
+    var again = Reporter("ann", text, "tags")
+    again.answer(:same)
+    again.judge_offers(has_bad_section, until: 5)
+    again.resume_after(:power_failure)
+    again.judge_offers(has_bad_section)
+    expect again.replies == ann.replies
   })
 }
 
 // ## Suggestions
 
-// Judges the offer in `status`, and each one after it. Returns the last offer's number and the
-// status that follows it.
-fn judge_all(connection: Str, status: Str, shows_failure: fn(Str) -> Bool) -> (Text, Text) {
-  var reply = copy status, last = ""
-  while reply.cut('\n').0.words().list() is ["TRY", number, _, _] {
-    last = number
-    offer = reply.cut('\n').1?.strip_suffix("\n") else panic("no text")
-    reply = send(connection, "{if shows_failure(offer) { "SAME" } else { "WORKS" }} {last}\n")
-  }
-
-  (last, reply)
-}
-
-// Returns the token of a session that's complete after 2 offers, with "xxBUGxx" as its example.
-fn complete_session(connection: Str) -> Text {
-  token = submit(connection, "xxBUGxx")
-  expect_dialogue(connection, [
-    ("SAME 1", "TRY 2 lines 0\n"),
-    ("WORKS 2", "DONE complete 7\nxxBUGxx"),
-  ])
-
-  token
-}
-
 test "a suggestion takes the last step that the search couldn't" {
   with_server(() => {
-    _ = submit("ann", `["a",1e999,"b"]`, "braces")
-    expect judge_all("ann", send("ann", "SAME 1\n"), is_bad_array)
-      == ("23", "DONE complete 13\n[\"\",1e999,\"\"]\n")
+    var ann = Reporter("ann", `["a",1e999,"b"]`, "braces")
+    ann.answer(:same)
+    ann.judge_offers(is_bad_array)
+    expect ann.number == 23 and ann.last_reply() == "DONE complete 13\n[\"\",1e999,\"\"]\n"
 
-    expect_dialogue("ann", [("SUGGEST 7\n[1e999]", "TRY 24 suggested 7\n[1e999]")])
-    expect judge_all("ann", send("ann", "SAME 24\n"), is_bad_array).1
-      == "DONE complete 7\n[1e999]\n"
+    ann.ask("SUGGEST 7\n[1e999]")
+    expect ann.last_reply() == "TRY 24 suggested 7\n[1e999]\n"
+    ann.answer(:same)
+    ann.judge_offers(is_bad_array)
+    expect ann.last_reply() == "DONE complete 7\n[1e999]\n"
   })
 }
 
@@ -711,10 +628,10 @@ test "a wrong suggestion costs nothing, and I can suggest again after a wrong or
 
 test "the search goes on from a confirmed suggestion, in the session's format" {
   with_server(() => {
-    _ = submit("ann", "xBUG(a)", "braces")
-    expect judge_all("ann", send("ann", "SAME 1\n"), text => {
-      text.contains("BUG") and not text.contains("x")
-    }) == ("11", "DONE complete 7\nxBUG(a)\n")
+    var ann = Reporter("ann", "xBUG(a)", "braces")
+    ann.answer(:same)
+    ann.judge_offers(text => text.contains("BUG") and not text.contains("x"))
+    expect ann.number == 11 and ann.last_reply() == "DONE complete 7\nxBUG(a)\n"
 
     expect_dialogue("ann", [
       ("SUGGEST 6\nBUG(a)", "TRY 12 suggested 6\nBUG(a)"),
@@ -759,9 +676,10 @@ test "a suggestion can't get me asked about a judged text, or one that isn't fro
 
 test "a suggestion may divide a character and a CR LF" {
   with_server(() => {
-    _ = submit("ann", "é\r\n")
-    (last, _) = judge_all("ann", send("ann", "SAME 1\n"), _ => false)
-    expect last == "4"
+    var ann = Reporter("ann", "é\r\n")
+    ann.answer(:same)
+    ann.judge_offers(_ => false)
+    expect ann.number == 4
 
     text: List<u8> = [0xc3, '\r']
     reply = write_bytes("ann", concat(["SUGGEST 2\n", text, "\n"]), 10s)
@@ -863,18 +781,18 @@ test "the rules hold for any suggestions, and any verdicts on them and on the se
   with_server(() => {
     original = "aab(a)"
     var best = copy original, judged = Set.of([best])
-    _ = submit("ann", original, format?.name else "")
-    var reply = send("ann", "SAME 1\n")
+    var ann = Reporter("ann", original, format?.name else "")
+    ann.answer(:same)
     for (marks, answer) in ideas {
-      (_, ending) = judge_all("ann", reply, offer => {
+      ann.judge_offers(offer => {
         expect judged.add(offer) and model.leaves_out_whole_characters(offer.bytes, best)
         is_same = judged.size % 4 == 0 and search_answers[judged.size / 4 % 16]
         if is_same { best = offer }
         is_same
       })
 
-      reply = "DONE complete {best.size}\n{best}\n"
-      expect ending == reply
+      complete = "DONE complete {best.size}\n{best}\n"
+      expect ann.last_reply() == complete
       for smaller in model.single_removals(best) { expect judged.has(smaller) }
 
       var idea = ""
@@ -890,8 +808,8 @@ test "the rules hold for any suggestions, and any verdicts on them and on the se
       }
 
       expect offered == "TRY {judged.size} suggested {idea.size}\n{idea}\n"
-      next = send("ann", "{answer.name.upper_ascii()} {judged.size}\n")
-      if answer is :same { (best, reply) = (idea, next) } else { expect next == reply }
+      ann.ask(answer.on(judged.size))
+      if answer is :same { best = idea } else { expect ann.last_reply() == complete }
     }
   })
 }
