@@ -1,4 +1,5 @@
-// These tests run the real main on a simulated network, disk and clock.
+// These tests run the real main on a simulated network, disk and clock. They talk to it through
+// dialogue.tests.
 import runtime
 import sim
 import tasks
@@ -18,6 +19,8 @@ with scenarios
 fn with_server(scenario: fn()) {
   scenarios.run(main, settings: ["--listen", "127.0.0.1:8090"], scenario)
 }
+
+// ## The dialogue
 
 test "a dialogue removes groups, then lines, then words, and returns what was confirmed last" {
   with_server(() => {
@@ -68,13 +71,6 @@ test "bytes that aren't text come back unchanged" {
   })
 }
 
-test "each submission gets a token of its own" {
-  with_server(() => {
-    (first, second) = (submit("ann", "a b"), submit("ann", "a b"))
-    expect first.size == 32 and second.size == 32 and first != second
-  })
-}
-
 test "a malformed request closes the connection, and the lines after it aren't run" {
   with_server(() => {
     for at, (request, rejection) in [
@@ -108,51 +104,48 @@ test "a submission with anything but one known format starts no session" {
   })
 }
 
-// ## Resuming
-
-test "a session's format outlasts a power failure, even one before the first verdict" {
+test "the best example so far is only ever a confirmed one, and asking for it changes nothing" {
   with_server(() => {
-    token = submit("first", "f(')')", "braces")
-    power_loss()
-    start([])
-    expect_dialogue("second", [
-      ("RESUME {token}", "TRY 1 original 6\nf(')')"),
-      ("SAME 1", "TRY 2 structure 0\n"),
-      ("WORKS 2", "TRY 3 structure 1\nf"),
+    expect_dialogue("ann", [("BEST", "ERR no_session")])
+    _ = submit("ann", "a b")
+    expect_dialogue("ann", [
+      ("BEST", "ERR unconfirmed"),
+      ("SAME 1", "TRY 2 lines 0\n"),
+      ("DIFFERENT 2", "TRY 3 words 2\na "),
+      ("BEST", "BEST 3\na b"),
+      ("SAME 3", "TRY 4 words 1\na"),
+      ("BEST", "BEST 2\na "),
     ])
+
+    _ = submit("ann", "c")
+    expect_dialogue("ann", [("WORKS 1", "UNCONFIRMED"), ("BEST", "ERR unconfirmed")])
   })
 }
 
-test "a session goes on from its open offer, after a lost connection or a power failure" {
+test "as tags, minified XML shrinks in few offers, and a restart changes none of them" {
+  items = List.filled_by(500, i => {
+    price = if i == 321 { "<![CDATA[x]]>" } else { "{i}" }
+    "<item id=\"{i}\"><name>Thing {i}</name><price cur=\"EUR\">{price}</price></item>"
+  })
+
+  text = `<?xml version="1.0"?><shop><items>` + items.join("") + "</items></shop>"
   with_server(() => {
-    token = begin_session("first")
-    close("first")
-    expect_dialogue("second", [
-      ("RESUME {token}", "TRY 3 words 2\na "),
-      ("WORKS 3", "TRY 4 words 1\nb"),
-    ])
+    var ann = Reporter("ann", text, "tags")
+    ann.answer(:same)
+    ann.judge_offers(has_bad_section)
+    expect ann.number <= 300
+    expect ann.last_reply() == "DONE complete 26\n<shop><![CDATA[x]]></shop>\n"
 
-    power_loss()
-    start([])
-
-    // The empty text was judged before the restart, and isn't offered again.
-    expect_dialogue("third", [
-      ("RESUME {token}", "TRY 4 words 1\nb"),
-      ("SAME 4", "DONE complete 1\nb"),
-    ])
-    expect_dialogue("fourth", [("RESUME {token}", "DONE complete 1\nb")])
+    var again = Reporter("ann", text, "tags")
+    again.answer(:same)
+    again.judge_offers(has_bad_section, until: 5)
+    again.resume_after(:power_failure)
+    again.judge_offers(has_bad_section)
+    expect again.replies == ann.replies
   })
 }
 
-test "an offer isn't shown again while its verdict is still being saved" {
-  with_server(() => {
-    token = begin_session("first")
-    set_disk_fault(:slow(700ms))
-    expect write_bytes("first", "SAME 3\n", 200ms).bytes().is_empty()
-    close("first")
-    expect_dialogue("second", [("RESUME {token}", "TRY 4 words 1\na")])
-  })
-}
+// ## Any verdicts
 
 // Plays a whole session. The verdicts needn't make sense, as with a failure that comes and goes.
 // After the listed turns, every text works.
@@ -198,372 +191,6 @@ test "the rules hold for a text with a CR LF and characters of several bytes" (
   with_server(() => expect_rules_hold(text, turns))
 }
 
-test "a reporter may take most of an hour over a verdict, and resume after longer" {
-  with_server(() => {
-    token = begin_session("ann")
-    wait(55m)
-    expect_dialogue("ann", [("WORKS 3", "TRY 4 words 1\nb")])
-    wait(65m)
-    expect write_bytes("ann", "", 1s).is_closed()
-    expect_dialogue("later", [("RESUME {token}", "TRY 4 words 1\nb")])
-  })
-}
-
-test "a wrong token reaches no session, and closes the connection" {
-  with_server(() => {
-    token = begin_session("ann")
-    guess = each("0".repeat(32), copy token[..31], "{token}0", state.session_id(token))
-    reply = write_bytes("eve", "RESUME {guess}\nSAME 3\n", 10s)
-    expect reply.bytes() == "ERR unknown\n" and reply.is_closed()
-    expect_dialogue("ann", [("RESUME {token}", "TRY 3 words 2\na ")])
-  })
-}
-
-test "when two connections judge one offer at once, exactly one verdict counts" {
-  with_server(() => {
-    token = begin_session("left")
-    for name in ["right", "watcher"] { _ = send(name, "RESUME {token}\n") }
-
-    (same, works, watched) = simulate(
-      only: [],
-      () => tasks.all(
-        () => send("left", "SAME 3\n"),
-        () => send("right", "WORKS 3\n"),
-        () => send("watcher", "RESUME {token}\n"),
-      ),
-    )
-    next = send("watcher", "RESUME {token}\n")
-    expect (same, works, next) is ("TRY 4 words 1\na\n", "ERR stale\n", "TRY 4 words 1\na\n")
-      | ("ERR stale\n", "TRY 4 words 1\nb\n", "TRY 4 words 1\nb\n")
-    expect watched == "TRY 3 words 2\na \n" or watched == next
-  })
-}
-
-test "a verdict that can't be saved doesn't count" {
-  with_server(() => {
-    token = begin_session("ann")
-    set_disk_fault(:full)
-    expect_dialogue("ann", [("SAME 3", "ERR down")])
-    expect_dialogue("again", [("RESUME {token}", "TRY 3 words 2\na ")])
-
-    set_disk_fault(:ok)
-    expect_dialogue("again", [("SAME 3", "TRY 4 words 1\na")])
-  })
-}
-
-test "with the disk full, a reporter can still fetch the best example" {
-  with_server(() => {
-    _ = begin_session("ann")
-    set_disk_fault(:full)
-    expect_dialogue("ann", [("SAME 3", "ERR down"), ("BEST", "BEST 3\na b")])
-  })
-}
-
-// After a failed sync, nobody knows whether the verdict is on disk, so no status would be sure.
-test "while syncs are failing, a new connection gets no status, but can fetch the best example" {
-  with_server(() => {
-    token = begin_session("first")
-    set_disk_fault(:error)
-    expect_dialogue("first", [("WORKS 3", "ERR down")])
-    expect_dialogue("second", [("RESUME {token}", "ERR down"), ("BEST", "BEST 3\na b")])
-
-    set_disk_fault(:ok)
-    wait(1m)
-    expect_dialogue("second", [("RESUME {token}", "TRY 3 words 2\na ")])
-  })
-}
-
-test "a verdict after a submission that failed doesn't count for the previous session" {
-  with_server(() => {
-    _ = submit("ann", "a")
-    set_disk_fault(:full)
-    expect_dialogue("ann", [("SUBMIT 1\nb", "ERR down")])
-
-    set_disk_fault(:ok)
-    expect_dialogue("ann", [("SAME 1", "ERR no_session")])
-  })
-}
-
-// This runs many times, each with a different fault inside `simulate`: a crash, a power loss, a
-// full disk or a failed sync, at each write and sync in turn.
-test "whatever fails, a verdict is saved whole or not at all, and an answered one is kept" {
-  with_server(() => {
-    token = begin_session("before")
-    reply = simulate(() => send("before", "SAME 3\n"))
-
-    resumed = send("after", "RESUME {token}\n")
-    if resumed == "TRY 3 words 2\na \n" {
-      expect not reply.starts_with("TRY")
-      expect_dialogue("after", [("SAME 3", "TRY 4 words 1\na")])
-    } else {
-      expect resumed == "TRY 4 words 1\na\n"
-    }
-
-    expect_dialogue("after", [("WORKS 4", "TRY 5 words 1\n "), ("WORKS 5", "DONE complete 2\na ")])
-  })
-}
-
-// A verdict that ends a session is saved in another way than one that leads to an offer.
-test "whatever fails, an ending that was announced stands, even if the power then fails too" {
-  with_server(() => {
-    token = submit("before", "a")
-    (verdict, offer, ending) = each(
-      ("WORKS 1\n", "TRY 1 original 1\na\n", "UNCONFIRMED\n"),
-      ("DIFFERENT 2\n", "TRY 2 lines 0\n\n", "DONE complete 1\na\n"),
-    )
-
-    if offer.starts_with("TRY 2") { expect send("before", "SAME 1\n") == offer }
-    reply = simulate(() => send("before", verdict))
-    power_loss()
-    start([])
-
-    resumed = send("after", "RESUME {token}\n")
-    expect resumed == ending or (resumed == offer and reply is "" | "ERR down\n")
-  })
-}
-
-test "whatever fails, a token that was sent can be resumed" {
-  with_server(() => {
-    reply = simulate(() => send("before", "SUBMIT 3\na b\n"))
-    power_loss()
-    start([])
-
-    if reply.cut('\n').0.strip_prefix("SESSION ") is some(token) {
-      expect_dialogue("after", [("RESUME {token}", "TRY 1 original 3\na b")])
-    } else {
-      expect reply is "" | "ERR down\n"
-    }
-  })
-}
-
-// ## Stopping early
-
-test "the best example so far is only ever a confirmed one, and asking for it changes nothing" {
-  with_server(() => {
-    expect_dialogue("ann", [("BEST", "ERR no_session")])
-    _ = submit("ann", "a b")
-    expect_dialogue("ann", [
-      ("BEST", "ERR unconfirmed"),
-      ("SAME 1", "TRY 2 lines 0\n"),
-      ("DIFFERENT 2", "TRY 3 words 2\na "),
-      ("BEST", "BEST 3\na b"),
-      ("SAME 3", "TRY 4 words 1\na"),
-      ("BEST", "BEST 2\na "),
-    ])
-
-    _ = submit("ann", "c")
-    expect_dialogue("ann", [("WORKS 1", "UNCONFIRMED"), ("BEST", "ERR unconfirmed")])
-  })
-}
-
-test "a forgotten session is gone for every connection, even one that is judging it" {
-  with_server(() => {
-    token = begin_session("ann")
-    _ = send("other", "RESUME {token}\n")
-    (forgotten, judged) = simulate(only: [], () => {
-      tasks.all(() => send("ann", "FORGET\n"), () => send("other", "SAME 3\n"))
-    })
-
-    expect forgotten == "FORGOTTEN\n"
-    expect judged is "TRY 4 words 1\na\n" | "ERR unknown\n"
-    expect_dialogue("ann", [("FORGET", "ERR no_session"), ("RESUME {token}", "ERR unknown")])
-  })
-}
-
-// ## Keeping sessions apart
-
-type Request = same | different | works | repeated | best | resume | forget
-
-fn make_request(edit reporter: Reporter, request: Request) {
-  match request {
-    :same => reporter.answer(:same)
-    :different => reporter.answer(:different)
-    :works => reporter.answer(:works)
-    :repeated => reporter.ask("SAME {reporter.number - 1}")
-    :best => reporter.ask("BEST")
-    :resume => reporter.ask("RESUME {reporter.token}")
-    :forget => reporter.ask("FORGET")
-  }
-
-  if reporter.last_reply() == "ERR unknown\n" { close(reporter.name) }
-}
-
-// server/two_worlds only compares HTTP replies, so this plays both worlds itself. Bob often has
-// Ann's very text, and so is asked about the same offers under the same numbers.
-test "a reporter is told the same, whatever another submits and answers meanwhile" (
-  pieces: [model.Piece; 4],
-  bob_pieces: [model.Piece; 4]?,
-  turns: [(Request, Request); 8],
-) {
-  with_server(() => {
-    text = "a {model.text_of(pieces)} b"
-    var alone = Reporter("alone", text)
-    make_request(edit alone, :same)
-    for (request, _) in turns { make_request(edit alone, request) }
-    make_request(edit alone, :forget)
-
-    var bob = Reporter("bob", "a {model.text_of(bob_pieces else pieces)} b")
-    make_request(edit bob, :same)
-    var ann = Reporter("ann", text)
-    make_request(edit ann, :same)
-    for (request, bob_request) in turns {
-      make_request(edit bob, bob_request)
-      make_request(edit ann, request)
-    }
-
-    make_request(edit ann, :forget)
-    expect ann.replies == alone.replies
-  })
-}
-
-test "reporters who answer at the same moment each get their own offers" {
-  with_server(() => {
-    for name in ["ann", "bob", "cy"] { _ = begin_session(name) }
-    replies = simulate(
-      only: [],
-      () => tasks.all(
-        () => send("ann", "SAME 3\n"),
-        () => send("bob", "WORKS 3\n"),
-        () => send("cy", "FORGET\n"),
-      ),
-    )
-
-    expect replies == ("TRY 4 words 1\na\n", "TRY 4 words 1\nb\n", "FORGOTTEN\n")
-    expect_dialogue("ann", [("BEST", "BEST 2\na ")])
-    expect_dialogue("bob", [("BEST", "BEST 3\na b")])
-  })
-}
-
-test "a token is never saved or logged, and a text is never logged, even when a save fails" {
-  with_server(() => {
-    since = checkpoint()
-    token = submit("ann", "private words")
-    _ = send("ann", "RESUME {token}\n")
-    _ = send("eve", "RESUME {token} private words\n")
-    set_disk_fault(:full)
-    expect_dialogue("ann", [("SAME 1", "ERR down")])
-
-    expect count_writes_containing("private words") > 0 and count_writes_containing(token) == 0
-    expect since.was_logged("can't save")
-    expect not since.was_logged("private words") and not since.was_logged(token)
-  })
-}
-
-// ## Running the server
-
-test "an address may have 100 sessions, and forgetting one makes room" {
-  with_server(() => {
-    for _ in 0..100 { _ = submit("ann", "a") }
-    reply = write_bytes("more", "SUBMIT 1\na\n", 10s)
-    expect reply.bytes() == "ERR quota\n" and reply.is_closed()
-
-    expect_dialogue("ann", [("FORGET", "FORGOTTEN")])
-    _ = submit("again", "a")
-  })
-}
-
-test "a session is removed 30 days after its latest verdict" {
-  with_server(() => {
-    (left, active) = (begin_session("left"), begin_session("active"))
-    move_clock(day * 29)
-    expect_dialogue("active", [("WORKS 3", "TRY 4 words 1\nb")])
-    wait(2h)
-    expect_dialogue("early", [("RESUME {left}", "TRY 3 words 2\na ")])
-
-    move_clock(day)
-    wait(2h)
-    expect_dialogue("late", [
-      ("RESUME {active}", "TRY 4 words 1\nb"),
-      ("RESUME {left}", "ERR unknown"),
-    ])
-  })
-}
-
-test "a session with no confirmed text is removed after a day, and one with any lasts 30" {
-  with_server(() => {
-    (silent, broken, sound) = (submit("silent", "a"), submit("broken", "a"), submit("sound", "a"))
-    expect_dialogue("broken", [("WORKS 1", "UNCONFIRMED")])
-    expect_dialogue("sound", [("SAME 1", "TRY 2 lines 0\n")])
-    wait(23h)
-    expect_dialogue("early", [
-      ("RESUME {silent}", "TRY 1 original 1\na"),
-      ("RESUME {broken}", "UNCONFIRMED"),
-      ("RESUME {sound}", "TRY 2 lines 0\n"),
-    ])
-
-    wait(3h)
-    for token in [silent, broken] { expect_dialogue(token, [("RESUME {token}", "ERR unknown")]) }
-
-    move_clock(day * 28)
-    wait(2h)
-    expect_dialogue("late", [("RESUME {sound}", "TRY 2 lines 0\n")])
-  })
-}
-
-type Hours = Int where 0 <= it <= 23
-
-test "whatever the verdicts and their times, a session lasts as long as it should, and no longer" (
-  turns: [(Hours, Answer)?; 2],
-) {
-  with_server(() => {
-    token = submit("ann", "a b")
-    var number = 1, lifetime = day
-    for (hours, answer) in turns.filter_map(turn => turn) {
-      if number > 1 and lifetime == day { break }
-      move_clock(1h * hours)
-      expect not send("ann", "{answer.on(number)}\n").starts_with("ERR")
-      if answer is :same { lifetime = day * 30 }
-      number += 1
-    }
-
-    // Each wait includes one of the hourly removals.
-    move_clock(lifetime - 65m)
-    wait(61m)
-    expect not send("early", "RESUME {token}\n").starts_with("ERR")
-    wait(66m)
-    expect_dialogue("late", [("RESUME {token}", "ERR unknown")])
-  })
-}
-
-test "a forgotten session's text leaves the server's files within a day" {
-  with_server(() => {
-    _ = submit("ann", "private words")
-    expect count_files_containing("private words") > 0
-    expect_dialogue("ann", [("FORGET", "FORGOTTEN")])
-    wait(day)
-    expect count_files_containing("private words") == 0
-  })
-}
-
-test "a connection that never had a session is closed after a minute's silence" {
-  with_server(() => {
-    expect not write_bytes("idle", "", 55s).is_closed()
-    expect write_bytes("idle", "", 10s).is_closed()
-  })
-}
-
-test "a request may take ten minutes to arrive, and no longer" {
-  with_server(() => {
-    expect not write_bytes("slow", "SUBMIT 100\n", 30s).is_closed()
-    for _ in 0..18 { expect not write_bytes("slow", "a", 30s).is_closed() }
-    _ = write_bytes("slow", "a", 20s)
-    expect write_bytes("slow", "a", 30s).is_closed()
-  })
-}
-
-test "a shutdown doesn't wait for an idle client" {
-  with_server(() => {
-    _ = submit("ann", "a b")
-    since = checkpoint()
-    send_sigterm()
-    expect since.exit_codes() == [0]
-    elapsed_ms = checkpoint().at - since.at
-    expect elapsed_ms < 1000
-  })
-}
-
-// ## Formats
-
 // Each format has several tries here, and misreads what's meant for the others.
 test "the rules hold in any format, for any verdicts and interruptions" (
   format: Format,
@@ -572,26 +199,49 @@ test "the rules hold in any format, for any verdicts and interruptions" (
   with_server(() => expect_rules_hold("<a k='é'>(#\r\n [a]//)\n</a>", turns, format.name))
 }
 
-test "as tags, minified XML shrinks in few offers, and a restart changes none of them" {
-  items = List.filled_by(500, i => {
-    price = if i == 321 { "<![CDATA[x]]>" } else { "{i}" }
-    "<item id=\"{i}\"><name>Thing {i}</name><price cur=\"EUR\">{price}</price></item>"
-  })
+// ## Resuming
 
-  text = `<?xml version="1.0"?><shop><items>` + items.join("") + "</items></shop>"
+test "a session goes on from its open offer, after a lost connection or a power failure" {
   with_server(() => {
-    var ann = Reporter("ann", text, "tags")
-    ann.answer(:same)
-    ann.judge_offers(has_bad_section)
-    expect ann.number <= 300
-    expect ann.last_reply() == "DONE complete 26\n<shop><![CDATA[x]]></shop>\n"
+    token = begin_session("first")
+    close("first")
+    expect_dialogue("second", [
+      ("RESUME {token}", "TRY 3 words 2\na "),
+      ("WORKS 3", "TRY 4 words 1\nb"),
+    ])
 
-    var again = Reporter("ann", text, "tags")
-    again.answer(:same)
-    again.judge_offers(has_bad_section, until: 5)
-    again.resume_after(:power_failure)
-    again.judge_offers(has_bad_section)
-    expect again.replies == ann.replies
+    power_loss()
+    start([])
+
+    // The empty text was judged before the restart, and isn't offered again.
+    expect_dialogue("third", [
+      ("RESUME {token}", "TRY 4 words 1\nb"),
+      ("SAME 4", "DONE complete 1\nb"),
+    ])
+    expect_dialogue("fourth", [("RESUME {token}", "DONE complete 1\nb")])
+  })
+}
+
+test "a session's format outlasts a power failure, even one before the first verdict" {
+  with_server(() => {
+    token = submit("first", "f(')')", "braces")
+    power_loss()
+    start([])
+    expect_dialogue("second", [
+      ("RESUME {token}", "TRY 1 original 6\nf(')')"),
+      ("SAME 1", "TRY 2 structure 0\n"),
+      ("WORKS 2", "TRY 3 structure 1\nf"),
+    ])
+  })
+}
+
+test "an offer isn't shown again while its verdict is still being saved" {
+  with_server(() => {
+    token = begin_session("first")
+    set_disk_fault(:slow(700ms))
+    expect write_bytes("first", "SAME 3\n", 200ms).bytes().is_empty()
+    close("first")
+    expect_dialogue("second", [("RESUME {token}", "TRY 4 words 1\na")])
   })
 }
 
@@ -703,74 +353,6 @@ test "a suggestion outlasts a restart, and isn't the example meanwhile" {
   })
 }
 
-test "a suggestion doesn't extend a session's time or shorten it, and its verdict extends it" {
-  with_server(() => {
-    (left, active) = (complete_session("left"), complete_session("active"))
-    move_clock(day * 29)
-    for name in ["left", "active"] {
-      expect_dialogue(name, [("SUGGEST 3\nxxB", "TRY 3 suggested 3\nxxB")])
-    }
-
-    expect_dialogue("active", [("WORKS 3", "DONE complete 7\nxxBUGxx")])
-    wait(2h)
-    expect_dialogue("early", [("RESUME {left}", "TRY 3 suggested 3\nxxB")])
-
-    move_clock(day)
-    wait(2h)
-    expect_dialogue("late", [
-      ("RESUME {active}", "DONE complete 7\nxxBUGxx"),
-      ("RESUME {left}", "ERR unknown"),
-    ])
-  })
-}
-
-test "when two connections suggest at once, exactly one text is offered" {
-  with_server(() => {
-    token = complete_session("left")
-    _ = send("right", "RESUME {token}\n")
-    (left, right) = simulate(only: [], () => {
-      tasks.all(() => send("left", "SUGGEST 3\nBUG\n"), () => send("right", "SUGGEST 3\nxxB\n"))
-    })
-
-    expect (left, right, send("later", "RESUME {token}\n")) is (
-      "TRY 3 suggested 3\nBUG\n",
-      "ERR not_complete\n",
-      "TRY 3 suggested 3\nBUG\n",
-    ) | ("ERR not_complete\n", "TRY 3 suggested 3\nxxB\n", "TRY 3 suggested 3\nxxB\n")
-  })
-}
-
-test "a suggestion is checked against the session as it is once the whole text has arrived" {
-  with_server(() => {
-    token = complete_session("slow")
-    expect write_bytes("slow", "SUGGEST 3\nxx", 1s).bytes().is_empty()
-    expect_dialogue("quick", [
-      ("RESUME {token}", "DONE complete 7\nxxBUGxx"),
-      ("SUGGEST 4\nBUGx", "TRY 3 suggested 4\nBUGx"),
-      ("SAME 3", "DONE complete 4\nBUGx"),
-    ])
-
-    expect_dialogue("slow", [("B", "ERR unsuitable"), ("BEST", "BEST 4\nBUGx")])
-  })
-}
-
-test "whatever fails, an answered suggestion or its verdict is kept, and so is the example" {
-  with_server(() => {
-    token = complete_session("before")
-    (complete, offer) = ("DONE complete 7\nxxBUGxx\n", "TRY 3 suggested 3\nxxB\n")
-    (request, was, next) =
-      each(("SUGGEST 3\nxxB\n", complete, offer), ("WORKS 3\n", offer, complete))
-    if was == offer { expect send("before", "SUGGEST 3\nxxB\n") == offer }
-    reply = simulate(() => send("before", request))
-    power_loss()
-    start([])
-
-    resumed = send("after", "RESUME {token}\n")
-    expect resumed == next or (resumed == was and reply is "" | "ERR down\n")
-    expect_dialogue("after", [("BEST", "BEST 7\nxxBUGxx")])
-  })
-}
-
 // Each idea keeps the marked bytes of the submitted text. So it may be too large, have been judged,
 // or need bytes that the example has lost.
 test "the rules hold for any suggestions, and any verdicts on them and on the search after them" (
@@ -814,7 +396,285 @@ test "the rules hold for any suggestions, and any verdicts on them and on the se
   })
 }
 
-// ## Having no room
+// ## Several connections to one session
+
+test "when two connections judge one offer at once, exactly one verdict counts" {
+  with_server(() => {
+    token = begin_session("left")
+    for name in ["right", "watcher"] { _ = send(name, "RESUME {token}\n") }
+
+    (same, works, watched) = simulate(
+      only: [],
+      () => tasks.all(
+        () => send("left", "SAME 3\n"),
+        () => send("right", "WORKS 3\n"),
+        () => send("watcher", "RESUME {token}\n"),
+      ),
+    )
+    next = send("watcher", "RESUME {token}\n")
+    expect (same, works, next) is ("TRY 4 words 1\na\n", "ERR stale\n", "TRY 4 words 1\na\n")
+      | ("ERR stale\n", "TRY 4 words 1\nb\n", "TRY 4 words 1\nb\n")
+    expect watched == "TRY 3 words 2\na \n" or watched == next
+  })
+}
+
+test "when two connections suggest at once, exactly one text is offered" {
+  with_server(() => {
+    token = complete_session("left")
+    _ = send("right", "RESUME {token}\n")
+    (left, right) = simulate(only: [], () => {
+      tasks.all(() => send("left", "SUGGEST 3\nBUG\n"), () => send("right", "SUGGEST 3\nxxB\n"))
+    })
+
+    expect (left, right, send("later", "RESUME {token}\n")) is (
+      "TRY 3 suggested 3\nBUG\n",
+      "ERR not_complete\n",
+      "TRY 3 suggested 3\nBUG\n",
+    ) | ("ERR not_complete\n", "TRY 3 suggested 3\nxxB\n", "TRY 3 suggested 3\nxxB\n")
+  })
+}
+
+test "a suggestion is checked against the session as it is once the whole text has arrived" {
+  with_server(() => {
+    token = complete_session("slow")
+    expect write_bytes("slow", "SUGGEST 3\nxx", 1s).bytes().is_empty()
+    expect_dialogue("quick", [
+      ("RESUME {token}", "DONE complete 7\nxxBUGxx"),
+      ("SUGGEST 4\nBUGx", "TRY 3 suggested 4\nBUGx"),
+      ("SAME 3", "DONE complete 4\nBUGx"),
+    ])
+
+    expect_dialogue("slow", [("B", "ERR unsuitable"), ("BEST", "BEST 4\nBUGx")])
+  })
+}
+
+test "a forgotten session is gone for every connection, even one that is judging it" {
+  with_server(() => {
+    token = begin_session("ann")
+    _ = send("other", "RESUME {token}\n")
+    (forgotten, judged) = simulate(only: [], () => {
+      tasks.all(() => send("ann", "FORGET\n"), () => send("other", "SAME 3\n"))
+    })
+
+    expect forgotten == "FORGOTTEN\n"
+    expect judged is "TRY 4 words 1\na\n" | "ERR unknown\n"
+    expect_dialogue("ann", [("FORGET", "ERR no_session"), ("RESUME {token}", "ERR unknown")])
+  })
+}
+
+// ## Keeping sessions apart
+
+test "each submission gets a token of its own" {
+  with_server(() => {
+    (first, second) = (submit("ann", "a b"), submit("ann", "a b"))
+    expect first.size == 32 and second.size == 32 and first != second
+  })
+}
+
+test "a wrong token reaches no session, and closes the connection" {
+  with_server(() => {
+    token = begin_session("ann")
+    guess = each("0".repeat(32), copy token[..31], "{token}0", state.session_id(token))
+    reply = write_bytes("eve", "RESUME {guess}\nSAME 3\n", 10s)
+    expect reply.bytes() == "ERR unknown\n" and reply.is_closed()
+    expect_dialogue("ann", [("RESUME {token}", "TRY 3 words 2\na ")])
+  })
+}
+
+type Request = same | different | works | repeated | best | resume | forget
+
+fn make_request(edit reporter: Reporter, request: Request) {
+  match request {
+    :same => reporter.answer(:same)
+    :different => reporter.answer(:different)
+    :works => reporter.answer(:works)
+    :repeated => reporter.ask("SAME {reporter.number - 1}")
+    :best => reporter.ask("BEST")
+    :resume => reporter.ask("RESUME {reporter.token}")
+    :forget => reporter.ask("FORGET")
+  }
+
+  if reporter.last_reply() == "ERR unknown\n" { close(reporter.name) }
+}
+
+// server/two_worlds only compares HTTP replies, so this plays both worlds itself. Bob often has
+// Ann's very text, and so is asked about the same offers under the same numbers.
+test "a reporter is told the same, whatever another submits and answers meanwhile" (
+  pieces: [model.Piece; 4],
+  bob_pieces: [model.Piece; 4]?,
+  turns: [(Request, Request); 8],
+) {
+  with_server(() => {
+    text = "a {model.text_of(pieces)} b"
+    var alone = Reporter("alone", text)
+    make_request(edit alone, :same)
+    for (request, _) in turns { make_request(edit alone, request) }
+    make_request(edit alone, :forget)
+
+    var bob = Reporter("bob", "a {model.text_of(bob_pieces else pieces)} b")
+    make_request(edit bob, :same)
+    var ann = Reporter("ann", text)
+    make_request(edit ann, :same)
+    for (request, bob_request) in turns {
+      make_request(edit bob, bob_request)
+      make_request(edit ann, request)
+    }
+
+    make_request(edit ann, :forget)
+    expect ann.replies == alone.replies
+  })
+}
+
+test "reporters who answer at the same moment each get their own offers" {
+  with_server(() => {
+    for name in ["ann", "bob", "cy"] { _ = begin_session(name) }
+    replies = simulate(
+      only: [],
+      () => tasks.all(
+        () => send("ann", "SAME 3\n"),
+        () => send("bob", "WORKS 3\n"),
+        () => send("cy", "FORGET\n"),
+      ),
+    )
+
+    expect replies == ("TRY 4 words 1\na\n", "TRY 4 words 1\nb\n", "FORGOTTEN\n")
+    expect_dialogue("ann", [("BEST", "BEST 2\na ")])
+    expect_dialogue("bob", [("BEST", "BEST 3\na b")])
+  })
+}
+
+test "a token is never saved or logged, and a text is never logged, even when a save fails" {
+  with_server(() => {
+    since = checkpoint()
+    token = submit("ann", "private words")
+    _ = send("ann", "RESUME {token}\n")
+    _ = send("eve", "RESUME {token} private words\n")
+    set_disk_fault(:full)
+    expect_dialogue("ann", [("SAME 1", "ERR down")])
+
+    expect count_writes_containing("private words") > 0 and count_writes_containing(token) == 0
+    expect since.was_logged("can't save")
+    expect not since.was_logged("private words") and not since.was_logged(token)
+  })
+}
+
+// ## Failing disks and crashes
+
+test "a verdict that can't be saved doesn't count" {
+  with_server(() => {
+    token = begin_session("ann")
+    set_disk_fault(:full)
+    expect_dialogue("ann", [("SAME 3", "ERR down")])
+    expect_dialogue("again", [("RESUME {token}", "TRY 3 words 2\na ")])
+
+    set_disk_fault(:ok)
+    expect_dialogue("again", [("SAME 3", "TRY 4 words 1\na")])
+  })
+}
+
+test "with the disk full, a reporter can still fetch the best example" {
+  with_server(() => {
+    _ = begin_session("ann")
+    set_disk_fault(:full)
+    expect_dialogue("ann", [("SAME 3", "ERR down"), ("BEST", "BEST 3\na b")])
+  })
+}
+
+// After a failed sync, nobody knows whether the verdict is on disk, so no status would be sure.
+test "while syncs are failing, a new connection gets no status, but can fetch the best example" {
+  with_server(() => {
+    token = begin_session("first")
+    set_disk_fault(:error)
+    expect_dialogue("first", [("WORKS 3", "ERR down")])
+    expect_dialogue("second", [("RESUME {token}", "ERR down"), ("BEST", "BEST 3\na b")])
+
+    set_disk_fault(:ok)
+    wait(1m)
+    expect_dialogue("second", [("RESUME {token}", "TRY 3 words 2\na ")])
+  })
+}
+
+test "a verdict after a submission that failed doesn't count for the previous session" {
+  with_server(() => {
+    _ = submit("ann", "a")
+    set_disk_fault(:full)
+    expect_dialogue("ann", [("SUBMIT 1\nb", "ERR down")])
+
+    set_disk_fault(:ok)
+    expect_dialogue("ann", [("SAME 1", "ERR no_session")])
+  })
+}
+
+// This runs many times, each with a different fault inside `simulate`: a crash, a power loss, a
+// full disk or a failed sync, at each write and sync in turn.
+test "whatever fails, a verdict is saved whole or not at all, and an answered one is kept" {
+  with_server(() => {
+    token = begin_session("before")
+    reply = simulate(() => send("before", "SAME 3\n"))
+
+    resumed = send("after", "RESUME {token}\n")
+    if resumed == "TRY 3 words 2\na \n" {
+      expect not reply.starts_with("TRY")
+      expect_dialogue("after", [("SAME 3", "TRY 4 words 1\na")])
+    } else {
+      expect resumed == "TRY 4 words 1\na\n"
+    }
+
+    expect_dialogue("after", [("WORKS 4", "TRY 5 words 1\n "), ("WORKS 5", "DONE complete 2\na ")])
+  })
+}
+
+// A verdict that ends a session is saved in another way than one that leads to an offer.
+test "whatever fails, an ending that was announced stands, even if the power then fails too" {
+  with_server(() => {
+    token = submit("before", "a")
+    (verdict, offer, ending) = each(
+      ("WORKS 1\n", "TRY 1 original 1\na\n", "UNCONFIRMED\n"),
+      ("DIFFERENT 2\n", "TRY 2 lines 0\n\n", "DONE complete 1\na\n"),
+    )
+
+    if offer.starts_with("TRY 2") { expect send("before", "SAME 1\n") == offer }
+    reply = simulate(() => send("before", verdict))
+    power_loss()
+    start([])
+
+    resumed = send("after", "RESUME {token}\n")
+    expect resumed == ending or (resumed == offer and reply is "" | "ERR down\n")
+  })
+}
+
+test "whatever fails, a token that was sent can be resumed" {
+  with_server(() => {
+    reply = simulate(() => send("before", "SUBMIT 3\na b\n"))
+    power_loss()
+    start([])
+
+    if reply.cut('\n').0.strip_prefix("SESSION ") is some(token) {
+      expect_dialogue("after", [("RESUME {token}", "TRY 1 original 3\na b")])
+    } else {
+      expect reply is "" | "ERR down\n"
+    }
+  })
+}
+
+test "whatever fails, an answered suggestion or its verdict is kept, and so is the example" {
+  with_server(() => {
+    token = complete_session("before")
+    (complete, offer) = ("DONE complete 7\nxxBUGxx\n", "TRY 3 suggested 3\nxxB\n")
+    (request, was, next) =
+      each(("SUGGEST 3\nxxB\n", complete, offer), ("WORKS 3\n", offer, complete))
+    if was == offer { expect send("before", "SUGGEST 3\nxxB\n") == offer }
+    reply = simulate(() => send("before", request))
+    power_loss()
+    start([])
+
+    resumed = send("after", "RESUME {token}\n")
+    expect resumed == next or (resumed == was and reply is "" | "ERR down\n")
+    expect_dialogue("after", [("BEST", "BEST 7\nxxBUGxx")])
+  })
+}
+
+// ## Running short of memory
 
 // The memory fills up while `SAME 1` is being saved, so the verdict counts, but the search that
 // follows doesn't fit. Returns the token.
@@ -842,5 +702,156 @@ test "with no room to search, my verdict stands, and I can fetch my example and 
       runtime.simulate_memory_shortage(false)
       expect_dialogue("again", [("RESUME {token}", "TRY 2 lines 0\n")])
     }
+  })
+}
+
+// ## Quotas
+
+test "an address may have 100 sessions, and forgetting one makes room" {
+  with_server(() => {
+    for _ in 0..100 { _ = submit("ann", "a") }
+    reply = write_bytes("more", "SUBMIT 1\na\n", 10s)
+    expect reply.bytes() == "ERR quota\n" and reply.is_closed()
+
+    expect_dialogue("ann", [("FORGET", "FORGOTTEN")])
+    _ = submit("again", "a")
+  })
+}
+
+// ## Expiry and erasing
+
+test "a session is removed 30 days after its latest verdict" {
+  with_server(() => {
+    (left, active) = (begin_session("left"), begin_session("active"))
+    move_clock(day * 29)
+    expect_dialogue("active", [("WORKS 3", "TRY 4 words 1\nb")])
+    wait(2h)
+    expect_dialogue("early", [("RESUME {left}", "TRY 3 words 2\na ")])
+
+    move_clock(day)
+    wait(2h)
+    expect_dialogue("late", [
+      ("RESUME {active}", "TRY 4 words 1\nb"),
+      ("RESUME {left}", "ERR unknown"),
+    ])
+  })
+}
+
+test "a session with no confirmed text is removed after a day, and one with any lasts 30" {
+  with_server(() => {
+    (silent, broken, sound) = (submit("silent", "a"), submit("broken", "a"), submit("sound", "a"))
+    expect_dialogue("broken", [("WORKS 1", "UNCONFIRMED")])
+    expect_dialogue("sound", [("SAME 1", "TRY 2 lines 0\n")])
+    wait(23h)
+    expect_dialogue("early", [
+      ("RESUME {silent}", "TRY 1 original 1\na"),
+      ("RESUME {broken}", "UNCONFIRMED"),
+      ("RESUME {sound}", "TRY 2 lines 0\n"),
+    ])
+
+    wait(3h)
+    for token in [silent, broken] { expect_dialogue(token, [("RESUME {token}", "ERR unknown")]) }
+
+    move_clock(day * 28)
+    wait(2h)
+    expect_dialogue("late", [("RESUME {sound}", "TRY 2 lines 0\n")])
+  })
+}
+
+type Hours = Int where 0 <= it <= 23
+
+test "whatever the verdicts and their times, a session lasts as long as it should, and no longer" (
+  turns: [(Hours, Answer)?; 2],
+) {
+  with_server(() => {
+    token = submit("ann", "a b")
+    var number = 1, lifetime = day
+    for (hours, answer) in turns.filter_map(turn => turn) {
+      if number > 1 and lifetime == day { break }
+      move_clock(1h * hours)
+      expect not send("ann", "{answer.on(number)}\n").starts_with("ERR")
+      if answer is :same { lifetime = day * 30 }
+      number += 1
+    }
+
+    // Each wait includes one of the hourly removals.
+    move_clock(lifetime - 65m)
+    wait(61m)
+    expect not send("early", "RESUME {token}\n").starts_with("ERR")
+    wait(66m)
+    expect_dialogue("late", [("RESUME {token}", "ERR unknown")])
+  })
+}
+
+test "a suggestion doesn't extend a session's time or shorten it, and its verdict extends it" {
+  with_server(() => {
+    (left, active) = (complete_session("left"), complete_session("active"))
+    move_clock(day * 29)
+    for name in ["left", "active"] {
+      expect_dialogue(name, [("SUGGEST 3\nxxB", "TRY 3 suggested 3\nxxB")])
+    }
+
+    expect_dialogue("active", [("WORKS 3", "DONE complete 7\nxxBUGxx")])
+    wait(2h)
+    expect_dialogue("early", [("RESUME {left}", "TRY 3 suggested 3\nxxB")])
+
+    move_clock(day)
+    wait(2h)
+    expect_dialogue("late", [
+      ("RESUME {active}", "DONE complete 7\nxxBUGxx"),
+      ("RESUME {left}", "ERR unknown"),
+    ])
+  })
+}
+
+test "a forgotten session's text leaves the server's files within a day" {
+  with_server(() => {
+    _ = submit("ann", "private words")
+    expect count_files_containing("private words") > 0
+    expect_dialogue("ann", [("FORGET", "FORGOTTEN")])
+    wait(day)
+    expect count_files_containing("private words") == 0
+  })
+}
+
+// ## A connection's time limits
+
+test "a connection that never had a session is closed after a minute's silence" {
+  with_server(() => {
+    expect not write_bytes("idle", "", 55s).is_closed()
+    expect write_bytes("idle", "", 10s).is_closed()
+  })
+}
+
+test "a reporter may take most of an hour over a verdict, and resume after longer" {
+  with_server(() => {
+    token = begin_session("ann")
+    wait(55m)
+    expect_dialogue("ann", [("WORKS 3", "TRY 4 words 1\nb")])
+    wait(65m)
+    expect write_bytes("ann", "", 1s).is_closed()
+    expect_dialogue("later", [("RESUME {token}", "TRY 4 words 1\nb")])
+  })
+}
+
+test "a request may take ten minutes to arrive, and no longer" {
+  with_server(() => {
+    expect not write_bytes("slow", "SUBMIT 100\n", 30s).is_closed()
+    for _ in 0..18 { expect not write_bytes("slow", "a", 30s).is_closed() }
+    _ = write_bytes("slow", "a", 20s)
+    expect write_bytes("slow", "a", 30s).is_closed()
+  })
+}
+
+// ## Shutting down
+
+test "a shutdown doesn't wait for an idle client" {
+  with_server(() => {
+    _ = submit("ann", "a b")
+    since = checkpoint()
+    send_sigterm()
+    expect since.exit_codes() == [0]
+    elapsed_ms = checkpoint().at - since.at
+    expect elapsed_ms < 1000
   })
 }
