@@ -1,6 +1,6 @@
 // How the scenes in main.tests talk to the server. Each connection goes by a name, and is opened by
 // the first write to it.
-import server/scenarios { close, power_loss, start, write_bytes }
+import server/scenarios { close, kill, power_loss, start, write_bytes }
 
 // Sends text on the named connection, which stays open. Returns the reply, which is empty if there
 // wasn't one.
@@ -91,13 +91,17 @@ pub fn Reporter.judge_offers(edit self, shows_failure: fn(Str) -> Bool, until: I
   }
 }
 
-pub type Interruption = lost_connection | power_failure
+pub type Interruption = lost_connection | crash | power_failure
 
 // Resumes on a new connection, and expects to be told what it was told last.
 pub fn Reporter.resume_after(self, interruption: Interruption) {
   close(@name)
   match interruption {
     :lost_connection => {}
+    :crash => {
+      kill()
+      start([])
+    }
     :power_failure => {
       power_loss()
       start([])

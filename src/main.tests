@@ -8,7 +8,8 @@ import server/scenarios {
   send_sigterm, set_disk_fault, start, wait, write_bytes,
 }
 import ./dialogue {
-  Answer, begin_session, complete_session, expect_dialogue, Interruption, Reporter, send, submit,
+  Answer, begin_session, complete_session, expect_dialogue, Interruption, offer_in, Reporter, send,
+  submit,
 }
 import ./formats { Format }
 import ./model
@@ -59,6 +60,32 @@ test "a verdict needs a session and the open offer's number, and can then be sen
       ("SAME 1\r", "TRY 2 lines 0\n"),
       ("SAME 1", "ERR stale"),
       ("WORKS 2", "DONE complete 1\na"),
+    ])
+  })
+}
+
+test "the empty text can be submitted, and is then the example" {
+  with_server(() => {
+    expect Reporter("ann", "").last_reply() == "TRY 1 original 0\n\n"
+    expect_dialogue("ann", [
+      ("SAME 1", "DONE complete 0\n"),
+      ("BEST", "BEST 0\n"),
+      ("SUGGEST 0\n", "ERR unsuitable"),
+    ])
+  })
+}
+
+test "a request is about the session that the connection last submitted or resumed" {
+  with_server(() => {
+    first = submit("ann", "a b")
+    expect_dialogue("ann", [("SAME 1", "TRY 2 lines 0\n")])
+    second = submit("ann", "c")
+    expect_dialogue("ann", [
+      ("BEST", "ERR unconfirmed"),
+      ("RESUME {first}", "TRY 2 lines 0\n"),
+      ("FORGET", "FORGOTTEN"),
+      ("BEST", "ERR no_session"),
+      ("RESUME {second}", "TRY 1 original 1\nc"),
     ])
   })
 }
@@ -142,6 +169,21 @@ test "as tags, minified XML shrinks in few offers, and a restart changes none of
     again.resume_after(:power_failure)
     again.judge_offers(has_bad_section)
     expect again.replies == ann.replies
+  })
+}
+
+test "a bad word comes out of 40 levels in 37 offers" {
+  with_server(() => {
+    var ann = Reporter("ann", "[".repeat(40) + "BUG" + "]".repeat(40))
+    while ann.offer() is some(offer) {
+      if not model.is_balanced(offer.text.bytes) {
+        ann.answer(:different)
+      } else {
+        ann.answer(if offer.text.contains("BUG") { :same } else { :works })
+      }
+    }
+
+    expect ann.number == 37 and ann.last_reply() == "DONE complete 3\nBUG\n"
   })
 }
 
@@ -232,6 +274,26 @@ test "a session's format outlasts a power failure, even one before the first ver
       ("SAME 1", "TRY 2 structure 0\n"),
       ("WORKS 2", "TRY 3 structure 1\nf"),
     ])
+  })
+}
+
+test "a session that's killed in a turn on lines goes on as it would have" {
+  text = List.filled_by(100, i => "({i})\n").join("")
+  with_server(() => {
+    var ann = Reporter("ann", text, "braces")
+    ann.answer(:same)
+    ann.judge_offers(_ => false, until: 100)
+    expect ann.replies[1..].map(reply => offer_in(reply)?.stage else "")
+      == List<Text>.filled(46, "structure")
+        + List<Text>.filled(15, "lines")
+        + List<Text>.filled(38, "structure")
+
+    var again = Reporter("again", text, "braces")
+    again.answer(:same)
+    again.judge_offers(_ => false, until: 55)
+    again.resume_after(:crash)
+    again.judge_offers(_ => false, until: 100)
+    expect again.replies == ann.replies
   })
 }
 
