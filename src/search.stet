@@ -24,9 +24,8 @@ import ./literals
 import ./prose
 import ./tags
 
-// Bracket groups seldom touch, so each is a cut of its own, and an offer's cuts are saved. The same
-// goes for all that the structure stage removes.
-const max_groups_per_offer = 1 << 16
+// Units that seldom touch are each a cut of their own, and an offer's cuts are saved.
+const max_scattered_units = 1 << 16
 
 // When the search reaches this depth, it first looks ahead: it tries emptying the groups at twice
 // the depth, then at four times, and so on. A failure that needs a deep nest would otherwise take
@@ -45,28 +44,51 @@ const edition = 1
 const group_turn_size = 48
 const line_turn_size = 16
 
-// The first three are made at each depth, from the outside in. Apart from `lifts`, those that
-// unwrap come after all of that, so that they spend no offers on groups that can simply be removed.
-// They go from the inside out, so that one sweep can raise a value through any number of levels.
-pub table Pass | stage: Str  | unwraps: Bool {
-  entries      | "brackets"  | false
-  groups       | "brackets"  | false
-  contents     | "brackets"  | false
-  lines        | "lines"     | false
-  words        | "words"     | false
-  tokens       | "words"     | false
-  look_ahead   | "brackets"  | false
-  characters   | "words"     | false
-  inner_groups | "brackets"  | true
-  named_pairs  | "brackets"  | true
-  pairs        | "brackets"  | true
-  comments     | "structure" | false
-  strings      | "structure" | false
-  attributes   | "structure" | false
-  blocks       | "structure" | false
-  outer_blocks | "structure" | true
-  lifts        | "brackets"  | true
+// What a pass's units are made from.
+type Subject =
+  | groups        // Bracket groups, or in `tags`, elements.
+  | format_parts  // What only a format can find, so the other stages have none.
+  | lines
+  | words
+
+// How a window goes over a pass's units.
+table Sweep      | max_width: Size     | unwraps: Bool {
+  remove_any     | Size.max_items()    | false
+  remove_limited | max_scattered_units | false
+  unwrap_sides   | 2                   | true
+  unwrap_block   | 1                   | true
 }
+
+// These are in the order in which a stage first comes to them. They're saved by name.
+pub table Pass | subject: Subject | sweep: Sweep {
+  blocks       | :format_parts    | :remove_limited
+  outer_blocks | :format_parts    | :unwrap_block
+
+  // These are made level by level, from the outside in. An item is a group with its label and its
+  // separator, or an element, which has neither.
+  items        | :groups          | :remove_limited
+  groups       | :groups          | :remove_limited
+  contents     | :groups          | :remove_limited
+  look_ahead   | :groups          | :remove_limited
+  lifts        | :groups          | :unwrap_sides
+
+  // These come afterwards, so that they spend no offers on groups that can simply be removed. They
+  // go from the inside out, so that one sweep can raise a value through any number of levels.
+  inner_groups | :groups          | :unwrap_sides
+  named_pairs  | :groups          | :unwrap_sides
+  pairs        | :groups          | :unwrap_sides
+
+  comments     | :format_parts    | :remove_limited
+  strings      | :format_parts    | :remove_limited
+  attributes   | :format_parts    | :remove_limited
+
+  lines        | :lines           | :remove_any
+  words        | :words           | :remove_any
+  tokens       | :words           | :remove_any
+  characters   | :words           | :remove_any
+}
+
+Pass is store.Row { items as "entries" }
 
 type Width = Int where it >= 1
 
@@ -76,7 +98,7 @@ pub data Window { width: Width, end: Size }
 
 pub data Position {
   size_before_round: Size,
-  pass: Pass = :entries,
+  pass: Pass = :items,
   depth: Size = 0,
   window: Window? = none,  // none until the pass has begun
 
@@ -93,11 +115,17 @@ pub data Position {
 
 Position is store.Row { removed = ["has_unwrapped"] }
 
-fn Pass.is_before_lines(self) -> Bool { @stage is "structure" | "brackets" }
+fn Pass.is_before_lines(self) -> Bool { @subject is :groups | :format_parts }
 
+// What the reporter is told of the try that led here.
 pub fn Position.stage(self) -> Str {
-  if @line_tries > 0 { return Pass.lines.stage }
-  if @is_in_structure { "structure" } else { @pass.stage }
+  subject = if @line_tries > 0 { Subject.lines } else { @pass.subject }
+  match subject {
+    :groups => if @is_in_structure { "structure" } else { "brackets" }
+    :format_parts => "structure"
+    :lines => "lines"
+    :words => "words"
+  }
 }
 
 // `position` is where the search goes on from, whatever the verdict is. There can be millions of
@@ -117,7 +145,7 @@ pub fn propose(text: [u8], from: Position, format: Format? = none) -> Proposal? 
   // In the structure stage, a try on groups takes all of a string or comment, or none of it.
   claim if result is some(proposal)
       and proposal.position.stage() == "structure"
-      and proposal.position.pass.stage == "brackets"
+      and proposal.position.pass.subject is :groups
       and format is some(language)
       and language is not :tags {
     every literal in literals.all_literals(text, language) {
@@ -164,19 +192,19 @@ pub fn propose(text: [u8], from: Position, format: Format? = none) -> Proposal? 
 // Returns the cuts of a pass's next try, and the window that it goes on from.
 fn next_try(text: [u8], pass: Pass, units: [Span], from: Window?) -> (List<Span>, Window)? {
   var next = if from is some(saved) {
-    settled(pass, saved, units.size)
+    settled(pass.sweep, saved, units.size)
   } else {
-    first_window(pass, units.size)
+    first_window(pass.sweep, units.size)
   }
 
   while next is some(window) {
     first = max(window.end - window.width, 0)
     rest = Window { ..window, end: first }
-    if pass.unwraps or not repeats_previous(text, units, first, window.end) {
+    if pass.sweep.unwraps or not repeats_previous(text, units, first, window.end) {
       return (cuts_for(text, pass, units[first..window.end]), rest)
     }
 
-    next = settled(pass, rest, units.size)
+    next = settled(pass.sweep, rest, units.size)
   }
 
   none
@@ -192,7 +220,7 @@ fn plain_units(text: [u8], pass: Pass, depth: Size) -> List<Span> {
   claim cuts.keeps_characters_whole(text, result)
 
   match pass {
-    :entries => brackets.entries(text, depth)
+    :items => brackets.entries(text, depth)
     :groups => brackets.groups(text, depth)
     :contents | :look_ahead => brackets.contents(text, depth)
     :inner_groups => brackets.around_inner_groups(text, brackets.all_groups(text))
@@ -209,14 +237,14 @@ fn plain_units(text: [u8], pass: Pass, depth: Size) -> List<Span> {
 
 fn source_units(text: [u8], format: Format, pass: Pass, depth: Size) -> List<Span> {
   claim cuts.keeps_characters_whole(text, result)
-  claim if pass.stage == "brackets" {
+  claim if pass.subject is :groups {
     every literal in literals.all_literals(text, format) { cuts.keeps_whole(literal.span, result) }
   }
 
   match pass {
     :blocks if format is :indented => blocks.blocks(text, depth)
     :outer_blocks if format is :indented => blocks.outer_blocks(text)
-    :entries => brackets.entries(literals.outline(text, format), depth)
+    :items => brackets.entries(literals.outline(text, format), depth)
     :groups => brackets.groups(literals.outline(text, format), depth)
     :contents | :look_ahead => brackets.contents(literals.outline(text, format), depth)
     :inner_groups => {
@@ -235,12 +263,12 @@ fn source_units(text: [u8], format: Format, pass: Pass, depth: Size) -> List<Spa
   }
 }
 
-// An element takes the place of a group. It has no label, so it's a whole entry by itself.
+// An element takes the place of a group.
 fn markup_units(text: [u8], pass: Pass, depth: Size) -> List<Span> {
   claim cuts.keeps_characters_whole(text, result)
 
   match pass {
-    :entries => tags.elements(text, depth)
+    :items => tags.elements(text, depth)
     :contents | :look_ahead => tags.contents(text, depth)
     :inner_groups => brackets.around_inner_groups(text, tags.all_elements(text))
     :lifts => brackets.lifts(tags.elements(text, depth), tags.all_elements(text))
@@ -256,9 +284,9 @@ fn next_pass(text: [u8], format: Format?, done: Position, has_units: Bool) -> Po
   match done.pass {
     :blocks if has_units => Position { ..fresh, depth: done.depth + 1 }
     :blocks => Position { ..fresh, pass: :outer_blocks, depth: 0 }
-    :outer_blocks => Position { ..fresh, pass: :entries }
-    :entries if not has_units => Position { ..fresh, pass: :inner_groups, depth: 0 }
-    :entries => Position { ..fresh, pass: :groups }
+    :outer_blocks => Position { ..fresh, pass: :items }
+    :items if not has_units => Position { ..fresh, pass: :inner_groups, depth: 0 }
+    :items => Position { ..fresh, pass: :groups }
     :groups => Position { ..fresh, pass: :contents }
     :contents if done.depth + 1 == look_ahead_depth => Position {
       ..fresh,
@@ -266,7 +294,7 @@ fn next_pass(text: [u8], format: Format?, done: Position, has_units: Bool) -> Po
       depth: 2 * look_ahead_depth,
     }
     :contents if (done.depth + 1) % levels_between_lifts == 0 => Position { ..fresh, pass: :lifts }
-    :contents | :lifts => Position { ..fresh, pass: :entries, depth: done.depth + 1 }
+    :contents | :lifts => Position { ..fresh, pass: :items, depth: done.depth + 1 }
     :look_ahead if has_units => Position { ..fresh, depth: 2 * done.depth }
     :look_ahead => Position { ..fresh, pass: :lifts, depth: look_ahead_depth - 1 }
     :inner_groups => Position { ..fresh, pass: :named_pairs }
@@ -274,7 +302,7 @@ fn next_pass(text: [u8], format: Format?, done: Position, has_units: Bool) -> Po
     :pairs if done.is_in_structure => Position { ..fresh, pass: :comments }
     :comments => Position { ..fresh, pass: :strings }
     :strings => Position { ..fresh, pass: :attributes }
-    :attributes => Position { ..fresh, pass: :entries, is_in_structure: false }
+    :attributes => Position { ..fresh, pass: :items, is_in_structure: false }
     :pairs => Position { ..fresh, pass: :lines }
     :lines => Position { ..fresh, pass: :words }
     :words => Position { ..fresh, pass: :tokens }
@@ -285,25 +313,17 @@ fn next_pass(text: [u8], format: Format?, done: Position, has_units: Bool) -> Po
   }
 }
 
-fn first_window(pass: Pass, unit_count: Size) -> Window? {
+fn first_window(sweep: Sweep, unit_count: Size) -> Window? {
   if unit_count == 0 { return none }
-  width = match pass {
-    :entries | :groups | :contents | :look_ahead => min(unit_count, max_groups_per_offer)
-    :blocks | :comments | :strings | :attributes => min(unit_count, max_groups_per_offer)
-    :outer_blocks => 1
-    :lifts | :inner_groups | :named_pairs | :pairs => 2
-    :lines | :words | :tokens | :characters => unit_count
-  }
-
-  Window { width, end: unit_count }
+  Window { width: min(unit_count, sweep.max_width), end: unit_count }
 }
 
 // Fits a window to the units that are left, and starts a narrower sweep if its own is over. Returns
 // none after the pass's narrowest sweep.
-fn settled(pass: Pass, window: Window, unit_count: Size) -> Window? {
+fn settled(sweep: Sweep, window: Window, unit_count: Size) -> Window? {
   end = min(window.end, unit_count)
   if end > 0 { return Window { ..window, end } }
-  if pass.unwraps { return none }
+  if sweep.unwraps { return none }
 
   // With powers of two, units that come in pairs, such as keys and values, stay together.
   wider = min(window.width, unit_count)

@@ -112,9 +112,9 @@ test "a later round removes a group that only a word kept in place" {
 }
 
 test "a window of bracket groups is never wider than the limit" {
-  text = "(a) ".repeat(max_groups_per_offer + 1)
+  text = "(a) ".repeat(max_scattered_units + 1)
   position = Position { ..start(text.bytes), pass: :contents }
-  expect propose(text.bytes, position)?.cuts.size == max_groups_per_offer
+  expect propose(text.bytes, position)?.cuts.size == max_scattered_units
 }
 
 test "no single unit can be removed from the result" (pieces: List<Piece>, seed: u8) {
@@ -608,7 +608,7 @@ test "the stage never removes one end of something and leaves the other" (
 // These positions are of edition 0, whose rounds may lack passes.
 
 test "an outdated round isn't the last, so it doesn't end with brackets that can go" {
-  pass = each(Pass.entries, :groups, :contents, :look_ahead, :lines, :words, :tokens)
+  pass = each(Pass.items, :groups, :contents, :look_ahead, :lines, :words, :tokens)
   saved = Position { size_before_round: 7, pass, depth: if pass is :look_ahead { 32 } else { 0 } }
   expect shrink("((BUG))", has_balanced_bug, from: saved).smallest == "BUG"
 }
