@@ -220,13 +220,8 @@ fn plain_units(text: [u8], pass: Pass, depth: Size) -> List<Span> {
   claim cuts.keeps_characters_whole(text, result)
 
   match pass {
-    :items => brackets.entries(text, depth)
-    :groups => brackets.groups(text, depth)
-    :contents | :look_ahead => brackets.contents(text, depth)
-    :inner_groups => brackets.around_inner_groups(text, brackets.all_groups(text))
-    :lifts => brackets.lifts(brackets.groups(text, depth), brackets.all_groups(text))
-    :named_pairs => brackets.named_pairs(text)
-    :pairs => brackets.pairs(text)
+    :items | :groups | :contents | :look_ahead | :lifts | :inner_groups | :named_pairs | :pairs =>
+      bracket_units(text, text, pass, depth)
     :lines => prose.lines(text)
     :words => prose.words(text)
     :tokens => prose.tokens(text)
@@ -242,23 +237,35 @@ fn source_units(text: [u8], format: Format, pass: Pass, depth: Size) -> List<Spa
   }
 
   match pass {
-    :blocks if format is :indented => blocks.blocks(text, depth)
-    :outer_blocks if format is :indented => blocks.outer_blocks(text)
-    :items => brackets.entries(literals.outline(text, format), depth)
-    :groups => brackets.groups(literals.outline(text, format), depth)
-    :contents | :look_ahead => brackets.contents(literals.outline(text, format), depth)
-    :inner_groups => {
-      brackets.around_inner_groups(text, brackets.all_groups(literals.outline(text, format)))
-    }
-    :lifts => {
-      outline = literals.outline(text, format)
-      brackets.lifts(brackets.groups(outline, depth), brackets.all_groups(outline))
-    }
-    :named_pairs => brackets.named_pairs(literals.outline(text, format))
-    :pairs => brackets.pairs(literals.outline(text, format))
+    :blocks => if format is :indented { blocks.blocks(text, depth) } else { [] }
+    :outer_blocks => if format is :indented { blocks.outer_blocks(text) } else { [] }
+    :items | :groups | :contents | :look_ahead | :lifts | :inner_groups | :named_pairs | :pairs =>
+      bracket_units(text, literals.outline(text, format), pass, depth)
     :comments => literals.comments(text, format)
     :strings => literals.string_contents(text, format)
-    :blocks | :outer_blocks | :attributes => []
+    :attributes | :lines | :words | :tokens | :characters => []
+  }
+}
+
+// The brackets are read from `code`, which is the text or its outline.
+fn bracket_units(text: [u8], code: [u8], pass: Pass, depth: Size) -> List<Span> {
+  claim if code == text or literals.is_outline(code, text) {
+    cuts.keeps_characters_whole(text, result)
+  }
+
+  claim every part: Span {
+    if part.end <= code.size and literals.is_masked(code, part) { cuts.keeps_whole(part, result) }
+  }
+
+  match pass {
+    :items => brackets.entries(code, depth)
+    :groups => brackets.groups(code, depth)
+    :contents | :look_ahead => brackets.contents(code, depth)
+    :lifts => brackets.lifts(brackets.groups(code, depth), brackets.all_groups(code))
+    :inner_groups => brackets.around_inner_groups(text, brackets.all_groups(code))
+    :named_pairs => brackets.named_pairs(code)
+    :pairs => brackets.pairs(code)
+    :blocks | :outer_blocks | :comments | :strings | :attributes => []
     :lines | :words | :tokens | :characters => []
   }
 }
