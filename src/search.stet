@@ -107,9 +107,11 @@ pub data Position {
 
   is_in_structure: Bool = false,
 
-  // The tries since the groups' latest turn began, and where the turns on lines have got to.
+  // The tries that each side has had since the groups' latest turn began.
   group_tries: Size = 0,
   line_tries: Size = 0,
+
+  // Where the turns on lines have got to.
   line_window: Window? = none,
 }
 
@@ -119,7 +121,7 @@ fn Pass.is_before_lines(self) -> Bool { @subject is :groups | :format_parts }
 
 // What the reporter is told of the try that led here.
 pub fn Position.stage(self) -> Str {
-  subject = if @line_tries > 0 { Subject.lines } else { @pass.subject }
+  subject = if @is_in_line_turn() { Subject.lines } else { @pass.subject }
   match subject {
     :groups => if @is_in_structure { "structure" } else { "brackets" }
     :format_parts => "structure"
@@ -153,25 +155,58 @@ pub fn propose(text: [u8], from: Position, format: Format? = none) -> Proposal? 
     }
   }
 
-  // An earlier build may have gone thousands of levels down a nest, past where it's lifted.
-  is_outdated = from.edition < edition and from.pass.is_before_lines()
-  var position = if is_outdated { start(text, format) } else { from }
-  if position.group_tries >= group_turn_size {
-    if position.line_tries < line_turn_size {
-      if next_try(text, :lines, prose.lines(text), position.line_window) is some((found, rest)) {
-        return Proposal {
-          cuts: Frozen.of(found),
-          position: Position { ..position, line_window: rest, line_tries: position.line_tries + 1 },
-        }
-      }
+  var position = if from.needs_restart() { start(text, format) } else { from }
+  found = try_in_line_turn(text, edit position) else try try_in_round(text, format, edit position)
+  Proposal { cuts: Frozen.of(found), position }
+}
 
-      position.line_window = none
-    }
+// An earlier build may have gone thousands of levels down a nest, past where it's lifted.
+fn Position.needs_restart(self) -> Bool { @is_outdated() and @pass.is_before_lines() }
 
-    position.group_tries = 0
+fn Position.is_outdated(self) -> Bool { @edition < edition }
+
+// ## Taking turns
+
+// Whether the latest try was made in a turn on lines, and not by the round's own pass.
+fn Position.is_in_line_turn(self) -> Bool { @line_tries > 0 }
+
+// Returns the cuts of the next try on lines, or none if it's the groups' turn. That comes early if
+// the lines have all been tried, and their next turn then begins their pass again.
+fn try_in_line_turn(text: [u8], edit position: Position) -> List<Span>? {
+  claim if result is some(found) {
+    cuts.keeps_characters_whole(text, found) and position.is_in_line_turn()
   }
 
+  if position.group_tries < group_turn_size { return none }
+  if position.line_tries < line_turn_size {
+    if next_try(text, :lines, prose.lines(text), position.line_window) is some((found, rest)) {
+      position.line_window = rest
+      position.line_tries += 1
+      return found
+    }
+
+    position.line_window = none
+  }
+
+  position.group_tries = 0
   position.line_tries = 0
+  none
+}
+
+// ## Going through a round
+
+// Returns the cuts of the pass's next try, moving on to later passes and rounds until one has a
+// try.
+fn try_in_round(text: [u8], format: Format?, edit position: Position) -> List<Span>? {
+  claim if result is some(found) { cuts.keeps_characters_whole(text, found) }
+  claim if result is some(found)
+      and position.is_in_structure
+      and position.pass.subject is :groups
+      and format is some(language)
+      and language is not :tags {
+    every literal in literals.all_literals(text, language) { cuts.keeps_whole(literal.span, found) }
+  }
+
   loop {
     reading = if position.is_in_structure { format } else { none }
     units = match reading {
@@ -181,8 +216,9 @@ pub fn propose(text: [u8], from: Position, format: Format? = none) -> Proposal? 
     }
 
     if next_try(text, position.pass, units, position.window) is some((found, rest)) {
+      position.window = rest
       if position.pass.is_before_lines() { position.group_tries += 1 }
-      return Proposal { cuts: Frozen.of(found), position: Position { ..position, window: rest } }
+      return found
     }
 
     position = try next_pass(text, format, position, has_units: not units.is_empty())
@@ -314,8 +350,7 @@ fn next_pass(text: [u8], format: Format?, done: Position, has_units: Bool) -> Po
     :lines => Position { ..fresh, pass: :words }
     :words => Position { ..fresh, pass: :tokens }
     :tokens => Position { ..fresh, pass: :characters }
-    :characters if text.size < done.size_before_round or done.edition < edition =>
-      start(text, format)
+    :characters if text.size < done.size_before_round or done.is_outdated() => start(text, format)
     :characters => none
   }
 }
