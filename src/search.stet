@@ -24,14 +24,15 @@ import ./literals
 import ./prose
 import ./tags
 
-// Units that seldom touch are each a cut of their own, and an offer's cuts are saved.
+// Groups and a format's parts seldom touch, so each is a cut of its own. An offer's cuts are saved,
+// so one try removes no more than this many.
 const max_scattered_units = 1 << 16
 
-// When the search reaches this depth, it first looks ahead: it tries emptying the groups at twice
-// the depth, then at four times, and so on. A failure that needs a deep nest would otherwise take
-// an offer for each level, and a scan of the whole text for each offer, before anything was
-// removed.
-const look_ahead_depth = 16
+// After 16 levels, the search looks ahead: it tries emptying the groups at depth 32, then 64, and
+// so on, before it goes on from the level that it left. A failure that needs a deep nest would
+// otherwise take an offer and a scan of the whole text for each level, before anything was removed.
+const look_ahead_from = 15
+const first_look_ahead_depth = 32
 
 // After each run of this many levels, it tries lifting a deep group into the place of one that it
 // has reached. What's at the bottom of a nest would otherwise take offers for each level too.
@@ -195,8 +196,7 @@ fn try_in_line_turn(text: [u8], edit position: Position) -> List<Span>? {
 
 // ## Going through a round
 
-// Returns the cuts of the pass's next try, moving on to later passes and rounds until one has a
-// try.
+// Returns the cuts of the next try, in this pass or else in the first later one that has any.
 fn try_in_round(text: [u8], format: Format?, edit position: Position) -> List<Span>? {
   claim if result is some(found) { cuts.keeps_characters_whole(text, found) }
   claim if result is some(found)
@@ -225,32 +225,53 @@ fn try_in_round(text: [u8], format: Format?, edit position: Position) -> List<Sp
   }
 }
 
-// Returns the cuts of a pass's next try, and the window that it goes on from.
-fn next_try(text: [u8], pass: Pass, units: [Span], from: Window?) -> (List<Span>, Window)? {
-  var next = if from is some(saved) {
-    settled(pass.sweep, saved, units.size)
+fn next_pass(text: [u8], format: Format?, done: Position, has_units: Bool) -> Position? {
+  match done.pass {
+    :blocks if has_units => done.begin(:blocks, done.depth + 1)
+    :blocks => done.begin(:outer_blocks)
+    :outer_blocks => done.begin(:items)
+
+    // Each level of groups, until there's none that deep.
+    :items if has_units => done.begin(:groups, done.depth)
+    :items => done.begin(:inner_groups)
+    :groups => done.begin(:contents, done.depth)
+    :contents if done.depth == look_ahead_from => done.begin(:look_ahead, first_look_ahead_depth)
+    :contents => done.leave_level(done.depth)
+    :look_ahead if has_units => done.begin(:look_ahead, 2 * done.depth)
+    :look_ahead => done.leave_level(look_ahead_from)
+    :lifts => done.begin(:items, done.depth + 1)
+
+    :inner_groups => done.begin(:named_pairs)
+    :named_pairs => done.begin(:pairs)
+    :pairs => done.begin(if done.is_in_structure { :comments } else { :lines })
+
+    // The structure stage ends with these, and then the groups are read again with no format.
+    :comments => done.begin(:strings)
+    :strings => done.begin(:attributes)
+    :attributes => Position { ..done.begin(:items), is_in_structure: false }
+
+    :lines => done.begin(:words)
+    :words => done.begin(:tokens)
+    :tokens => done.begin(:characters)
+    :characters if text.size < done.size_before_round or done.is_outdated() => start(text, format)
+    :characters => none
+  }
+}
+
+// Goes on to the next level, after lifting into this one if that's due.
+fn Position.leave_level(self, depth: Size) -> Position {
+  if (depth + 1) % levels_between_lifts == 0 {
+    @begin(:lifts, depth)
   } else {
-    first_window(pass.sweep, units.size)
+    @begin(:items, depth + 1)
   }
-
-  while next is some(window) {
-    first = max(window.end - window.width, 0)
-    rest = Window { ..window, end: first }
-    if pass.sweep.unwraps or not repeats_previous(text, units, first, window.end) {
-      return (cuts_for(text, pass, units[first..window.end]), rest)
-    }
-
-    next = settled(pass.sweep, rest, units.size)
-  }
-
-  none
 }
 
-fn cuts_for(text: [u8], pass: Pass, units: [Span]) -> List<Span> {
-  claim if cuts.keeps_characters_whole(text, units) { cuts.keeps_characters_whole(text, result) }
-
-  if pass is :outer_blocks { blocks.around_body(text, units[0]) } else { cuts.joined(units) }
+fn Position.begin(self, pass: Pass, depth: Size = 0) -> Position {
+  Position { ..self, pass, depth, window: none }
 }
+
+// ## Finding a pass's units
 
 fn plain_units(text: [u8], pass: Pass, depth: Size) -> List<Span> {
   claim cuts.keeps_characters_whole(text, result)
@@ -322,37 +343,33 @@ fn markup_units(text: [u8], pass: Pass, depth: Size) -> List<Span> {
   }
 }
 
-fn next_pass(text: [u8], format: Format?, done: Position, has_units: Bool) -> Position? {
-  fresh = Position { ..done, window: none }
-  match done.pass {
-    :blocks if has_units => Position { ..fresh, depth: done.depth + 1 }
-    :blocks => Position { ..fresh, pass: :outer_blocks, depth: 0 }
-    :outer_blocks => Position { ..fresh, pass: :items }
-    :items if not has_units => Position { ..fresh, pass: :inner_groups, depth: 0 }
-    :items => Position { ..fresh, pass: :groups }
-    :groups => Position { ..fresh, pass: :contents }
-    :contents if done.depth + 1 == look_ahead_depth => Position {
-      ..fresh,
-      pass: :look_ahead,
-      depth: 2 * look_ahead_depth,
-    }
-    :contents if (done.depth + 1) % levels_between_lifts == 0 => Position { ..fresh, pass: :lifts }
-    :contents | :lifts => Position { ..fresh, pass: :items, depth: done.depth + 1 }
-    :look_ahead if has_units => Position { ..fresh, depth: 2 * done.depth }
-    :look_ahead => Position { ..fresh, pass: :lifts, depth: look_ahead_depth - 1 }
-    :inner_groups => Position { ..fresh, pass: :named_pairs }
-    :named_pairs => Position { ..fresh, pass: :pairs }
-    :pairs if done.is_in_structure => Position { ..fresh, pass: :comments }
-    :comments => Position { ..fresh, pass: :strings }
-    :strings => Position { ..fresh, pass: :attributes }
-    :attributes => Position { ..fresh, pass: :items, is_in_structure: false }
-    :pairs => Position { ..fresh, pass: :lines }
-    :lines => Position { ..fresh, pass: :words }
-    :words => Position { ..fresh, pass: :tokens }
-    :tokens => Position { ..fresh, pass: :characters }
-    :characters if text.size < done.size_before_round or done.is_outdated() => start(text, format)
-    :characters => none
+// ## Sweeping
+
+// Returns the cuts of a pass's next try, and the window that it goes on from.
+fn next_try(text: [u8], pass: Pass, units: [Span], from: Window?) -> (List<Span>, Window)? {
+  var next = if from is some(saved) {
+    settled(pass.sweep, saved, units.size)
+  } else {
+    first_window(pass.sweep, units.size)
   }
+
+  while next is some(window) {
+    first = max(window.end - window.width, 0)
+    rest = Window { ..window, end: first }
+    if pass.sweep.unwraps or not repeats_previous(text, units, first, window.end) {
+      return (cuts_for(text, pass, units[first..window.end]), rest)
+    }
+
+    next = settled(pass.sweep, rest, units.size)
+  }
+
+  none
+}
+
+fn cuts_for(text: [u8], pass: Pass, units: [Span]) -> List<Span> {
+  claim if cuts.keeps_characters_whole(text, units) { cuts.keeps_characters_whole(text, result) }
+
+  if pass is :outer_blocks { blocks.around_body(text, units[0]) } else { cuts.joined(units) }
 }
 
 fn first_window(sweep: Sweep, unit_count: Size) -> Window? {
