@@ -1,11 +1,10 @@
 // Handles one connection. A request gets its reply only once its effect is safely on disk.
+// room.stet says what happens at each point where memory can run short.
 import addr
 import codec
 import cores
 import error
 import net
-import tasks
-import server/config
 import server/listener
 import server/rules
 import server/saved_state
@@ -20,9 +19,6 @@ import ./state { AlreadyJudged, database, digest_of, session_id, SessionId, Sour
 
 // How long a connection that has a session may be silent. The session itself outlasts it.
 const time_to_judge = 1h
-
-// The listener copies what it sends, and has room for this much however full the memory is.
-const small_write_size = 64 << 10
 
 pub const options: listener.Options = listener.Options {
   request_read_timeout: 10m,
@@ -198,7 +194,7 @@ fn settled_status(edit connection: listener.Connection, id: SessionId) -> Status
   }
 
   loop {
-    reserve_for_offer(edit connection, id)
+    room.reserve_for_offer(edit connection, database.state().offer_size(id))
     status = database.state().status(id)
     :searching(number, text, position, format) = status else return status
 
@@ -251,30 +247,14 @@ fn next_unjudged(
   }
 }
 
-// One short line can ask for a large offer to be built, so many clients have to take turns at the
-// memory. It's built once, and copied once as it's sent.
-fn reserve_for_offer(edit connection: listener.Connection, id: SessionId) {
-  bytes = 2 * database.state().offer_size(id)
-
-  // If it's the sessions that fill the memory, waiting for other replies is unlikely to help.
-  patience = if config.has_memory_for_growth(bytes) { forever } else { 1s }
-  tasks.limit_waits(patience, () => connection.reserve_memory(bytes)) catch reason {
-    if reason is :full | :idle { fail Rejection.busy }  // It's :idle if the time ran out.
-    fail reason
-  }
-}
-
-// An example is in memory already, so in pieces it needs no more. An offer holds its own until it's
-// read. It goes whole, since the listener only hurries a client that leaves a large write unread.
-type Sending = whole | in_pieces
-
-fn send_text(edit connection: listener.Connection, heading: Str, text: [u8], sending: Sending) {
+fn send_text(
+  edit connection: listener.Connection,
+  heading: Str,
+  text: [u8],
+  sending: room.Sending,
+) {
   connection.send("{heading} {text.size}\n")
-  match sending {
-    :whole => connection.send(text)
-    :in_pieces => for piece in text.chunks(small_write_size) { connection.send(piece) }
-  }
-
+  room.send(edit connection, text, sending)
   connection.send("\n")
 }
 
