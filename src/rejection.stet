@@ -1,4 +1,4 @@
-// Why a request was rejected. The client gets "ERR" and the case's name.
+// Why a request was rejected, and whether talk.stet then closes the connection.
 pub table Rejection | closes_connection: Bool {
   // The client may be speaking another protocol, or sending a text whose lines mustn't be taken
   // for commands.
@@ -13,7 +13,13 @@ pub table Rejection | closes_connection: Bool {
   not_complete      | false  // Only a complete session takes a suggestion.
   unsuitable        | false  // The suggested text can't be the session's next offer.
 
-  // The memory is too full for the status, or for a verdict. BEST and FORGET need none.
-  busy              | false
+  // A save failed, because of the disk or the memory. BEST and FORGET may still work.
   down              | false
+
+  // There's no room to search or to build the offer, which BEST and FORGET don't need. The listener
+  // also ends a connection when it has no room for it or for its text. `send_goodbye` then gives
+  // this same reply, but on a connection that's closing.
+  busy              | false
 }
+
+pub fn Rejection.reply(self) -> Text { "ERR {@name}\n" }

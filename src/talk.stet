@@ -33,17 +33,17 @@ pub fn handle_connection(edit connection: listener.Connection) {
     connection.mark_idle()  // A shutdown doesn't wait for a connection that is between requests.
     line = connection.read_line(protocol.max_line_size)
     respond(edit connection, edit session, line) catch e {
-      match e {
+      rejection = match e {
         listener.EndReason(reason) => fail reason
-        Rejection(reason) => {
-          connection.send("ERR {reason.name}\n")
-          if reason.closes_connection { return }
-        }
+        Rejection(reason) => reason
         error.Error(failure) => {
           Log.line("can't save a change: {failure}")
-          connection.send("ERR down\n")  // It stays open, since BEST and FORGET may still work.
+          Rejection.down
         }
       }
+
+      connection.send(rejection.reply())
+      if rejection.closes_connection { return }
     }
   }
 }
@@ -268,8 +268,8 @@ fn read_text(edit connection: listener.Connection, size: TextSize) -> Frozen<Lis
 // The listener calls this whenever a connection ends, unless handle_connection returned normally.
 pub fn send_goodbye(socket: net.Conn, reason: listener.EndReason) {
   match reason {
-    :full => _ = Net.write(socket, "ERR busy\n")
-    :too_long => _ = Net.write(socket, "ERR syntax\n")
+    :full => _ = Net.write(socket, Rejection.busy.reply())
+    :too_long => _ = Net.write(socket, Rejection.syntax.reply())
     :draining | :idle | :stopped(_) | :closed | :aborted => {}
   }
 }
