@@ -298,7 +298,7 @@ pub fn State.status(self, id: SessionId) -> Status {
   number = session.verdict_count + 1
   text = @sample(id).text
   match session.step {
-    :confirming => :offer(number, "original", cuts.without(text, []))
+    :confirming => :offer(number, "original", copy text.value)
     :offering(offer) => :offer(number, offer.position.stage(), cuts.without(text, offer.cuts))
     :suggested(suggestion) => :offer(number, "suggested", copy suggestion.value)
     :searching(position) => :searching(number, text, position, session.format)
@@ -425,19 +425,25 @@ pub fn State.judge(edit self, id: SessionId, number: Int, verdict: Verdict, now:
 
   session.verdict_count += 1
   session.active_at = now
-  session.step = match session.step {
-    :offering(offer) => :searching(offer.position)
-    _ if verdict is :same => :searching(search.start(text, session.format))
-    :suggested(_) => :finished(:complete)
-    else => :unconfirmed
-  }
-
+  session.step = session.step_after(verdict, text) else fail Rejection.stale
   @sessions.put(id, session)
   @verdicts.insert((id, digest_of(text)), verdict)
   if verdict is :same {
     @samples.put(id, Sample { ..@sample(id), text: Frozen.of(text) })
   } else if session.step is :unconfirmed {
     @samples.put(id, Sample { ..@sample(id), text: Frozen.of([]) })
+  }
+}
+
+// Returns the step that follows a verdict on the open offer, whose text is `offered`, or none if no
+// offer is open.
+fn Session.step_after(self, verdict: Verdict, offered: [u8]) -> Step? {
+  new_round = Step.searching(search.start(offered, @format))
+  match @step {
+    :confirming => if verdict is :same { new_round } else { :unconfirmed }
+    :suggested(_) => if verdict is :same { new_round } else { :finished(:complete) }
+    :offering(offer) => :searching(offer.position)
+    :unconfirmed | :searching(_) | :finished(_) => none
   }
 }
 
