@@ -67,9 +67,12 @@ pub fn attributes(text: [u8]) -> List<Span> {
 
   var found = List<Span>()
   for tag in all_tags(text) {
-    if not prose.is_letter(text[tag.start + 1]) { continue }
+    inside = match kind_of(text, tag) {
+      :start => text[..tag.end - ">".size]
+      :self_closing => text[..tag.end - "/>".size]
+      :end | :other => continue
+    }
 
-    inside = text[..tag.end - if text[tag.end - 2] == '/' { 2 } else { 1 }]
     var start = word_end(inside, tag.start)
     while inside.skip(start, white_space) < inside.size {
       end = attribute_end(inside, start)
@@ -114,14 +117,15 @@ fn partners_of(text: [u8], tags: [Span]) -> List<Size> {
   // With these, an end tag that closes nothing doesn't have to look through all that are open.
   var open_counts = Map<[u8], Int>()
   for at, tag in tags {
-    name = name_of(text, tag)
-    if prose.is_letter(text[tag.start + 1]) and text[tag.end - 2] != '/' {
+    kind = kind_of(text, tag)
+    name = name_of(text, tag, kind)
+    if kind is :start {
       open.push(at)
       open_counts.increment(name)
-    } else if text[tag.start + 1] == '/' and (open_counts.get(name) else 0) > 0 {
+    } else if kind is :end and (open_counts.get(name) else 0) > 0 {
       loop {
         start = open.pop() else panic("a tag of that name is open")
-        start_name = name_of(text, tags[start])
+        start_name = name_of(text, tags[start], :start)
         open_counts[start_name] -= 1
         if start_name == name {
           partners[start] = at
@@ -135,8 +139,9 @@ fn partners_of(text: [u8], tags: [Span]) -> List<Size> {
   partners
 }
 
-fn name_of(text: [u8], tag: Span) -> [u8] {
-  rest = text[tag.start + if text[tag.start + 1] == '/' { 2 } else { 1 }..tag.end]
+fn name_of(text: [u8], tag: Span, kind: TagKind) -> [u8] {
+  opener = if kind is :end { "</" } else { "<" }
+  rest = text[tag.start + opener.size..tag.end]
   rest[..rest.find_in_or_end(name_ends)]
 }
 
@@ -152,6 +157,19 @@ fn first_tags(partners: [Size], depth: Size) -> List<Size> {
 }
 
 // ## Reading tags
+
+type TagKind =
+  | start         // <a>
+  | self_closing  // <a/>
+  | end           // </a>
+  | other         // A comment, CDATA, a declaration or an instruction.
+
+fn kind_of(text: [u8], tag: Span) -> TagKind {
+  second = text[tag.start + 1]
+  if second == '/' { return :end }
+  if not prose.is_letter(second) { return :other }
+  if text[tag.end - 2] == '/' { :self_closing } else { :start }
+}
 
 spec fn is_tag(text: [u8], span: Span) -> Bool {
   span.end <= text.size and text[span.start] == '<' and text[span.end - 1] == '>'

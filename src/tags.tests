@@ -11,6 +11,17 @@ test tags_in {
   `<a "\"> <b`                          => [`<a "\">`]
 }
 
+fn kind_in(text: Str) -> TagKind { kind_of(text.bytes, all_tags(text.bytes)[0]) }
+
+test kind_in {
+  "<a k='/'>"  => :start
+  "<a k=1/>"   => :self_closing
+  "</a>"       => :end
+  "</a/>"      => :end
+  "<!-- a -->" => :other
+  "<?a/>"      => :other
+}
+
 fn elements_in(text: Str, depth: Size) -> List<Str> { parts(text, elements(text.bytes, depth)) }
 
 test elements_in {
