@@ -40,7 +40,7 @@ pub fn long_run_characters(text: [u8]) -> List<Span> {
 
   var found = List<Span>(), start = 0
   while start < text.size {
-    invariant start == 0 or start > text.size or kind_of(text[start - 1]) is not :letter
+    invariant start == 0 or start > text.size or kind_of(text[start - 1]) is not :letter_or_digit
 
     end = run_end(text, start)
     if end - start > max_name_size {
@@ -62,21 +62,23 @@ pub fn long_run_characters(text: [u8]) -> List<Span> {
 
 // Returns where the letters and digits just before `at` start, which is `at` if there are none.
 pub fn run_start(text: [u8], at: Size) -> Size {
-  text[..at].find_last_where(byte => kind_of(byte) is not :letter).map(other => other + 1) else 0
+  text[..at].find_last_where(byte => kind_of(byte) is not :letter_or_digit).map(other => other + 1)
+    else 0
 }
 
 // Returns where the letters and digits from `at` on end, which is `at` if there are none.
 pub fn run_end(text: [u8], at: Size) -> Size {
-  text[at..].find_where(byte => kind_of(byte) is not :letter).map(size => at + size) else text.size
+  text[at..].find_where(byte => kind_of(byte) is not :letter_or_digit).map(size => at + size)
+    else text.size
 }
 
-// A digit isn't one here, though it is part of a run.
-pub fn is_letter(byte: u8) -> Bool { kind_of(byte) is :letter and not byte.is_digit() }
+// An underscore counts as a letter, and so does each byte outside ASCII.
+pub fn is_letter(byte: u8) -> Bool { kind_of(byte) is :letter_or_digit and not byte.is_digit() }
 
-type ByteKind = letter | blank | line_ending | symbol
+type ByteKind = letter_or_digit | blank | line_ending | symbol
 
 table kind_of(byte: u8) -> ByteKind {
-  'a'..='z' or 'A'..='Z' or '0'..='9' or '_' or 0x80..=0xff => :letter
+  'a'..='z' or 'A'..='Z' or '0'..='9' or '_' or 0x80..=0xff => :letter_or_digit
   ' ' or '\t'  => :blank
   '\r' or '\n' => :line_ending
   else         => :symbol
