@@ -278,7 +278,7 @@ fn plain_units(text: [u8], pass: Pass, depth: Size) -> List<Span> {
 
   match pass {
     :items | :groups | :contents | :look_ahead | :lifts | :inner_groups | :named_pairs | :pairs =>
-      bracket_units(text, text, pass, depth)
+      bracket_units(text, none, pass, depth)
     :lines => prose.lines(text)
     :words => prose.words(text)
     :tokens => prose.tokens(text)
@@ -297,34 +297,42 @@ fn source_units(text: [u8], format: Format, pass: Pass, depth: Size) -> List<Spa
     :blocks => if format is :indented { blocks.blocks(text, depth) } else { [] }
     :outer_blocks => if format is :indented { blocks.outer_blocks(text) } else { [] }
     :items | :groups | :contents | :look_ahead | :lifts | :inner_groups | :named_pairs | :pairs =>
-      bracket_units(text, literals.outline(text, format), pass, depth)
+      bracket_units(text, format, pass, depth)
     :comments => literals.comments(text, format)
     :strings => literals.string_contents(text, format)
     :attributes | :lines | :words | :tokens | :characters => []
   }
 }
 
-// The brackets are read from `code`, which is the text or its outline.
-fn bracket_units(text: [u8], code: [u8], pass: Pass, depth: Size) -> List<Span> {
-  claim if code == text or literals.is_outline(code, text) {
-    cuts.keeps_characters_whole(text, result)
-  }
-
-  claim every part: Span {
-    if part.end <= code.size and literals.is_masked(code, part) { cuts.keeps_whole(part, result) }
+fn bracket_units(text: [u8], format: Format?, pass: Pass, depth: Size) -> List<Span> {
+  claim cuts.keeps_characters_whole(text, result)
+  claim if format is some(language) {
+    every literal in literals.all_literals(text, language) {
+      cuts.keeps_whole(literal.span, result)
+    }
   }
 
   match pass {
-    :items => brackets.entries(code, depth)
-    :groups => brackets.groups(code, depth)
-    :contents | :look_ahead => brackets.contents(code, depth)
-    :lifts => brackets.lifts(brackets.groups(code, depth), brackets.all_groups(code))
-    :inner_groups => brackets.around_inner_groups(text, brackets.all_groups(code))
-    :named_pairs => brackets.named_pairs(code)
-    :pairs => brackets.pairs(code)
+    :items => in_code(text, format, code => brackets.entries(code, depth))
+    :groups => in_code(text, format, code => brackets.groups(code, depth))
+    :contents | :look_ahead => in_code(text, format, code => brackets.contents(code, depth))
+    :lifts => {
+      (tops, nested) =
+        in_code(text, format, code => (brackets.groups(code, depth), brackets.all_groups(code)))
+      brackets.lifts(tops, nested)
+    }
+    :inner_groups => brackets.around_inner_groups(text, in_code(text, format, brackets.all_groups))
+    :named_pairs => in_code(text, format, brackets.named_pairs)
+    :pairs => in_code(text, format, brackets.pairs)
     :blocks | :outer_blocks | :comments | :strings | :attributes => []
     :lines | :words | :tokens | :characters => []
   }
+}
+
+// Has `find` read the text, or with a format, its outline. An outline is as large as the text, so
+// it's freed here, before what was found is used to build more.
+inline fn in_code<R: Owned>(text: [u8], format: Format?, find: fn([u8]) -> R) -> R {
+  if format is some(language) { find(literals.outline(text, language)) } else { find(text) }
 }
 
 // An element takes the place of a group.
