@@ -2,7 +2,7 @@
 
 ## Rules that must always hold
 1. My example is always a text that I said shows the original failure, and I confirmed none that's
-   smaller. Once I have one, no suggestion or verdict takes it away, except for a smaller one that I
+   smaller. Once I have one, whatever I suggest or answer, it only gives way to a smaller one that I
    confirm.
 2. I'm never asked about a text that I've already judged.
 3. Whatever I'm offered is my own text with parts left out. The other bytes are intact and in order.
@@ -62,10 +62,7 @@ These are the ones that neither SPEC.md nor README.md gives.
   `SAME` makes the session complete again at once, even if that verdict was its last.
 - A session whose next offer is still being chosen isn't complete, so a suggestion doesn't wait for
   that search, and gets `ERR not_complete`.
-- A connection is closed after an hour's silence, or a minute's if it has never had a session. One
-  request may take ten minutes to arrive.
-- A reply can take minutes, when there are many judged texts to skip. The search goes on if the
-  connection is lost, and resuming waits for its result.
+- A search goes on if the connection is lost, and resuming waits for its result.
 - A server accepts a text even if it has no room to search it. An offer may wait up to a minute for
   the memory to send it, or a second if saved sessions fill that, and then gets `ERR busy`.
 - `RESUME` waits for any verdict that's still being saved, and gets `ERR down` while the disk can't

@@ -1,51 +1,32 @@
 # Shrink My Bug Report
 
-A TCP server that turns an enormous sample file into a small one that shows the same bug. You submit
-the text. The server offers smaller versions, you try each on your own machine, and you say what
-happened. It removes balanced bracket groups or just their brackets, then lines, then words and the
-characters of long words, and returns the smallest text that you confirmed. Where groups take many
-offers, lines get turns in between. If you name the sample's format, it first goes by that format's
-structure. If you can see a smaller example at the end, you can suggest it. Sessions are saved, so
-you can stop and resume.
+This TCP server turns an enormous sample file into a small one that shows the same bug. You submit
+the sample, and the server offers you smaller versions of it. You try each one on your own machine,
+and say whether it failed in the same way, failed differently or worked. At the end, you get the
+smallest text that you confirmed. Sessions are saved, so you can stop and resume.
 
-    stet build
-    tmp/main --listen 127.0.0.1:7000 --data data
+The server removes balanced bracket groups or just their brackets, then lines, then words and the
+characters of long words. One bad line in 16 MiB takes about 50 offers to find, and so does a bad
+word in 100,000 pairs of brackets. A format that breaks easily takes more. A strict log or 8 MB of
+JSON takes a few hundred, and 100 KB of Python about a thousand, unless you name its format.
 
-## A session
-Lines with `>` are yours. This failure occurs whenever the text contains `BUG`.
+## Shrinking a file
+You need `stet` and Python 3.8 or later. In this folder, build the server and start it. It keeps
+its sessions in the folder `data`, and runs until you press Ctrl-C.
 
-    > SUBMIT 12
-    > f(1) the BUG
-    SESSION 0190bbb3baf097f6425daa677ae95845
-    TRY 1 original 12
-    f(1) the BUG
-    > SAME 1
-    TRY 2 brackets 8
-     the BUG
-    > SAME 2
-    TRY 3 lines 0
+```sh
+stet build
+tmp/main --listen 127.0.0.1:7000 --data data
+```
 
-    > WORKS 3
-    TRY 4 words 1
-     
-    > WORKS 4
-    TRY 5 words 7
-    the BUG
-    > SAME 5
-    TRY 6 words 4
-    the 
-    > DIFFERENT 6
-    TRY 7 words 3
-    BUG
-    > SAME 7
-    DONE complete 3
-    BUG
+Once it says that it's listening, open a second terminal, and make a sample there:
 
-One bad line in 16 MiB takes about 50 offers, and so does a bad word in 100,000 pairs of brackets. A
-format that breaks easily takes more: a few hundred for a strict log or 8 MB of JSON, and about a
-thousand for 100 KB of Python, unless you name it (see Formats). So let a script answer. This one
-shrinks sample.txt, and `judge` is where you'd run the parser. If a reply is incomplete, it stops
-with an error, and saves and sends nothing more, so that you can `RESUME`:
+```sh
+printf 'f(1) the BUG' > sample.txt
+```
+
+Save this script beside the sample, as `shrink.py`. It submits sample.txt, answers each offer, and
+writes the result to smallest.txt.
 
 ```python
 import socket
@@ -77,6 +58,50 @@ if words[0] != b"DONE":
     raise SystemExit(f"no example: {words}")
 ```
 
+Run the script, and read the result:
+
+```sh
+python3 shrink.py
+cat smallest.txt
+```
+
+The script prints `SESSION` and your session's token, and smallest.txt contains `BUG`.
+
+For a bug of your own, copy your file to sample.txt, and change `judge` so that it runs your parser
+on `text`. If the connection drops, the script stops with an error, and saves and sends nothing
+more. Your session is still on the server, and `RESUME` with its token goes on with it.
+
+## What the script and the server say
+This is the same sample, judged by hand. The lines that begin with `>` are yours. Offer 1 is always
+the text that you submitted, so that you can confirm that it shows the failure.
+
+    > SUBMIT 12
+    > f(1) the BUG
+    SESSION 0190bbb3baf097f6425daa677ae95845
+    TRY 1 original 12
+    f(1) the BUG
+    > SAME 1
+    TRY 2 brackets 8
+     the BUG
+    > SAME 2
+    TRY 3 lines 0
+
+    > WORKS 3
+    TRY 4 words 1
+     
+    > WORKS 4
+    TRY 5 words 7
+    the BUG
+    > SAME 5
+    TRY 6 words 4
+    the 
+    > DIFFERENT 6
+    TRY 7 words 3
+    BUG
+    > SAME 7
+    DONE complete 3
+    BUG
+
 ## Formats
 Name a format after the size, as in `SUBMIT 105782 braces`, and each round begins with a `structure`
 stage. With a `":)"` in each record, 106 KB of JSON then takes 66 offers and not 8,693. One needed
@@ -89,7 +114,7 @@ wrong format costs offers, but the example is still complete. NOTES.md says just
 | `indented` | Python, and YAML fairly well | Removing a block, or putting its body in its place. Then the same as `braces` |
 | `tags` | XML, HTML and SVG | Removing, emptying and unwrapping elements. Removing attributes |
 
-What each misreads:
+Each format misreads some things:
 - **`braces`** takes two apostrophes on a line for a string, as in Rust's lifetimes, and an unquoted
   `//` for a comment, as in CSS's `url(http://…)`. It doesn't know `#` or `--` comments, nested
   comments, regular expressions, backticks, raw strings or strings of several lines.
@@ -122,9 +147,9 @@ since it doesn't divide short words:
     BUG
 
 After `SAME`, it's your example, and the search goes on from it with a new round. After any other
-verdict, you keep the example that you had. Like every offer, a suggestion has to be your example
-with bytes left out, and a text that you haven't judged. It may divide words, characters and line
-endings. To try a text with bytes changed or added, submit it as a new session.
+verdict, you keep the example that you had. Like every offer, a suggestion has to be your current
+example with bytes left out, and a text that you haven't judged. It may divide words, characters and
+line endings. To try a text with bytes changed or added, submit it as a new session.
 
 ## The protocol
 A request is one line, ending in LF or CR LF. A line that gives a *size* is followed by exactly that
@@ -162,26 +187,40 @@ All but `SUBMIT` and `RESUME` are about the session that the connection last sub
 | `busy`, in place of a status | There's no room to search, or to build the offer (see Memory). Your request has counted, `BEST` and `FORGET` work, and `RESUME` goes on once there's room | no |
 | `unknown` | No session has that token | yes |
 | `syntax` | That isn't a request or a format, or a text didn't end where its size said | yes |
-| `too_large`, `quota` | See the limits below | yes |
+| `too_large`, `quota` | The text is over 16 MiB, or your address has used up a quota (see Limits) | yes |
 | `busy`, as you connect or send a text | The server has no room for that at the moment, and nothing has changed | yes |
 
-A text may have 16 MiB, and a session 100,000 verdicts. One address may have 100 sessions, with
-256 MiB of text among them, where each text is rounded up to a whole MiB, and counts for at least
-one. An `UNCONFIRMED` session's text is dropped, so it counts for just one. A session is deleted
-30 days after its latest verdict, once you've answered `SAME 1`. Without that, it's deleted 24 hours
-after its submission or its verdict, whichever is later.
-
-There are three more limits:
-- A session that was cut short can't go on. A new session on its example starts over.
-- Outside the `structure` stage, brackets in quotes and comments count like any others.
+## Limits
+**Sizes and quotas**
+- A text may have 16 MiB, and a session may have 100,000 verdicts. A session that was cut short by
+  that limit can't go on, and a new one on its example starts over.
+- One address may have 100 sessions, with 256 MiB of text among them. Each text is rounded up to a
+  whole MiB, and counts for at least one. An `UNCONFIRMED` session's text is dropped, so it counts
+  for just one. A finished session counts until you forget it or it expires.
 - Verdicts don't count toward the size quota. Each takes about 100 bytes of memory, so one address's
   sessions could hold about 1 GB besides their texts. Nor does the open offer count. One that moves a
   block's statements left takes 16 bytes for each, or at most 90 MB. A suggestion takes its own size.
 
-Anyone who can connect may submit, and anyone who has a token may use its session. There's no
-encryption, so use a tunnel for a confidential sample.
+**Time**
+- Once you've answered `SAME 1`, a session is deleted 30 days after its latest verdict. Otherwise
+  it's deleted 24 hours after its submission or its verdict, whichever is later.
+- A connection is closed after an hour's silence, or after a minute's if it has never had a session.
+  One request may take ten minutes to arrive.
+- A reply can take minutes, when the search has many judged texts to skip.
 
-## Memory
+**Privacy**
+- Anyone who can connect may submit, and anyone who has a token may use its session. There's no
+  encryption, so use a tunnel for a confidential sample.
+- A text that's deleted or dropped can stay in the server's files for up to a day. On a nearly full
+  disk, it may stay for more than a day.
+- The timing of replies, `ERR busy` and `ERR down` can show a reporter that the server is loaded.
+
+**Other limits**
+- Outside the `structure` stage, brackets in quotes and comments count like any others.
+- With memory nearly full, a large `SUBMIT` may be reset with no reply, and so may a large `SUGGEST`.
+- An earlier build can't read this one's data, so going back needs a backup.
+
+### Memory
 The server's limit is `STET_MEMORY`, such as `1G`, or else the container's or the machine's memory.
 The *room* for searching is three quarters of that, less what the saved sessions take.
 
@@ -203,102 +242,58 @@ under 60 MiB, and removing characters from one word of 16 MiB takes about 300 Mi
 Sending an offer sets aside twice the example's size, and can get `ERR busy` once that and the saved
 sessions come to about 70% of the limit. Sending an example sets aside nothing.
 
-## What's proved
-The numbers are those of the rules in NOTES.md. The proofs know a judged text by its SHA-256 hash,
-and take the store's word for how its tables behave and when a change is on disk.
+## What's proved and what's only tested
+`stet prove` checks the proofs, and `stet test --scripts` runs the tests. The proofs trust the store
+to keep its tables and to say when a change is on disk, and they know a judged text by its SHA-256
+hash. They say nothing of a call that panics.
 
-**Over a session's whole life,** for every change to the saved sessions, including any added later:
-1. The final example, like the answer to `BEST`, is a text whose verdict was `SAME`, and no text that
-   you confirmed is smaller. Only a text that was on offer can get a verdict.
-2. An offer is never a text that has a verdict in its session, and no two offers have the same text.
-3. An offer is the submitted text with bytes left out, and the rest intact and in order. It can also
-   be made in that way from each text that you've confirmed so far.
-4. An offer's number stands for one text. The offer stays open until it has a verdict, that verdict
-   stands, and the number is never used again.
+These things are proved, in any format and for suggestions too:
+- **Your example is a text that you confirmed,** and none that you confirmed is smaller. Once you
+  have one, it stays for as long as the session does, unless you confirm a smaller one.
+- **You're never offered a text that you've judged** in that session.
+- **An offer only leaves bytes out** of the text that the session saved. The rest are intact and in
+  order. The search's own cuts never divide a UTF-8 character or a CR LF.
+- **A verdict counts once, and only for the offer that it names.** A session accepts it exactly when
+  that offer is open, and an offer's number always stands for the same text.
+- **A status is only sent once your change is on disk.**
+- **A session takes a suggestion exactly when it should:** it's complete and has a verdict left, and
+  the text is unjudged and is the example with some bytes left out. Otherwise nothing changes.
+- **A connection only gets a session by submitting it or giving its token.** Your saved status and
+  example, and what a verdict, a suggestion or `FORGET` does to them, depend on no other session.
+- **Expiry never deletes a session early,** given the times that were saved.
 
-Those hold in any format and for suggestions too, and a session's format never changes. The rest of
-rule 1 is proved in the same way: once you have an example, you have one for as long as the session
-lasts, and it only gives way to a text whose verdict was `SAME`.
+One more is proved for `braces` and `indented`. When the `structure` stage tries a group, it takes
+all or none of each string and comment that it found. Finding those is only tested.
 
-**Of the requests that there are today:**
-- Rule 4: a session accepts a verdict exactly when it names the open offer, and records it for that
-  text and no other. The number and verdict are those parsed from your line, and they go to your
-  connection's own session.
-- A session accepts a suggestion exactly when it's complete and has a verdict left, and the text is
-  smaller, unjudged and the example with bytes left out. The text that you sent is then the next
-  offer. Otherwise you get `not_complete` or `unsuitable`, and nothing changes. Suggesting never
-  changes an example, a verdict or the session's time.
-- After `SAME` on a suggestion, the search starts over from it, as it would in a new session. After
-  any other verdict, the session is complete, with the example that it had.
-- Rules 2 and 5: a status is only sent once your request's change, and all earlier ones, are on disk.
-  That goes for `RESUME` too.
-- Rule 6: a connection only gets a session by submitting it, or by giving a token with the hash that
-  was saved for it. A change to one session leaves all others as they were. A session's status, its
-  best example, and what a verdict, a suggestion or `FORGET` does to it, refusals included, don't
-  depend on any other session.
-- Rule 7: only `FORGET` and expiry delete a session. Expiry spares one with a confirmed text for
-  30 days from its latest verdict, and any other for 24 hours, and deletes it if it runs after that.
-  That it runs each hour, and that the times come from the clock, is only tested.
-- A session that becomes `UNCONFIRMED` drops its text. But a dropped or forgotten text can stay in
-  the server's files for up to a day, and that it goes from there is only tested.
-- The text after `TRY`, `DONE` or `BEST` comes from the saved session, and `TRY` has that offer's
-  number.
-- A session's format is the one that was parsed from its `SUBMIT`.
-- The search never proposes a cut inside a valid UTF-8 character or a CR LF.
-- Part of rule 9, in `braces` and `indented`: when the `structure` stage tries groups, it takes all
-  or none of each string and comment that it found. Finding them, and the rest of rule 9, including
-  all of it for `tags`, are only tested.
-- Part of rule 8: a connection waits its turn before it searches, and only shares those turns with
-  its own session's connections. It then only searches if none of them has chosen the offer. That
-  they get one turn at a time is only tested. Memory for searching is asked for by the step, and a
-  step makes one try at most.
-- Part of rule 11: `BEST` never asks to have memory set aside for it.
-
-**Where the proofs stop:**
-- Rule 8, that another reporter's slow search doesn't make you wait, is otherwise only tested. So is
-  the rest of rule 11, that having no room leaves you your connection, your example and `FORGET`.
-  The amounts under Memory were measured by hand.
-- The proofs say what a request does once it reaches the saved sessions. They'd also hold if the
-  server refused it before that. So it's only tested that requests get through, that `SUBMIT` is
-  accepted within the quotas, and when you get `ERR no_session`.
-- "The submitted text" is the one that `SUBMIT` saved. That it's exactly the bytes that you sent is
-  only tested.
-- Whether `SUBMIT` gets `ERR quota` does depend on other sessions. It's proved to depend only on the
-  address's count of sessions and their total size. Working those out, in whole MiB, is only tested.
-- Timing, `ERR busy` and `ERR down` can show that the server is loaded.
-- The claims about sending end at `send_text`. The bytes that it writes, and the replies that carry
-  no text, are only tested. So is the loop in `handle_connection` that keeps a connection's session.
-- Nothing is proved of a call that panics.
-
-**Checked as the server runs,** as well as proved: no change is saved that alters a verdict, replaces
-or withdraws an open offer, reuses or skips a number, changes an example without a verdict, or
-changes a session's format.
-
-**Only tested:**
-- Finding groups, lines and words, trying them in that order, and coming to an end.
-- That no single group, line, word or character of a long run can go from a complete example, and
-  none of its groups can lose its brackets or give way to one inside it.
-- That the search uses the session's format, and how each format is read. That the `structure` stage
-  makes each of its tries, that none works on a complete example, and that malformed text is read
-  quickly.
-- Rule 10: that groups and lines take turns, so that one bad line among many is found in few offers.
-- That the search never divides a short run of letters and digits.
-- That a deep nest or a wide group is cut down in few offers, that a bad word comes out of a deep
-  nest in few, and that a refused verdict is cheap.
-- That the choice of the next offer ignores other sessions, and that tokens differ and are never
-  saved or logged.
-- Reading requests and texts, quotas, time limits, and several connections acting at once.
-- That the script above acts only on whole replies, wherever the connection drops.
-- That an answered verdict or suggestion survives a crash, a power failure or a failing disk.
+These things are only tested:
+- The search finds the groups, lines and words, reads each format correctly, and comes to an end in
+  few offers. No single group, line or word can go from a complete example. The choice of the next
+  offer doesn't depend on other sessions.
+- The server reads requests and texts correctly, accepts the valid ones, remembers each connection's
+  session, and writes the right bytes. The proofs say what a request does once it reaches a session,
+  and would also hold if none did.
+- Sessions survive a crash, a power failure or a failing disk, and several connections can act at
+  once.
+- The quotas and time limits apply, expiry runs every hour, and a deleted text leaves the files.
+  Tokens differ, and are never saved or logged.
+- Another reporter's slow search doesn't make you wait. When there's no room to search, you keep
+  your connection, and can still fetch your example or forget your session. The amounts under Memory
+  were measured by hand.
+- The script above works as shown, and acts only on whole replies, wherever the connection drops.
 
 ## The code
-- **talk.stet** handles a connection, and **protocol.stet** parses its lines. **room.stet** shares
-  out the memory for searching.
+NOTES.md has the rules that must always hold, and the details of the search. The program is in src/.
+- **talk.stet** handles a connection, **protocol.stet** parses its lines, and **rejection.stet** lists
+  the refusals. **room.stet** shares out the memory, and says what happens when it runs short.
 - **state.stet** has the saved sessions and their rules, and **expiry.stet** removes old ones.
-  Its parts **history.stet** and **privacy.stet** hold only proofs.
-- **search.stet** proposes what to remove, from the units in **brackets.stet** and **prose.stet**. The
-  first six rules hold whatever it proposes. The tests judge it by the plain model in **model.tests**.
+  **history.stet** and **privacy.stet** hold only proofs.
+- **search.stet** proposes what to remove, from the units that **brackets.stet** and **prose.stet**
+  find. **cuts.stet** does the removing, and checks that a suggestion only removes.
 - **formats.stet** names the formats, and **literals.stet** (strings and comments), **blocks.stet**
-  and **tags.stet** read them. Their plain models are **source_model.tests** and
-  **markup_model.tests**.
-- **cuts.stet** does the removing, and checks that a suggestion only removes.
+  and **tags.stet** read them.
+- **main.tests** runs the whole server on a simulated network, disk and clock. **model.tests**,
+  **source_model.tests** and **markup_model.tests** are slow, plain models that the tests judge the
+  search by. **dialogue.tests**, **parsers.tests** and **spans.tests** hold what the tests share.
+
+Each file directly in test/ is a script that checks one thing on the built server, and their helpers
+are in test/support/. The script in slow/ takes over a minute, so it's run by hand.

@@ -1,6 +1,6 @@
 #!/usr/bin/env python3
-# Runs README.md's script against the built server, through a tunnel whose replies stop early while
-# its requests still get through.
+# Runs README.md's script against the built server: first as README.md says to, and then through a
+# tunnel whose replies stop early while its requests still get through.
 import os
 import pathlib
 import re
@@ -9,8 +9,8 @@ import subprocess
 import sys
 import threading
 
-README = pathlib.Path(__file__).resolve().parent.parent / "README.md"
-SCRIPT = re.search(r"```python\n(.*?)```", README.read_text(encoding="utf-8"), re.DOTALL)[1]
+README = (pathlib.Path(__file__).resolve().parent.parent / "README.md").read_text(encoding="utf-8")
+SCRIPT = re.search(r"```python\n(.*?)```", README, re.DOTALL)[1]
 SERVER = ("127.0.0.1", int(os.environ["PORT"]))
 SAVED = pathlib.Path("smallest.txt")
 
@@ -93,7 +93,17 @@ def check_every_cut(sample):
         assert cut.resume() == (unread[0] if unread else b"ERR unknown\n"), where
 
 
+def check_walkthrough():
+    """Runs the commands that follow those which start the server."""
+    pathlib.Path("shrink.py").write_text(SCRIPT.replace("7000", str(SERVER[1])))
+    commands = "".join(re.findall(r"```sh\n(.*?)```", README, re.DOTALL)[1:])
+    printed = subprocess.check_output(["sh", "-ec", commands], timeout=60)
+    assert re.fullmatch(rb"SESSION [0-9a-f]{32}\nBUG", printed), printed
+
+
 def main():
+    check_walkthrough()
+
     sample = b"f(1) the BUG"
     whole = Run(sample)
     assert whole.succeeded and whole.saved == b"BUG" and whole.resume() == b"ERR unknown\n"
